@@ -1,0 +1,13 @@
+# Notes
+
+## Open question
+**How sure is a flag that was planted by a driver who was already unsure?** SPEC.md says that flags restore a sure position, and also that the estimate uses only the controls and landmarks really seen. If such a flag knew its true place, planting one would be a satellite fix, and would break the second rule. So a flag gives back the certainty that it was planted with. One planted in sight of a building or of another sure flag restores the exact position. One planted blind shrinks the ring to the size it had then, and gets better if the driver sees it again with a smaller ring.
+
+## Rules that must always hold
+1. I am always inside my uncertainty ring.
+2. My estimate comes only from my controls and the landmarks that I really saw.
+3. I see a landmark exactly when it's inside my circle of visibility, unless it's a buried flag.
+4. Seeing a building makes me sure of my position, and seeing a flag makes me at least as sure as when I planted it.
+5. A planted flag never moves, and a buried one never comes back.
+6. The flags carried, standing and buried add up to the starting supply.
+7. No hiker goes missing: each is waiting, aboard or home, and I've won only when all are home.
