@@ -1,0 +1,68 @@
+// The sixteen points of the compass.
+import ./geometry { Vector, is_within }
+
+// The columns are a step of length 1 in thousandths, rounded toward 0 so that none is too long.
+pub table Heading | east: Int | north: Int {
+  n               | 0         | 1000
+  nne             | 382       | 923
+  ne              | 707       | 707
+  ene             | 923       | 382
+  e               | 1000      | 0
+  ese             | 923       | -382
+  se              | 707       | -707
+  sse             | 382       | -923
+  s               | 0         | -1000
+  ssw             | -382      | -923
+  sw              | -707      | -707
+  wsw             | -923      | -382
+  w               | -1000     | 0
+  wnw             | -923      | 382
+  nw              | -707      | 707
+  nnw             | -382      | 923
+}
+
+pub fn Heading.label(self) -> Text { @name.upper_ascii() }
+
+// Turns clockwise, or the other way if `points` is negative.
+pub fn Heading.turned(self, points: Int) -> Heading {
+  Heading.all[(Int(self) + points).floor_mod(Heading.all.size)]
+}
+
+pub fn Heading.step(self, length: Size) -> Vector {
+  claim is_within(result.east, result.north, length)
+
+  proof scaled_step_is_within(@east, @north, length)
+  Vector { east: @east * length / 1000, north: @north * length / 1000 }
+}
+
+proof fn scaled_step_is_within(east: Int, north: Int, length: Int) {
+  require is_within(east, north, 1000) and length >= 0
+
+  claim is_within(east * length / 1000, north * length / 1000, length)
+
+  rounding_shortens(east * length)
+  rounding_shortens(north * length)
+  square = length * length
+  geometry.products_keep_order(east * east + north * north, square, 1_000_000, square)
+}
+
+proof fn rounding_shortens(thousandths: Int) {
+  claim 1_000_000 * (thousandths / 1000) * (thousandths / 1000) <= thousandths * thousandths
+}
+
+// The point of the compass that's closest to this direction.
+pub fn bearing(direction: Vector) -> Heading {
+  Heading.all.max_by(point => point.east * direction.east + point.north * direction.north)
+    else panic("the compass has points")
+}
+
+expect Heading.n.turned(-1) == :nnw and Heading.nnw.turned(5) == :e
+expect Heading.sw.step(100) == Vector { east: -70, north: -70 }
+
+test "each point is a sixteenth of a turn clockwise from the last" {
+  point = each(Heading.all)
+  angle = (22.5 * F64(Int(point))).to_radians()
+  expect (F64(point.east) - 1000.0 * angle.sin()).abs() < 1.0
+  expect (F64(point.north) - 1000.0 * angle.cos()).abs() < 1.0
+  expect bearing(point.step(500)) == point
+}
