@@ -1,0 +1,39 @@
+// The driver's chart, which has the exact place of every building.
+import random { Rng }
+import ./compass { Heading }
+import ./geometry { Vector, meter }
+
+pub const hut = Vector {}
+
+pub table Shelter | letter: Str | title: Str {
+  a               | "A"         | "Alder Bothy"
+  b               | "B"         | "Bear Hollow"
+  c               | "C"         | "Crow's Rest"
+  d               | "D"         | "Drover's Shed"
+}
+
+pub data Chart { shelters: [Vector; 4] }
+
+// Puts the shelters about a quarter turn apart around the hut, some near and some far.
+pub fn Chart.scatter(edit rng: Rng) -> Chart {
+  first = Heading.all[rng.below(Heading.all.size)]
+  var meters_out = [180, 230, 280, 330], shelters = [hut; 4]
+  rng.shuffle(edit meters_out)
+  for index, meters in meters_out {
+    heading = first.turned(4 * index + rng.between(-1, 1))
+    shelters[index] = hut.plus(heading.step((meters + rng.below(40)) * meter))
+  }
+
+  Chart { shelters }
+}
+
+pub fn Chart.place(self, shelter: Shelter) -> Vector { @shelters[Int(shelter)] }
+
+test "the buildings are well apart" (seed: u32) {
+  var rng = random.new(seed)
+  chart = Chart.scatter(edit rng)
+  for index, place in chart.shelters {
+    expect 175 * meter <= place.minus(hut).length() <= 370 * meter
+    expect chart.shelters[..index].all(other => other.minus(place).length() > 150 * meter)
+  }
+}
