@@ -29,6 +29,10 @@ pub fn Chart.scatter(edit rng: Rng) -> Chart {
 
 pub fn Chart.place(self, shelter: Shelter) -> Vector { @shelters[Int(shelter)] }
 
+pub fn Chart.buildings(self) -> [Vector; 5] {
+  [hut, @place(:a), @place(:b), @place(:c), @place(:d)]
+}
+
 test "the buildings are well apart" (seed: u32) {
   var rng = random.new(seed)
   chart = Chart.scatter(edit rng)

@@ -1,0 +1,81 @@
+// What's really so: where the tractor is, what the wind does to it, and what can be seen from it.
+import ./chart { Chart, Shelter, hut }
+import ./controls { Controls }
+import ./flags { Flags }
+import ./geometry { Ring, Vector, are_within, is_within, meter }
+import ./navigator { Landmark, Sighting }
+import ./wind { Wind }
+
+// The radius of the circle of visibility.
+pub const sight = 40 * meter
+
+pub type Mountain {
+  pub readonly chart: Chart,
+  pub readonly wind: Wind,
+  pub readonly flags: Flags,
+  pub readonly tractor: Vector,
+}
+
+pub fn Mountain.new(plan: Chart, take wind: Wind) -> Mountain {
+  Mountain { chart: plan, wind, flags: Flags.new(), tractor: hut }
+}
+
+pub fn Mountain.tick(edit self, driving: Controls) {
+  // The tractor ends up no further from its course than its gear can slip.
+  claim is_within(
+    @tractor.east - old @tractor.east - driving.stride().east,
+    @tractor.north - old @tractor.north - driving.stride().north,
+    driving.gear.slip,
+  )
+
+  @wind.tick()
+  @flags.let_snow_fall()
+  @tractor = @tractor.plus(driving.stride()).plus(@wind.push(driving.gear.slip))
+}
+
+pub fn Mountain.plant_flag(edit self) {
+  require @flags.carried > 0
+
+  @flags.plant(@tractor)
+}
+
+pub fn Mountain.is_near(self, place: Vector, distance: Size) -> Bool {
+  Ring { center: @tractor, radius: distance }.contains(place)
+}
+
+pub fn Mountain.sightings(self) -> List<Sighting> {
+  // All that's reported is really there to be seen.
+  claim navigator.are_true(result, @tractor, @flags.planted)
+  claim every seen in result {
+    is_within(seen.offset.east, seen.offset.north, sight) and match seen.landmark {
+      :building(place) => @chart.buildings().has(place)
+      :flag(index) => @flags.is_standing(@flags.planted[index])
+    }
+  }
+
+  // Nothing that's in sight is missed.
+  claim every place in @chart.buildings() {
+    if are_within(place, @tractor, sight) { result.any(seen => seen.landmark == :building(place)) }
+  }
+
+  claim every index, flag in @flags.planted {
+    if @flags.is_standing(flag) and are_within(flag.place, @tractor, sight) {
+      result.any(seen => seen.landmark == :flag(index))
+    }
+  }
+
+  var sightings = List<Sighting>()
+  for place in @chart.buildings() {
+    if @is_near(place, sight) {
+      sightings.push(Sighting { landmark: :building(place), offset: place.minus(@tractor) })
+    }
+  }
+
+  for index, flag in @flags.planted {
+    if @flags.is_standing(flag) and @is_near(flag.place, sight) {
+      sightings.push(Sighting { landmark: :flag(index), offset: flag.place.minus(@tractor) })
+    }
+  }
+
+  sightings
+}

@@ -1,0 +1,30 @@
+import random
+
+fn mountain_with_tractor_at(east: Int, north: Int) -> Mountain {
+  var rng = random.new(1)
+  plan = Chart.scatter(edit rng)
+  Mountain { ..Mountain.new(plan, Wind.new(rng)), tractor: Vector { east, north } }
+}
+
+test "the hut is seen from 40 meters and no further" {
+  expect mountain_with_tractor_at(2400, 3200).sightings()
+    == [Sighting { landmark: :building(hut), offset: Vector { east: -2400, north: -3200 } }]
+  expect mountain_with_tractor_at(2400, 3201).sightings().is_empty()
+}
+
+test "a parked tractor stays put, and sees its flag until that's buried" {
+  var mountain = mountain_with_tractor_at(5000, 0)
+  mountain.plant_flag()
+  for _ in 0..flags.ticks_to_bury {
+    expect mountain.sightings() == [Sighting { landmark: :flag(0), offset: Vector {} }]
+    mountain.tick(Controls {})
+  }
+
+  expect mountain.sightings().is_empty()
+}
+
+test "the wind pushes a moving tractor off its course" {
+  var mountain = mountain_with_tractor_at(0, 0)
+  for _ in 0..100 { mountain.tick(Controls { heading: :n, gear: :high }) }
+  expect 15 * meter < mountain.tractor.minus(Vector { north: 140 * meter }).length() <= 49 * meter
+}
