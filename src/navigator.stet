@@ -28,17 +28,15 @@ pub fn Navigator.mark(self, landmark: Landmark) -> Ring {
 }
 
 // Dead reckoning: the ring moves as the controls say, and grows by the most the wind could do.
-pub fn Navigator.after_driving(self, controls: Controls) -> Navigator {
-  ring = Ring {
-    center: @ring.center.plus(controls.stride()),
-    radius: @ring.radius + controls.gear.slip,
-  }
-
-  Navigator { ..self, ring }
+pub fn Navigator.after_driving(take self, controls: Controls) -> Navigator {
+  @ring.center = @ring.center.plus(controls.stride())
+  @ring.radius += controls.gear.slip
+  self
 }
 
-pub fn Navigator.after_planting(self) -> Navigator {
-  Navigator { ..self, flag_marks: @flag_marks + [@ring] }
+pub fn Navigator.after_planting(take self) -> Navigator {
+  @flag_marks.push(@ring)
+  self
 }
 
 // Takes the position from the surest landmark in sight, and then corrects the marks of the others.
@@ -53,7 +51,7 @@ pub fn Navigator.after_seeing(self, sightings: [Sighting]) -> Navigator {
   }
 
   ring = @tightest_ring(sightings)
-  var flag_marks = @flag_marks
+  var flag_marks = copy @flag_marks
   for sighting in sightings {
     invariant Navigator { ring, flag_marks }.is_as_sure_of_flags(self)
     invariant every tractor: Vector, planted: List<Flag> {

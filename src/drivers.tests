@@ -1,0 +1,45 @@
+// A robot driver for the tests. It uses only what a player can see: the estimate, the chart and the
+// way that the snow is blowing.
+import ./chart { Shelter, hut }
+import ./compass { Heading, bearing }
+import ./controls { Controls, Gear }
+import ./geometry { Vector, meter }
+import ./hikers
+import ./rescue { Rescue }
+
+pub data Driver { gear: Gear, allows_for_wind: Bool, guessed_drift: Vector = Vector {} }
+
+pub const skilled = Driver { gear: :high, allows_for_wind: true }
+
+// The nearest shelter where someone waits, or the hut if there's none or the seats are full.
+fn next_stop(game: Rescue) -> Vector {
+  if game.hikers.aboard == hikers.seats { return hut }
+  places = Shelter.all
+    .filter(shelter => game.hikers.waiting_at(shelter) > 0)
+    .map(shelter => game.mountain.chart.place(shelter))
+  places.min_by(place => place.minus(game.navigator.ring.center).length()) else hut
+}
+
+// Call this once before each tick.
+pub fn Driver.choose(edit self, game: Rescue) -> Controls {
+  ring = game.navigator.ring
+  if ring.radius == 0 { @guessed_drift = Vector {} }
+  if @allows_for_wind {
+    @guessed_drift = @guessed_drift.plus(game.mountain.wind.gust.toward.step(@gear.slip * 3 / 4))
+  }
+
+  Controls {
+    heading: bearing(next_stop(game).minus(ring.center.plus(@guessed_drift))),
+    gear: @gear,
+  }
+}
+
+pub fn Driver.play(take self, seed: Int) -> Rescue {
+  var game = Rescue.new(seed)
+  while game.ending() is none {
+    game.controls = @choose(game)
+    game.tick()
+  }
+
+  game
+}

@@ -1,0 +1,123 @@
+// One rescue, from the hut to its ending. It's the only go-between for the mountain, which holds
+// the truth, and the navigator, which holds the driver's belief.
+import random
+import ./chart { Chart, Shelter, hut }
+import ./controls { Controls, ticks_per_second }
+import ./geometry { Ring, Vector, are_within, meter }
+import ./hikers { Hikers }
+import ./mountain { Mountain }
+import ./navigator { Navigator }
+import ./wind { Wind }
+
+pub const daylight_ticks = 6 * 60 * ticks_per_second
+
+// How far hikers will walk between a building and the tractor.
+const reach = 15 * meter
+
+// This stops a key that's held down from planting the whole supply in one spot.
+const flag_spacing = 12 * meter
+
+pub type Ending = all_home | nightfall | gave_up
+
+pub type NotPlanted = none_left | too_close
+
+// Where the tractor was at one tick, and where the driver thought it was.
+pub data Waypoint { actual: Vector, imagined: Ring }
+
+pub type Rescue {
+  pub controls: Controls = Controls {},
+  pub readonly mountain: Mountain,
+  pub readonly navigator: Navigator,
+  pub readonly hikers: Hikers,
+  // One waypoint for each tick so far.
+  pub readonly route: List<Waypoint> = [],
+  has_given_up: Bool = false,
+}
+  // The tractor is inside the uncertainty ring, and each flag is inside the ring that marks it.
+  claim @navigator.is_right(@mountain.tractor, @mountain.flags.planted)
+
+  // No flag moves or is dug out, and the driver never gets less sure of where one is.
+  claim every method { @mountain.flags.follows(old @mountain.flags) }
+  claim every method { @navigator.is_as_sure_of_flags(old @navigator) }
+
+// The same seed gives the same shelters, hikers and gusts.
+pub fn Rescue.new(seed: Int) -> Rescue {
+  var rng = random.new(seed)
+  plan = Chart.scatter(edit rng)
+  Rescue {
+    hikers: Hikers.scatter(edit rng),
+    mountain: Mountain.new(plan, Wind.new(rng)),
+    navigator: Navigator.new(hut),
+  }
+}
+
+pub fn Rescue.ending(self) -> Ending? {
+  claim (result == :all_home) == @hikers.are_all_home()
+
+  if @hikers.are_all_home() { return :all_home }
+  if @ticks_until_dark() <= 0 { return :nightfall }
+  if @has_given_up { :gave_up } else { none }
+}
+
+pub fn Rescue.ticks_until_dark(self) -> Int { daylight_ticks - @route.size }
+
+pub fn Rescue.give_up(edit self) { @has_given_up = true }
+
+pub fn Rescue.tick(edit self) {
+  require @ending() is none
+
+  // The estimate follows from the last one, the controls and what's in sight, and nothing else.
+  claim @navigator
+    == (old @navigator).after_driving(old @controls).after_seeing(@mountain.sightings())
+
+  @drive()
+  @navigator = @navigator.after_seeing(@mountain.sightings())
+  @route.push(Waypoint { actual: @mountain.tractor, imagined: @navigator.ring })
+  @exchange_hikers()
+}
+
+fn Rescue.drive(edit self) {
+  claim @navigator == (old @navigator).after_driving(old @controls)
+
+  spec start = @mountain.tractor
+  spec ring = @navigator.ring
+  @mountain.tick(@controls)
+  @navigator = @navigator.after_driving(@controls)
+
+  // The error so far fits the old ring, and this tick's push fits what the ring has grown by.
+  proof geometry.triangle_inequality(
+    start.east - ring.center.east,
+    start.north - ring.center.north,
+    ring.radius,
+    @mountain.tractor.east - start.east - @controls.stride().east,
+    @mountain.tractor.north - start.north - @controls.stride().north,
+    @controls.gear.slip,
+  )
+}
+
+fn Rescue.exchange_hikers(edit self) {
+  if @mountain.is_near(hut, reach) { _ = @hikers.unload() }
+  for shelter in Shelter.all {
+    if @mountain.is_near(@mountain.chart.place(shelter), reach) { _ = @hikers.board(shelter) }
+  }
+}
+
+pub fn Rescue.plant_flag(edit self) {
+  // Planting tells the driver nothing, and the flag is marked with the ring as it is now.
+  claim @navigator.ring == old @navigator.ring
+  claim if succeeds {
+    @navigator.flag_marks == old @navigator.flag_marks + [@navigator.ring]
+  }
+
+  claim if fails { identical(self, old self) }
+
+  if @mountain.flags.carried == 0 { fail NotPlanted.none_left }
+  if @is_beside_a_flag() { fail NotPlanted.too_close }
+  @mountain.plant_flag()
+  @navigator = @navigator.after_planting()
+}
+
+fn Rescue.is_beside_a_flag(self) -> Bool {
+  @mountain.sightings()
+    .any(seen => seen.landmark is :flag(_) and seen.offset.length() < flag_spacing)
+}

@@ -1,0 +1,85 @@
+import ./drivers { Driver }
+
+fn Rescue.run(edit self, driving: Controls, ticks: Int) {
+  @controls = driving
+  for _ in 0..ticks { @tick() }
+}
+
+fn wins(driver: Driver) -> Int {
+  var count = 0
+  for seed in 0..20 {
+    if driver.play(seed).ending() == :all_home { count += 1 }
+  }
+
+  count
+}
+
+test "a driver who allows for the wind brings everyone home" { expect wins(drivers.skilled) == 20 }
+
+test "there's daylight enough to do it all in low gear" {
+  expect wins(Driver { gear: :low, allows_for_wind: true }) == 20
+}
+
+test "a driver who races along the estimate gets lost" {
+  expect wins(Driver { gear: :high, allows_for_wind: false }) == 0
+}
+
+test "night falls after six minutes" {
+  var game = Rescue.new(1)
+  game.run(Controls {}, 3599)
+  expect game.ending() is none
+  game.tick()
+  expect game.ending() == :nightfall
+}
+
+test "a line of flags carries a sure position out from the hut, until it's buried" (seed: u8) {
+  var game = Rescue.new(seed)
+  for _ in 0..4 {
+    game.run(Controls { heading: :e, gear: :low }, 35)
+    game.plant_flag()
+  }
+
+  expect game.navigator.ring == Ring { center: game.mountain.tractor }
+  expect game.navigator.flag_marks
+    == game.mountain.flags.planted.map(flag => Ring { center: flag.place })
+
+  game.run(Controls {}, 1500)
+  game.run(Controls { heading: :w, gear: :low }, 10)
+  expect game.navigator.ring.radius == 140
+}
+
+test "a flag is refused beside another, and when there are none left" {
+  var game = Rescue.new(1)
+  for _ in 0..7 {
+    game.plant_flag()
+    expect game.plant_flag() fails :too_close
+    game.run(Controls { gear: :high }, 20)
+  }
+
+  game.plant_flag()
+  expect game.plant_flag() fails :none_left
+}
+
+data Leg { driving: Controls, ticks: u8, plants_flag: Bool }
+
+test "however it's driven, the route stays in its rings and no flag is lost" (
+  seed: Int,
+  legs: List<Leg>,
+) {
+  var game = Rescue.new(seed), planted_at = List<Vector>()
+  for leg in legs {
+    game.controls = leg.driving
+    for _ in 0..leg.ticks {
+      if game.ending() is none { game.tick() }
+    }
+
+    if not leg.plants_flag { continue }
+    game.plant_flag() catch NotPlanted(_) { continue }
+    planted_at.push(game.mountain.tractor)
+  }
+
+  flags = game.mountain.flags
+  expect game.route.all(point => point.imagined.contains(point.actual))
+  expect flags.planted.map(flag => flag.place) == planted_at
+  expect flags.carried + flags.standing() + flags.buried() == 8
+}
