@@ -1,0 +1,102 @@
+// Puts places on the screen, with north up. Curves are drawn in Braille, whose cells have 2 by 4
+// dots. That makes the dots about square, so a ring comes out round.
+import math { tau }
+import ./geometry { Ring, Vector }
+
+pub data Cell { column: Int, row: Int }
+
+pub type Viewport {
+  pub readonly columns: Size,
+  pub readonly rows: Size,
+  center: Vector,
+  dot_size: Int,
+} where dot_size > 0
+
+// The closest view that shows `extent` on each side of `center`.
+pub fn Viewport.new(columns: Size, rows: Size, center: Vector, extent: Vector) -> Viewport {
+  // The center is in the middle of a cell, which can leave one side a little short.
+  dots_across = max(columns - 2, 1)
+  dots_up = max(2 * rows - 3, 1)
+  dot_size = max(extent.east.ceil_div(dots_across), extent.north.ceil_div(dots_up))
+  Viewport { columns, rows, center, dot_size: max(dot_size, 1) }
+}
+
+fn Viewport.middle(self) -> Cell { Cell { column: @columns / 2, row: @rows / 2 } }
+
+fn Viewport.dot(self, place: Vector) -> (Int, Int) {
+  offset = place.minus(@center)
+  x = 2 * @middle().column + 1 + offset.east.floor_div(@dot_size)
+  y = 4 * @middle().row + 2 + (-offset.north).floor_div(@dot_size)
+  (x, y)
+}
+
+// The cell may be off the screen.
+pub fn Viewport.cell(self, place: Vector) -> Cell {
+  (x, y) = @dot(place)
+  Cell { column: x.floor_div(2), row: y.floor_div(4) }
+}
+
+// The place at the center of a cell.
+pub fn Viewport.place(self, cell: Cell) -> Vector {
+  east = (cell.column - @middle().column) * 2 * @dot_size
+  north = (@middle().row - cell.row) * 4 * @dot_size
+  @center.plus(Vector { east, north })
+}
+
+pub fn Viewport.shows(self, cell: Cell) -> Bool {
+  0 <= cell.column < @columns and 0 <= cell.row < @rows
+}
+
+// Like `cell`, but a far place is drawn in along its bearing until it's on the screen, with
+// `margin` columns to spare.
+pub fn Viewport.cell_toward(self, place: Vector, margin: Size) -> Cell {
+  cell = @cell(place)
+  var across = cell.column - @middle().column, down = cell.row - @middle().row
+  max_across = max((@columns - 1) / 2 - margin, 0)
+  max_down = max((@rows - 1) / 2, 0)
+  if across.abs() > max_across {
+    (across, down) = (across.sign() * max_across, down * max_across / across.abs())
+  }
+
+  if down.abs() > max_down {
+    (across, down) = (across * max_down / down.abs(), down.sign() * max_down)
+  }
+
+  Cell { column: @middle().column + across, row: @middle().row + down }
+}
+
+// A drawing in dots. What falls outside the viewport is left out.
+pub type Sketch { viewport: Viewport, dots: Map<Cell, u8> = Map() }
+
+const blank_braille: u32 = 0x2800
+
+// Unicode's bit for each dot of a cell, by row and then column.
+const dot_bits: [[u8; 2]; 4] = [[0x01, 0x08], [0x02, 0x10], [0x04, 0x20], [0x40, 0x80]]
+
+pub fn Sketch.new(viewport: Viewport) -> Sketch { Sketch { viewport } }
+
+pub fn Sketch.add(edit self, place: Vector) {
+  cell = @viewport.cell(place)
+  if not @viewport.shows(cell) { return }
+  (x, y) = @viewport.dot(place)
+  @dots.get_or_insert(cell, 0) |= dot_bits[y.floor_mod(4)][x.floor_mod(2)]
+}
+
+// Adds a dotted circle, or nothing if it's too small to see.
+pub fn Sketch.add_ring(edit self, ring: Ring) {
+  count = 4 * (ring.radius / @viewport.dot_size)
+  for index in 0..count {
+    angle = tau * F64(index) / F64(count)
+    east = (F64(ring.radius) * angle.cos()).round().to_int() else panic("it's within the radius")
+    north = (F64(ring.radius) * angle.sin()).round().to_int() else panic("it's within the radius")
+    @add(ring.center.plus(Vector { east, north }))
+  }
+}
+
+// Each cell that has dots, with its character.
+pub fn Sketch.glyphs(self) -> List<(Cell, Text)> {
+  @dots.map((cell, bits) => {
+    glyph = Char.of(blank_braille + bits) else panic("every Braille pattern is a character")
+    (cell, "{glyph}")
+  })
+}
