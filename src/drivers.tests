@@ -43,3 +43,9 @@ pub fn Driver.play(take self, seed: Int) -> Rescue {
 
   game
 }
+
+// Keeps the controls steady for a while.
+pub fn hold(edit game: Rescue, driving: Controls, ticks: Int) {
+  game.controls = driving
+  for _ in 0..ticks { game.tick() }
+}

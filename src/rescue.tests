@@ -1,9 +1,4 @@
-import ./drivers { Driver }
-
-fn Rescue.run(edit self, driving: Controls, ticks: Int) {
-  @controls = driving
-  for _ in 0..ticks { @tick() }
-}
+import ./drivers { Driver, hold }
 
 fn wins(driver: Driver) -> Int {
   var count = 0
@@ -26,7 +21,7 @@ test "a driver who races along the estimate gets lost" {
 
 test "night falls after six minutes" {
   var game = Rescue.new(1)
-  game.run(Controls {}, 3599)
+  hold(edit game, Controls {}, 3599)
   expect game.ending() is none
   game.tick()
   expect game.ending() == :nightfall
@@ -35,7 +30,7 @@ test "night falls after six minutes" {
 test "a line of flags carries a sure position out from the hut, until it's buried" (seed: u8) {
   var game = Rescue.new(seed)
   for _ in 0..4 {
-    game.run(Controls { heading: :e, gear: :low }, 35)
+    hold(edit game, Controls { heading: :e, gear: :low }, 35)
     game.plant_flag()
   }
 
@@ -43,8 +38,8 @@ test "a line of flags carries a sure position out from the hut, until it's burie
   expect game.navigator.flag_marks
     == game.mountain.flags.planted.map(flag => Ring { center: flag.place })
 
-  game.run(Controls {}, 1500)
-  game.run(Controls { heading: :w, gear: :low }, 10)
+  hold(edit game, Controls {}, 1500)
+  hold(edit game, Controls { heading: :w, gear: :low }, 10)
   expect game.navigator.ring.radius == 140
 }
 
@@ -53,7 +48,7 @@ test "a flag is refused beside another, and when there are none left" {
   for _ in 0..7 {
     game.plant_flag()
     expect game.plant_flag() fails :too_close
-    game.run(Controls { gear: :high }, 20)
+    hold(edit game, Controls { gear: :high }, 20)
   }
 
   game.plant_flag()

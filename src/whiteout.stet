@@ -1,0 +1,176 @@
+// The view from above the cab: blowing snow, a small clear circle, and the driver's chart marks.
+//
+// The screen is centered on the estimate. Real things are drawn only inside the circle, at their
+// offsets from the tractor, so the picture doesn't give the true position away.
+import random
+import extra/tui { Color, Frame, Style }
+import ./chart { Shelter, hut }
+import ./compass { Heading }
+import ./controls { ticks_per_second }
+import ./geometry { Ring, Vector, meter }
+import ./mountain { sight }
+import ./navigator { Landmark }
+import ./palette
+import ./plot { Cell, Sketch, Viewport }
+import ./rescue { Rescue }
+
+const extent = Vector { east: 125 * meter, north: 125 * meter }
+const ticks_to_erase_tracks = 15 * ticks_per_second
+const dusk_ticks = 60 * ticks_per_second
+const clear_ground = Color.numbered(153)
+
+// The 256 colors end with a ramp of grays, and this is near its bright end.
+const daylight_gray = 252
+
+type Scene { game: read Rescue, viewport: Viewport }
+
+pub fn draw(edit frame: Frame, game: Rescue, snow_blown: Vector) {
+  viewport = Viewport.new(frame.columns, frame.rows, game.navigator.ring.center, extent)
+  scene = Scene { game, viewport }
+  scene.draw_snow(edit frame, snow_blown)
+  scene.draw_tracks(edit frame)
+  scene.draw_ring(edit frame)
+  scene.draw_building(edit frame, hut, "Hut")
+  for shelter in Shelter.all {
+    scene.draw_building(edit frame, game.mountain.chart.place(shelter), shelter.letter)
+  }
+
+  scene.draw_flags(edit frame)
+  scene.draw_tractor(edit frame)
+}
+
+fn Scene.estimate(self) -> Vector { @game.navigator.ring.center }
+
+fn Scene.is_clear(self, cell: Cell) -> Bool {
+  Ring { center: @estimate(), radius: sight }.contains(@viewport.place(cell))
+}
+
+// The whiteout darkens through the last minute of daylight.
+fn Scene.backdrop(self, cell: Cell) -> Color {
+  if @is_clear(cell) { return clear_ground }
+  dusk = max(dusk_ticks - @game.ticks_until_dark(), 0)
+  :numbered(u8(daylight_gray - 6 * dusk / dusk_ticks))
+}
+
+// Writes text that's centered on a cell, over the backdrop unless the style has a background.
+fn Scene.put(self, edit frame: Frame, center: Cell, text: Str, style: Style) {
+  var cell = Cell { ..center, column: center.column - (text.char_count() - 1) / 2 }
+  for char in text.chars {
+    background = if style.background is :usual { @backdrop(cell) } else { style.background }
+    frame.put(cell.column, cell.row, "{char}", Style { ..style, background })
+    cell.column += 1
+  }
+}
+
+fn Scene.put_sketch(self, edit frame: Frame, sketch: Sketch, color: Color) {
+  for (cell, glyph) in sketch.glyphs() {
+    @put(edit frame, cell, glyph, Style { color, bold: true })
+  }
+}
+
+// A fixed pattern that picks about one square of a grid in `rarity`.
+fn is_speckled(x: Int, y: Int, rarity: Int) -> Bool {
+  var rng = random.stream(x, y)
+  rng.below(rarity) == 0
+}
+
+fn Scene.draw_snow(self, edit frame: Frame, blown: Vector) {
+  flake = streak(@game.mountain.wind.gust.toward)
+  ground = @viewport.cell(@estimate().plus(@game.mountain.tractor))
+
+  // A cell is twice as tall as it's wide.
+  across = blown.east.floor_div(meter)
+  up = blown.north.floor_div(2 * meter)
+  for row in 0..frame.rows {
+    for column in 0..frame.columns {
+      cell = Cell { column, row }
+      glyph = if @is_clear(cell) {
+        // These ripples lie on the ground, so they show that the tractor is moving.
+        if is_speckled(column + ground.column, row + ground.row, 9) { "~" } else { " " }
+      } else if is_speckled(column - across, row + up, 17) {
+        flake
+      } else if is_speckled(column - across / 2, row + up / 2, 11) {
+        "•"
+      } else {
+        " "
+      }
+
+      @put(edit frame, cell, glyph, Style { color: palette.white, bold: true })
+    }
+  }
+}
+
+table streak(wind: Heading) -> Str {
+  :n or :s                                   => "|"
+  :e or :w                                   => "-"
+  :nne or :ne or :ene or :ssw or :sw or :wsw => "/"
+  :nnw or :nw or :wnw or :sse or :se or :ese => "\\"
+}
+
+// The tracks break up as they age, until none are left.
+fn Scene.draw_tracks(self, edit frame: Frame) {
+  var tracks = Sketch.new(@viewport)
+  route = @game.route
+  for tick in max(route.size - ticks_to_erase_tracks, 0)..route.size {
+    var rng = random.new(tick)
+    is_erased = route.size - tick > rng.between(ticks_to_erase_tracks / 8, ticks_to_erase_tracks)
+    place = route[tick].actual
+    if not is_erased and @game.mountain.is_near(place, sight) {
+      tracks.add(@estimate().plus(place.minus(@game.mountain.tractor)))
+    }
+  }
+
+  @put_sketch(edit frame, tracks, palette.actual)
+}
+
+fn Scene.draw_ring(self, edit frame: Frame) {
+  var ring = Sketch.new(@viewport)
+  ring.add_ring(@game.navigator.ring)
+  @put_sketch(edit frame, ring, palette.imagined)
+}
+
+// Where a landmark appears, if it's in sight.
+fn Scene.seen_at(self, landmark: Landmark) -> Cell? {
+  sightings = @game.mountain.sightings()
+  sighting = try sightings.first_where(seen => seen.landmark == landmark)
+  @viewport.cell(@estimate().plus(sighting.offset))
+}
+
+fn Scene.draw_flags(self, edit frame: Frame) {
+  flags = @game.mountain.flags
+  for index, mark in @game.navigator.flag_marks {
+    style = Style { color: if mark.radius == 0 { palette.sure_flag } else { palette.blind_flag } }
+    if @seen_at(:flag(index)) is some(cell) {
+      @put(edit frame, cell, "⚑", style)
+    } else if flags.is_standing(flags.planted[index]) {
+      @put(edit frame, @viewport.cell(mark.center), "⚐", style)
+    }
+  }
+}
+
+fn Scene.draw_building(self, edit frame: Frame, place: Vector, name: Str) {
+  if @seen_at(:building(place)) is some(cell) {
+    lit = Style { color: palette.lamplight, background: palette.timber, bold: true }
+    roof = "◢{"█".repeat(name.size)}◣"
+    @put(edit frame, Cell { ..cell, row: cell.row - 1 }, roof, Style { color: palette.ink })
+    @put(edit frame, cell, " {name} ", lit)
+  } else {
+    @put(edit frame, @viewport.cell_toward(place, 2), "{name}?", Style { color: palette.ink })
+  }
+}
+
+fn Scene.draw_tractor(self, edit frame: Frame) {
+  style = Style { color: palette.white, background: palette.sure_flag, bold: true }
+  @put(edit frame, @viewport.cell(@estimate()), arrow(@game.controls.heading), style)
+}
+
+table arrow(heading: Heading) -> Str {
+  :n                  => "↑"
+  :nne or :ne or :ene => "↗"
+  :e                  => "→"
+  :ese or :se or :sse => "↘"
+  :s                  => "↓"
+  :ssw or :sw or :wsw => "↙"
+  :w                  => "←"
+  :wnw or :nw or :nnw => "↖"
+}
