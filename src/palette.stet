@@ -1,4 +1,4 @@
-// The colors that the screens share. They're all meant for a background of snow.
+// The colors that the screens share. They're chosen to show on snow.
 import extra/tui { Color }
 
 pub const ink = Color.numbered(235)

@@ -1,6 +1,7 @@
 // Puts places on the screen, with north up. Curves are drawn in Braille, whose cells have 2 by 4
 // dots. That makes the dots about square, so a ring comes out round.
 import math { tau }
+import extra/tui { Frame, Style }
 import ./geometry { Ring, Vector }
 
 pub data Cell { column: Int, row: Int }
@@ -99,4 +100,8 @@ pub fn Sketch.glyphs(self) -> List<(Cell, Text)> {
     glyph = Char.of(blank_braille + bits) else panic("every Braille pattern is a character")
     (cell, "{glyph}")
   })
+}
+
+pub fn Sketch.draw(self, edit frame: Frame, style: Style) {
+  for (cell, glyph) in @glyphs() { frame.put(cell.column, cell.row, glyph, style) }
 }

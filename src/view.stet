@@ -3,11 +3,16 @@ import extra/term_ui as ui
 import extra/tui
 import ./app { App }
 import ./controls { ticks_per_second }
+import ./dashboard
 import ./whiteout
 
 // This runs again after every key or timer, so the state changes only inside a handler.
 pub fn show(edit state: App) {
-  ui.canvas((edit frame) => whiteout.draw(edit frame, state.game, state.snow_blown))
+  ui.row(height: :fill, () => {
+    ui.canvas((edit frame) => whiteout.draw(edit frame, state.game, state.snow_blown))
+    dashboard.show(state.game)
+  })
+
   ui.label(" ←→ steer   ↑↓ gear   Space plant a flag   q quit")
 
   if is_either_pressed(:left, 'a') { state.game.controls.steer(-1) }

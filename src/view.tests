@@ -49,3 +49,17 @@ test "holding the key plants just one flag" {
   player.press(each("    ", "ffff"))
   expect player.state.game.mountain.flags.carried == 7
 }
+
+test "the dashboard fits 80 by 24, and follows the drive" {
+  var player = Player.new()
+  for words in ["Position  sure", "Daylight  6:00", "8 carried", "0/8 home", "○ ○ ○ ○ ○"] {
+    expect player.screen().contains(words)
+  }
+
+  expect player.screen().count("waiting") == 4 and not player.screen().contains("…")
+  player.press("fddww")
+  player.wait(60)
+  for words in ["Heading   NE", "Gear      high", "within", "5:54", "7 carried", "1 standing"] {
+    expect player.screen().contains(words)
+  }
+}

@@ -28,6 +28,7 @@ pub fn draw(edit frame: Frame, game: Rescue, snow_blown: Vector) {
   viewport = Viewport.new(frame.columns, frame.rows, game.navigator.ring.center, extent)
   scene = Scene { game, viewport }
   scene.draw_snow(edit frame, snow_blown)
+  scene.draw_course(edit frame)
   scene.draw_tracks(edit frame)
   scene.draw_ring(edit frame)
   scene.draw_building(edit frame, hut, "Hut")
@@ -105,6 +106,16 @@ table streak(wind: Heading) -> Str {
   :e or :w                                   => "-"
   :nne or :ne or :ene or :ssw or :sw or :wsw => "/"
   :nnw or :nw or :wnw or :sse or :se or :ese => "\\"
+}
+
+// A dotted line shows where the tractor is aimed.
+fn Scene.draw_course(self, edit frame: Frame) {
+  var course = Sketch.new(@viewport)
+  for meters in 15..=105 by 15 {
+    course.add(@estimate().plus(@game.controls.heading.step(meters * meter)))
+  }
+
+  @put_sketch(edit frame, course, palette.faint)
 }
 
 // The tracks break up as they age, until none are left.

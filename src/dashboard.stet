@@ -1,0 +1,67 @@
+// The instruments in the cab. Every bearing and distance here is measured from the estimate.
+import extra/term_ui as ui
+import extra/tui { Frame, Run, Style }
+import ./chart { Shelter, hut }
+import ./compass { Heading, bearing }
+import ./geometry { Ring, Vector }
+import ./hikers
+import ./palette
+import ./plot { Sketch, Viewport }
+import ./rescue { Rescue }
+import ./wording
+
+const width = 27
+
+pub fn show(game: Rescue) {
+  flags = game.mountain.flags
+  aboard = game.hikers.aboard
+  ui.column(width: :fixed(width), padding: (1, 0), () => {
+    ui.canvas(height: :fixed(7), (edit frame) => draw_compass(edit frame, game.controls.heading))
+    gauge("Heading", game.controls.heading.label())
+    gauge("Gear", game.controls.gear.name)
+    gauge("Position", wording.certainty(game.navigator.ring.radius))
+    gauge("Daylight", wording.clock(game.ticks_until_dark()))
+    gauge("Flags", "{flags.carried} carried")
+    gauge("", "{flags.standing()} standing")
+    gauge("", "{flags.buried()} buried")
+    gauge("Aboard", "● ".repeat(aboard) + "○ ".repeat(hikers.seats - aboard))
+    ui.separator()
+    destination(game, "Hut", hut, "{game.hikers.home}/{hikers.total} home", aboard > 0)
+    for shelter in Shelter.all {
+      waiting = game.hikers.waiting_at(shelter)
+      remark = if waiting > 0 { "{waiting} waiting" } else { "empty" }
+      destination(game, shelter.letter, game.mountain.chart.place(shelter), remark, waiting > 0)
+    }
+  })
+}
+
+fn gauge(name: Str, reading: Str) {
+  runs: List<Run> = [
+    Run { text: name.pad_end(10) },
+    Run { text: reading, style: Style { bold: true } },
+  ]
+  ui.styled_text(runs, wraps: false)
+}
+
+fn destination(game: Rescue, name: Str, place: Vector, remark: Str, is_wanted: Bool) {
+  way = place.minus(game.navigator.ring.center)
+  course = bearing(way).label().pad_end(3) + wording.distance(way.length()).pad_start(7)
+  ui.label("{name.pad_end(4)}{course}  {remark}", style: Style { dim: not is_wanted })
+}
+
+fn draw_compass(edit frame: Frame, heading: Heading) {
+  // The dial has its own units, in which the letters are 120 from the pivot.
+  viewport = Viewport.new(frame.columns, frame.rows, Vector {}, Vector { east: 110, north: 110 })
+  var rim = Sketch.new(viewport), needle = Sketch.new(viewport)
+  rim.add_ring(Ring { center: Vector {}, radius: 120 })
+  for length in 0..=90 by 10 { needle.add(heading.step(length)) }
+  rim.draw(edit frame, Style { dim: true })
+  needle.draw(edit frame, Style { color: palette.imagined, bold: true })
+
+  pivot = viewport.cell(Vector {})
+  frame.put(pivot.column, pivot.row, "●", Style {})
+  for point in [Heading.n, :e, :s, :w] {
+    cell = viewport.cell(point.step(120))
+    frame.put(cell.column, cell.row, point.label(), Style { bold: true })
+  }
+}
