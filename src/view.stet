@@ -4,6 +4,7 @@ import extra/tui
 import ./app { App }
 import ./controls { ticks_per_second }
 import ./dashboard
+import ./news
 import ./whiteout
 
 // This runs again after every key or timer, so the state changes only inside a handler.
@@ -12,6 +13,12 @@ pub fn show(edit state: App) {
     ui.canvas((edit frame) => whiteout.draw(edit frame, state.game, state.snow_blown))
     dashboard.show(state.game)
   })
+
+  if state.fresh_news() is some(line) {
+    ui.label(" {line}", style: tui.Style { color: :yellow, bold: true })
+  } else {
+    ui.label(" {news.hint(state.game)}")
+  }
 
   ui.label(" ←→ steer   ↑↓ gear   Space plant a flag   q quit")
 

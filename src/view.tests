@@ -63,3 +63,14 @@ test "the dashboard fits 80 by 24, and follows the drive" {
     expect player.screen().contains(words)
   }
 }
+
+test "news takes the place of the hint for five seconds" {
+  var player = Player.new()
+  player.press("f")
+  expect player.screen().contains("Flag planted on a sure position.")
+  player.press("f")
+  player.wait(49)
+  expect player.screen().contains("There's already a flag here.")
+  player.wait(1)
+  expect player.screen().contains("Press ↑ to drive.")
+}

@@ -1,0 +1,66 @@
+// The line that tells the player what has just happened.
+import ./chart { Shelter }
+import ./compass { bearing }
+import ./geometry { meter }
+import ./hikers { seats }
+import ./mountain
+import ./rescue { NotPlanted, Rescue }
+import ./wording
+
+// A smaller correction than this isn't worth a message.
+const notable_error = 5 * meter
+
+// The most important change in one tick, if there's any.
+pub fn of_tick(before: Rescue, after: Rescue) -> Text? {
+  of_hikers(before, after) else of_correction(before, after) else of_burial(before, after)
+}
+
+fn of_hikers(before: Rescue, after: Rescue) -> Text? {
+  arrived = after.hikers.home - before.hikers.home
+  if arrived > 0 {
+    return "{arrived.with_noun("hiker", "hikers")} safe by the stove. Go back for the rest."
+  }
+
+  shelter =
+    try Shelter.all.first_where(it => after.hikers.waiting_at(it) < before.hikers.waiting_at(it))
+  boarded = (after.hikers.aboard - before.hikers.aboard).with_noun("hiker climbs", "hikers climb")
+  advice = if after.hikers.aboard == seats { " The seats are full: make for the hut." } else { "" }
+  "{boarded} aboard at {shelter.title}.{advice}"
+}
+
+fn of_correction(before: Rescue, after: Rescue) -> Text? {
+  reckoned = before.navigator.after_driving(before.controls).ring
+  error = after.navigator.ring.center.minus(reckoned.center)
+  if error.length() < notable_error { return none }
+  "A landmark! It puts you {wording.distance(error.length())} {bearing(error).label()} of your reckoning."
+}
+
+fn of_burial(before: Rescue, after: Rescue) -> Text? {
+  if after.mountain.flags.buried() == before.mountain.flags.buried() { return none }
+  "The drifts have buried a flag."
+}
+
+pub fn of_planting(radius: Size) -> Text {
+  if radius == 0 { return "Flag planted on a sure position." }
+  "Flag planted blind. It can only place you {wording.certainty(radius)}."
+}
+
+pub table of_refusal(reason: NotPlanted) -> Str {
+  :none_left => "You have no flags left."
+  :too_close => "There's already a flag here."
+}
+
+// What to say when nothing has happened for a while.
+pub fn hint(game: Rescue) -> Str {
+  radius = game.navigator.ring.radius
+  if game.controls.gear is :parked {
+    return "Parked, and the daylight is going. Press ↑ to drive."
+  }
+
+  if radius == 0 {
+    return "You know just where you are. A flag planted now would be a sure one."
+  }
+
+  if radius <= mountain.sight { return "The wind pushes you the way that the snow blows." }
+  "Your ring is wider than you can see. If a building isn't there, try upwind."
+}
