@@ -1,29 +1,45 @@
 // The state of the interface, and what the player can do to it.
 import ./controls { ticks_per_second }
+import ./debrief { Debrief }
 import ./geometry { Vector, meter }
 import ./news
 import ./rescue { Rescue }
 
 const ticks_to_read = 5 * ticks_per_second
 
+pub type Screen = driving | debrief(Debrief)
+
 pub type App {
   pub readonly storm: u32,
   pub game: Rescue,
+  pub screen: Screen = :driving,
   // How far the wind has carried the falling snow.
   pub readonly snow_blown: Vector = Vector {},
   headline: Text = "",
   headline_ticks_left: Size = 0,
 }
 
+// The number is short, so that it's easy to pass on.
+pub fn random_storm() -> u32 { u32(Random.below(100_000)) }
+
 pub fn App.new(storm: u32) -> App { App { storm, game: Rescue.new(storm) } }
 
 pub fn App.tick(edit self) {
-  if @game.ending() is not none { return }
   before = copy @game
   @game.tick()
   @snow_blown = @snow_blown.plus(@game.mountain.wind.push(meter))
   if @headline_ticks_left > 0 { @headline_ticks_left -= 1 }
   if news.of_tick(before, @game) is some(line) { @announce(line) }
+  @debrief_if_over()
+}
+
+pub fn App.give_up(edit self) {
+  @game.give_up()
+  @debrief_if_over()
+}
+
+fn App.debrief_if_over(edit self) {
+  if @game.ending() is some(ending) { @screen = :debrief(Debrief.new(ending)) }
 }
 
 pub fn App.plant_flag(edit self) {

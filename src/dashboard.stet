@@ -10,7 +10,7 @@ import ./plot { Sketch, Viewport }
 import ./rescue { Rescue }
 import ./wording
 
-const width = 27
+pub const width = 27
 
 pub fn show(game: Rescue) {
   flags = game.mountain.flags
@@ -35,7 +35,7 @@ pub fn show(game: Rescue) {
   })
 }
 
-fn gauge(name: Str, reading: Str) {
+pub fn gauge(name: Str, reading: Str) {
   runs: List<Run> = [
     Run { text: name.pad_end(10) },
     Run { text: reading, style: Style { bold: true } },

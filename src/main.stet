@@ -6,7 +6,7 @@ import io
 import screen_io { ScreenIo }
 import terminal
 import extra/term_ui as ui
-import ./app { App }
+import ./app { App, random_storm }
 import ./view
 
 // Drive a snow tractor out to stranded hikers, and home again.
@@ -36,7 +36,7 @@ fn run_on_screen(edit app: App) -> ui.Ending {
 
 fn main() -> u8 {
   options = cli.read<Options>("whiteout") catch e { return cli.report(e) }
-  var app = App.new(options.storm else u32(Random.below(100_000)))
+  var app = App.new(options.storm else random_storm())
   ending = run_on_screen(edit app) catch e {
     return io.report(1, "whiteout: can't use the terminal: {e}")
   }

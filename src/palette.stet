@@ -1,14 +1,16 @@
 // The colors that the screens share. They're chosen to show on snow.
-import extra/tui { Color }
+import extra/tui { Color, Style }
 
 pub const ink = Color.numbered(235)
 pub const faint = Color.numbered(242)
 pub const white = Color.numbered(231)
-pub const timber = Color.numbered(94)
-pub const lamplight = Color.numbered(228)
 pub const sure_flag = Color.numbered(160)
 pub const blind_flag = Color.numbered(127)
 
 // All that the driver believes is orange, and the tractor's real tracks are blue.
 pub const imagined = Color.numbered(202)
 pub const actual = Color.numbered(19)
+pub const both_routes = Color.numbered(91)
+
+// Lamplight on timber.
+pub const building = Style { color: :numbered(228), background: :numbered(94), bold: true }

@@ -76,6 +76,12 @@ const dot_bits: [[u8; 2]; 4] = [[0x01, 0x08], [0x02, 0x10], [0x04, 0x20], [0x40,
 
 pub fn Sketch.new(viewport: Viewport) -> Sketch { Sketch { viewport } }
 
+pub fn Sketch.of(viewport: Viewport, places: [Vector]) -> Sketch {
+  var sketch = Sketch.new(viewport)
+  for place in places { sketch.add(place) }
+  sketch
+}
+
 pub fn Sketch.add(edit self, place: Vector) {
   cell = @viewport.cell(place)
   if not @viewport.shows(cell) { return }
@@ -92,6 +98,16 @@ pub fn Sketch.add_ring(edit self, ring: Ring) {
     north = (F64(ring.radius) * angle.sin()).round().to_int() else panic("it's within the radius")
     @add(ring.center.plus(Vector { east, north }))
   }
+}
+
+// The cells that both sketches use, with the dots of both. A cell can have only one color.
+pub fn Sketch.overlap(self, other: Sketch) -> Sketch {
+  var both = Sketch.new(@viewport)
+  for cell, bits in @dots {
+    if other.dots.get(cell) is some(more) { both.dots[cell] = bits | more }
+  }
+
+  both
 }
 
 // Each cell that has dots, with its character.

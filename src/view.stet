@@ -1,35 +1,58 @@
-// What the screen shows, and what each key does.
+// Which screen is shown, and what each key does there.
 import extra/term_ui as ui
-import extra/tui
+import extra/tui { Style }
 import ./app { App }
 import ./controls { ticks_per_second }
 import ./dashboard
+import ./debrief { Debrief }
 import ./news
 import ./whiteout
 
+const tick = 1s / ticks_per_second
+
 // This runs again after every key or timer, so the state changes only inside a handler.
 pub fn show(edit state: App) {
+  match state.screen {
+    :driving => show_drive(edit state)
+    :debrief(report) => show_debrief(edit state, report)
+  }
+}
+
+fn show_drive(edit state: App) {
   ui.row(height: :fill, () => {
     ui.canvas((edit frame) => whiteout.draw(edit frame, state.game, state.snow_blown))
     dashboard.show(state.game)
   })
 
   if state.fresh_news() is some(line) {
-    ui.label(" {line}", style: tui.Style { color: :yellow, bold: true })
+    ui.label(" {line}", style: Style { color: :yellow, bold: true })
   } else {
     ui.label(" {news.hint(state.game)}")
   }
 
-  ui.label(" ←→ steer   ↑↓ gear   Space plant a flag   q quit")
-
+  show_keys("←→ steer   ↑↓ gear   Space plant a flag   q give up")
   if is_either_pressed(:left, 'a') { state.game.controls.steer(-1) }
   if is_either_pressed(:right, 'd') { state.game.controls.steer(1) }
   if is_either_pressed(:up, 'w') { state.game.controls.shift_up() }
   if is_either_pressed(:down, 's') { state.game.controls.shift_down() }
   if is_either_pressed(:char(' '), 'f') { state.plant_flag() }
-  if ui.is_pressed(:char('q')) { ui.quit() }
-  if ui.every("drive", 1s / ticks_per_second) { state.tick() }
+  if ui.every("drive", tick) { state.tick() }
+  if ui.is_pressed(:char('q')) { state.give_up() }
 }
+
+fn show_debrief(edit state: App, take report: Debrief) {
+  report.show(state.game, state.storm)
+  show_keys("o lift or lay the overlay   r same storm   n new storm   q quit")
+  if report.is_drawing() and ui.every("debrief", tick) { report.tick() }
+  if ui.is_pressed(:char('o')) { report.is_overlay_lifted = not report.is_overlay_lifted }
+  state.screen = :debrief(report)
+
+  if ui.is_pressed(:char('r')) { state = App.new(state.storm) }
+  if ui.is_pressed(:char('n')) { state = App.new(app.random_storm()) }
+  if ui.is_pressed(:char('q')) { ui.quit() }
+}
+
+fn show_keys(help: Str) { ui.label(" {help}", style: Style { dim: true }) }
 
 fn is_either_pressed(key: tui.Key, letter: Char) -> Bool {
   ui.is_pressed(key) or ui.is_pressed(:char(letter))

@@ -1,5 +1,6 @@
 // A Session runs the view with no terminal.
 import ./controls { Controls }
+import ./drivers
 
 const up = "\x1b[A"
 const down = "\x1b[B"
@@ -73,4 +74,47 @@ test "news takes the place of the hint for five seconds" {
   expect player.screen().contains("There's already a flag here.")
   player.wait(1)
   expect player.screen().contains("Press ↑ to drive.")
+}
+
+test "a whole rescue can be won from the keyboard" {
+  set_time_limit(120s)
+  var player = Player.new(), driver = drivers.skilled
+  player.press("ww")
+  while player.state.screen is :driving {
+    wanted = driver.choose(player.state.game).heading
+    turns = (Int(wanted) - Int(player.state.game.controls.heading)).floor_mod(16)
+    player.session.send_keys(if turns <= 8 { right.repeat(turns) } else { left.repeat(16 - turns) })
+    player.wait(1)
+  }
+
+  expect player.screen().contains("Everyone is home.") and player.screen().contains("8 of 8")
+  expect not player.screen().contains("…")
+}
+
+test "nightfall ends the drive" {
+  var player = Player.new()
+  drivers.hold(edit player.state.game, Controls { gear: :high }, 3598)
+  player.wait(3)
+  expect player.screen().contains("Night has fallen.") and player.screen().contains("0 of 8")
+}
+
+test "the debrief draws the real route, and then an overlay that can be lifted" {
+  var player = Player.new()
+  drivers.hold(edit player.state.game, Controls { heading: :ne, gear: :high }, 300)
+  player.press("q")
+  blank = player.screen()
+  player.wait(30)
+  traveled = player.screen()
+  player.wait(30)
+  expect blank != traveled and traveled != player.screen()
+  player.press("o")
+  expect player.screen() == traveled
+}
+
+test "r starts the same storm afresh" {
+  var player = Player.new()
+  player.press("fww")
+  player.wait(5)
+  player.press("qr")
+  expect player.screen() == Player.new().screen()
 }

@@ -161,10 +161,9 @@ fn Scene.draw_flags(self, edit frame: Frame) {
 
 fn Scene.draw_building(self, edit frame: Frame, place: Vector, name: Str) {
   if @seen_at(:building(place)) is some(cell) {
-    lit = Style { color: palette.lamplight, background: palette.timber, bold: true }
     roof = "◢{"█".repeat(name.size)}◣"
     @put(edit frame, Cell { ..cell, row: cell.row - 1 }, roof, Style { color: palette.ink })
-    @put(edit frame, cell, " {name} ", lit)
+    @put(edit frame, cell, " {name} ", palette.building)
   } else {
     @put(edit frame, @viewport.cell_toward(place, 2), "{name}?", Style { color: palette.ink })
   }

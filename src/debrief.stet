@@ -1,0 +1,102 @@
+// The last screen. It draws the route that was traveled, and then lays the imagined one over it.
+import extra/term_ui as ui
+import extra/tui { Color, Run, Style }
+import ./controls { ticks_per_second }
+import ./dashboard { gauge }
+import ./geometry { Ring, Vector }
+import ./hikers
+import ./palette
+import ./rescue { Ending, Rescue, Waypoint }
+import ./route_map
+import ./wording
+
+// How long it takes to draw one route.
+const drawing_ticks = 3 * ticks_per_second
+
+pub type Debrief { ending: Ending, ticks: Size = 0, pub is_overlay_lifted: Bool = false }
+
+pub fn Debrief.new(ending: Ending) -> Debrief { Debrief { ending } }
+
+pub fn Debrief.is_drawing(self) -> Bool { @ticks < 2 * drawing_ticks }
+
+pub fn Debrief.tick(edit self) { @ticks += 1 }
+
+pub fn Debrief.show(self, game: Rescue, storm: u32) {
+  actual_ticks = game.route.size * min(@ticks, drawing_ticks) / drawing_ticks
+  overlay_progress = if @is_overlay_lifted {
+    0
+  } else {
+    (@ticks - drawing_ticks).clamp(0, drawing_ticks)
+  }
+
+  imagined_ticks = game.route.size * overlay_progress / drawing_ticks
+  ui.row(height: :fill, () => {
+    ui.canvas(
+      (edit frame) => route_map.draw_comparison(edit frame, game, actual_ticks, imagined_ticks)
+    )
+    ui.column(width: :fixed(dashboard.width), padding: (1, 1), () => {
+      ui.text(verdict(@ending), style: Style { bold: true })
+      ui.separator()
+      show_results(game, storm)
+      ui.separator()
+      show_legend()
+    })
+  })
+}
+
+table verdict(ending: Ending) -> Str {
+  :all_home  => "Everyone is home."
+  :nightfall => "Night has fallen."
+  :gave_up   => "You called it off."
+}
+
+fn show_results(game: Rescue, storm: u32) {
+  gauge("Storm", "{storm}")
+  gauge("Rescued", "{game.hikers.home} of {hikers.total}")
+  gauge("Time", wording.clock(game.route.size))
+  gauge("Traveled", wording.distance(length_traveled(game.route)))
+  gauge("Strayed", "up to {wording.distance(worst_error(game.route))}")
+  gauge("Flags", "{game.mountain.flags.planted.size} planted")
+}
+
+fn length_traveled(route: [Waypoint]) -> Int {
+  var length = 0
+  for tick in 1..route.size {
+    length += route[tick].actual.minus(route[tick - 1].actual).length()
+  }
+
+  length
+}
+
+fn worst_error(route: [Waypoint]) -> Int {
+  route.map(point => point.actual.minus(point.imagined.center).length()).max() else 0
+}
+
+fn show_legend() {
+  legend("⠤⠒⠒", palette.actual, "route you traveled")
+  legend("⠤⠒⠒", palette.imagined, "route you imagined")
+  legend("⠤⠒⠒", palette.both_routes, "both together")
+  legend(" T ", palette.actual, "where you were")
+  legend(" ? ", palette.imagined, "where you thought")
+  legend("⚑ x", palette.sure_flag, "flag, buried flag")
+  ui.text("\nThe imagined route breaks where a landmark set you right.", style: Style { dim: true })
+}
+
+fn legend(sample: Str, color: Color, meaning: Str) {
+  runs: List<Run> = [
+    Run { text: sample, style: route_map.on_paper(color) },
+    Run { text: " {meaning}" },
+  ]
+  ui.styled_text(runs, wraps: false)
+}
+
+test "the results measure the real route, and its widest gap from the imagined one" {
+  imagined = Ring { center: Vector {}, radius: 90 }
+  route = [(0, 0), (30, 40), (30, 0)].map(((east, north)) => Waypoint {
+    actual: Vector { east, north },
+    imagined,
+  })
+
+  expect length_traveled(route) == 90 and worst_error(route) == 50
+  expect length_traveled([]) == 0 and worst_error([]) == 0
+}

@@ -1,0 +1,71 @@
+// The whole mountain on one sheet of paper, with routes drawn on it.
+import extra/tui { Color, Frame, Style }
+import ./chart { Chart, Shelter, hut }
+import ./geometry { Vector, meter }
+import ./palette
+import ./plot { Sketch, Viewport }
+import ./rescue { Rescue }
+
+const margin = 25 * meter
+
+pub fn on_paper(color: Color) -> Style { Style { color, background: palette.white, bold: true } }
+
+// Lays the first `imagined_ticks` of the imagined route over the first `actual_ticks` of the real
+// one.
+pub fn draw_comparison(edit frame: Frame, game: Rescue, actual_ticks: Size, imagined_ticks: Size) {
+  actual = game.route.map(point => point.actual)
+  imagined = game.route.map(point => point.imagined.center)
+  viewport = blank_sheet(edit frame, game.mountain.chart, actual + imagined)
+
+  under = Sketch.of(viewport, actual[..actual_ticks])
+  over = Sketch.of(viewport, imagined[..imagined_ticks])
+  under.draw(edit frame, on_paper(palette.actual))
+  over.draw(edit frame, on_paper(palette.imagined))
+  under.overlap(over).draw(edit frame, on_paper(palette.both_routes))
+
+  flags = game.mountain.flags
+  for flag in flags.planted {
+    glyph = if flags.is_standing(flag) { "⚑" } else { "x" }
+    mark(edit frame, viewport, flag.place, glyph, on_paper(palette.sure_flag))
+  }
+
+  draw_buildings(edit frame, viewport, game.mountain.chart)
+  if imagined[..imagined_ticks].last() is some(place) {
+    mark(edit frame, viewport, place, "?", Style { ..on_paper(palette.imagined), reverse: true })
+  }
+
+  if actual[..actual_ticks].last() is some(place) {
+    mark(edit frame, viewport, place, "T", Style { ..on_paper(palette.actual), reverse: true })
+  }
+}
+
+// Fills the frame with paper, at a scale that shows every building and all of these places.
+fn blank_sheet(edit frame: Frame, plan: Chart, take places: List<Vector>) -> Viewport {
+  for row in 0..frame.rows {
+    frame.put(0, row, " ".repeat(frame.columns), on_paper(palette.ink))
+  }
+
+  places.extend(plan.buildings())
+  var low = hut, high = hut
+  for place in places {
+    low = Vector { east: min(low.east, place.east), north: min(low.north, place.north) }
+    high = Vector { east: max(high.east, place.east), north: max(high.north, place.north) }
+  }
+
+  half = Vector { east: (high.east - low.east) / 2, north: (high.north - low.north) / 2 }
+  extent = half.plus(Vector { east: margin, north: margin })
+  Viewport.new(frame.columns, frame.rows, low.plus(half), extent)
+}
+
+fn draw_buildings(edit frame: Frame, viewport: Viewport, plan: Chart) {
+  for shelter in Shelter.all {
+    mark(edit frame, viewport, plan.place(shelter), shelter.letter, palette.building)
+  }
+
+  mark(edit frame, viewport, hut, "H", palette.building)
+}
+
+fn mark(edit frame: Frame, viewport: Viewport, place: Vector, glyph: Str, style: Style) {
+  cell = viewport.cell(place)
+  frame.put(cell.column, cell.row, glyph, style)
+}
