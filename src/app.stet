@@ -25,7 +25,7 @@ pub fn random_storm() -> u32 { u32(Random.below(100_000)) }
 pub fn App.new(storm: u32) -> App { App { storm, game: Rescue.new(storm) } }
 
 pub fn App.tick(edit self) {
-  before = copy @game
+  before = news.snapshot(@game)
   @game.tick()
   @snow_blown = @snow_blown.plus(@game.mountain.wind.push(meter))
   if @headline_ticks_left > 0 { @headline_ticks_left -= 1 }

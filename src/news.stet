@@ -1,8 +1,8 @@
 // The line that tells the player what has just happened.
 import ./chart { Shelter }
 import ./compass { bearing }
-import ./geometry { meter }
-import ./hikers { seats }
+import ./geometry { Vector, meter }
+import ./hikers { Hikers, seats }
 import ./mountain
 import ./rescue { NotPlanted, Rescue }
 import ./wording
@@ -10,12 +10,23 @@ import ./wording
 // A smaller correction than this isn't worth a message.
 const notable_error = 5 * meter
 
+// What's noted before a tick, to compare afterward.
+pub type Snapshot { hikers: Hikers, flags_buried: Size, expected_place: Vector }
+
+pub fn snapshot(game: Rescue) -> Snapshot {
+  Snapshot {
+    hikers: game.hikers,
+    flags_buried: game.mountain.flags.buried(),
+    expected_place: game.navigator.ring.center.plus(game.controls.stride()),
+  }
+}
+
 // The most important change in one tick, if there's any.
-pub fn of_tick(before: Rescue, after: Rescue) -> Text? {
+pub fn of_tick(before: Snapshot, after: Rescue) -> Text? {
   of_hikers(before, after) else of_correction(before, after) else of_burial(before, after)
 }
 
-fn of_hikers(before: Rescue, after: Rescue) -> Text? {
+fn of_hikers(before: Snapshot, after: Rescue) -> Text? {
   arrived = after.hikers.home - before.hikers.home
   if arrived > 0 {
     return "{arrived.with_noun("hiker", "hikers")} safe by the stove. Go back for the rest."
@@ -28,15 +39,14 @@ fn of_hikers(before: Rescue, after: Rescue) -> Text? {
   "{boarded} aboard at {shelter.title}.{advice}"
 }
 
-fn of_correction(before: Rescue, after: Rescue) -> Text? {
-  reckoned = before.navigator.after_driving(before.controls).ring
-  error = after.navigator.ring.center.minus(reckoned.center)
+fn of_correction(before: Snapshot, after: Rescue) -> Text? {
+  error = after.navigator.ring.center.minus(before.expected_place)
   if error.length() < notable_error { return none }
   "A landmark! It puts you {wording.distance(error.length())} {bearing(error).label()} of your reckoning."
 }
 
-fn of_burial(before: Rescue, after: Rescue) -> Text? {
-  if after.mountain.flags.buried() == before.mountain.flags.buried() { return none }
+fn of_burial(before: Snapshot, after: Rescue) -> Text? {
+  if after.mountain.flags.buried() == before.flags_buried { return none }
   "The drifts have buried a flag."
 }
 

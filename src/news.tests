@@ -5,7 +5,7 @@ test "a whole rescue is told as it happens" {
   var game = Rescue.new(1), driver = drivers.skilled, told = List<Text>()
   while game.ending() is none {
     game.controls = driver.choose(game)
-    before = copy game
+    before = snapshot(game)
     game.tick()
     if of_tick(before, game) is some(line) { told.push(line) }
   }
@@ -22,7 +22,7 @@ test "a burial is told once" {
   game.plant_flag()
   drivers.hold(edit game, Controls {}, 1498)
   for is_told in [false, true, false] {
-    before = copy game
+    before = snapshot(game)
     game.tick()
     expect (of_tick(before, game) == "The drifts have buried a flag.") == is_told
   }
