@@ -7,12 +7,12 @@ import ./rescue { Rescue }
 
 const ticks_to_read = 5 * ticks_per_second
 
-pub type Screen = driving | debrief(Debrief)
+pub type Screen = briefing | driving | reading_chart | debrief(Debrief)
 
 pub type App {
   pub readonly storm: u32,
   pub game: Rescue,
-  pub screen: Screen = :driving,
+  pub screen: Screen = :briefing,
   // How far the wind has carried the falling snow.
   pub readonly snow_blown: Vector = Vector {},
   headline: Text = "",

@@ -52,8 +52,8 @@ fn destination(game: Rescue, name: Str, place: Vector, remark: Str, is_wanted: B
 fn draw_compass(edit frame: Frame, heading: Heading) {
   // The dial has its own units, in which the letters are 120 from the pivot.
   viewport = Viewport.new(frame.columns, frame.rows, Vector {}, Vector { east: 110, north: 110 })
-  var rim = Sketch.new(viewport), needle = Sketch.new(viewport)
-  rim.add_ring(Ring { center: Vector {}, radius: 120 })
+  rim = Sketch.of_ring(viewport, Ring { center: Vector {}, radius: 120 })
+  var needle = Sketch.new(viewport)
   for length in 0..=90 by 10 { needle.add(heading.step(length)) }
   rim.draw(edit frame, Style { dim: true })
   needle.draw(edit frame, Style { color: palette.imagined, bold: true })

@@ -78,7 +78,7 @@ fn show_legend() {
   legend("⠤⠒⠒", palette.both_routes, "both together")
   legend(" T ", palette.actual, "where you were")
   legend(" ? ", palette.imagined, "where you thought")
-  legend("⚑ x", palette.sure_flag, "flag, buried flag")
+  legend("⚑ x", palette.red, "flag, buried flag")
   ui.text("\nThe imagined route breaks where a landmark set you right.", style: Style { dim: true })
 }
 

@@ -13,8 +13,8 @@ with Env = FakeEnv.new(),
 test "q quits, and the terminal is put back" {
   // If the q were lost, the program would rightly keep running.
   run_as_written()
-  Stdin.after(1s, "w")
-  Stdin.after(2s, "qq")
+  Stdin.after(1s, "\rw")
+  Stdin.after(2s, "qqq")
   expect main() == 0 and Terminal.mode is :normal
   expect Stdout.out.contains("steer")
 }
@@ -35,4 +35,17 @@ test "the terminal is put back after SIGTERM" {
 test "it says so if there's no terminal" {
   Terminal.attached = false
   expect main() == 1 and Log.lines.any(line => line.contains("can't use the terminal"))
+}
+
+test "--storm chooses the storm" {
+  run_as_written()
+  Env.arguments = ["--storm", "4294967295"]
+  Stdin.after(1s, "q")
+  expect main() == 0 and Stdout.out.contains("4294967295")
+}
+
+test "a storm that's out of range is refused" {
+  run_as_written()
+  Env.arguments = ["--storm", each("-1", "4294967296", "snowy")]
+  expect main() == 2
 }

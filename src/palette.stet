@@ -4,8 +4,8 @@ import extra/tui { Color, Style }
 pub const ink = Color.numbered(235)
 pub const faint = Color.numbered(242)
 pub const white = Color.numbered(231)
-pub const sure_flag = Color.numbered(160)
-pub const blind_flag = Color.numbered(127)
+pub const red = Color.numbered(160)
+const magenta = Color.numbered(127)
 
 // All that the driver believes is orange, and the tractor's real tracks are blue.
 pub const imagined = Color.numbered(202)
@@ -14,3 +14,8 @@ pub const both_routes = Color.numbered(91)
 
 // Lamplight on timber.
 pub const building = Style { color: :numbered(228), background: :numbered(94), bold: true }
+
+// A sure flag is red, and one that was planted blind is magenta.
+pub fn flag(uncertainty: Size) -> Color {
+  if uncertainty == 0 { red } else { magenta }
+}

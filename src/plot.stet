@@ -89,15 +89,18 @@ pub fn Sketch.add(edit self, place: Vector) {
   @dots.get_or_insert(cell, 0) |= dot_bits[y.floor_mod(4)][x.floor_mod(2)]
 }
 
-// Adds a dotted circle, or nothing if it's too small to see.
-pub fn Sketch.add_ring(edit self, ring: Ring) {
-  count = 4 * (ring.radius / @viewport.dot_size)
+// A dotted circle, or nothing if it's too small to see.
+pub fn Sketch.of_ring(viewport: Viewport, ring: Ring) -> Sketch {
+  var sketch = Sketch.new(viewport)
+  count = 4 * (ring.radius / viewport.dot_size)
   for index in 0..count {
     angle = tau * F64(index) / F64(count)
     east = (F64(ring.radius) * angle.cos()).round().to_int() else panic("it's within the radius")
     north = (F64(ring.radius) * angle.sin()).round().to_int() else panic("it's within the radius")
-    @add(ring.center.plus(Vector { east, north }))
+    sketch.add(ring.center.plus(Vector { east, north }))
   }
+
+  sketch
 }
 
 // The cells that both sketches use, with the dots of both. A cell can have only one color.

@@ -33,8 +33,7 @@ test "dots in one cell share a character, and those off the screen are left out"
 }
 
 test "a ring is hollow" {
-  var sketch = Sketch.new(small())
-  sketch.add_ring(Ring { center: Vector {}, radius: 60 })
+  sketch = Sketch.of_ring(small(), Ring { center: Vector {}, radius: 60 })
   expect sketch.dots.has(Cell { column: 2, row: 2 }) and sketch.dots.has(Cell { column: 8, row: 2 })
   expect not sketch.dots.has(Cell { column: 5, row: 2 })
 }

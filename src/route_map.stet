@@ -10,6 +10,31 @@ const margin = 25 * meter
 
 pub fn on_paper(color: Color) -> Style { Style { color, background: palette.white, bold: true } }
 
+// The chart that's read during the rescue. It mustn't use a true position, even to choose its
+// scale.
+pub fn draw_belief(edit frame: Frame, game: Rescue) {
+  ring = game.navigator.ring
+  imagined = game.route.map(point => point.imagined.center)
+  corner = Vector { east: ring.radius, north: ring.radius }
+  corners: List<Vector> = [ring.center.plus(corner), ring.center.minus(corner)]
+  viewport = blank_sheet(edit frame, game.mountain.chart, imagined + corners)
+
+  Sketch.of(viewport, imagined).draw(edit frame, on_paper(palette.faint))
+  Sketch.of_ring(viewport, ring).draw(edit frame, on_paper(palette.imagined))
+  flags = game.mountain.flags
+  for index, flag in game.navigator.flag_marks {
+    if flags.is_standing(flags.planted[index]) {
+      mark(edit frame, viewport, flag.center, "⚐", on_paper(palette.flag(flag.radius)))
+    }
+  }
+
+  draw_buildings(edit frame, viewport, game.mountain.chart)
+  mark(edit frame, viewport, ring.center, "?", Style {
+    ..on_paper(palette.imagined),
+    reverse: true,
+  })
+}
+
 // Lays the first `imagined_ticks` of the imagined route over the first `actual_ticks` of the real
 // one.
 pub fn draw_comparison(edit frame: Frame, game: Rescue, actual_ticks: Size, imagined_ticks: Size) {
@@ -26,7 +51,7 @@ pub fn draw_comparison(edit frame: Frame, game: Rescue, actual_ticks: Size, imag
   flags = game.mountain.flags
   for flag in flags.planted {
     glyph = if flags.is_standing(flag) { "⚑" } else { "x" }
-    mark(edit frame, viewport, flag.place, glyph, on_paper(palette.sure_flag))
+    mark(edit frame, viewport, flag.place, glyph, on_paper(palette.red))
   }
 
   draw_buildings(edit frame, viewport, game.mountain.chart)

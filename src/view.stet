@@ -2,10 +2,12 @@
 import extra/term_ui as ui
 import extra/tui { Style }
 import ./app { App }
+import ./briefing
 import ./controls { ticks_per_second }
 import ./dashboard
 import ./debrief { Debrief }
 import ./news
+import ./route_map
 import ./whiteout
 
 const tick = 1s / ticks_per_second
@@ -13,9 +15,18 @@ const tick = 1s / ticks_per_second
 // This runs again after every key or timer, so the state changes only inside a handler.
 pub fn show(edit state: App) {
   match state.screen {
+    :briefing => show_briefing(edit state)
     :driving => show_drive(edit state)
+    :reading_chart => show_chart(edit state)
     :debrief(report) => show_debrief(edit state, report)
   }
+}
+
+fn show_briefing(edit state: App) {
+  briefing.show(state.storm)
+  show_keys("Enter set out   q quit")
+  if ui.is_pressed(:enter) { state.screen = :driving }
+  if ui.is_pressed(:char('q')) { ui.quit() }
 }
 
 fn show_drive(edit state: App) {
@@ -30,13 +41,27 @@ fn show_drive(edit state: App) {
     ui.label(" {news.hint(state.game)}")
   }
 
-  show_keys("←→ steer   ↑↓ gear   Space plant a flag   q give up")
+  show_keys("←→ steer   ↑↓ gear   Space plant a flag   m chart and pause   q stop")
   if is_either_pressed(:left, 'a') { state.game.controls.steer(-1) }
   if is_either_pressed(:right, 'd') { state.game.controls.steer(1) }
   if is_either_pressed(:up, 'w') { state.game.controls.shift_up() }
   if is_either_pressed(:down, 's') { state.game.controls.shift_down() }
   if is_either_pressed(:char(' '), 'f') { state.plant_flag() }
+
+  // q is next to the driving keys, so it only pauses. A second one gives up.
+  if is_either_pressed(:char('m'), 'q') { state.screen = :reading_chart }
   if ui.every("drive", tick) { state.tick() }
+}
+
+fn show_chart(edit state: App) {
+  ui.row(height: :fill, () => {
+    ui.canvas((edit frame) => route_map.draw_belief(edit frame, state.game))
+    dashboard.show(state.game)
+  })
+
+  ui.label(" Paused. You think that you're at the ?, and you can't be outside its ring.")
+  show_keys("m drive on   q give up the rescue")
+  if is_either_pressed(:escape, 'm') { state.screen = :driving }
   if ui.is_pressed(:char('q')) { state.give_up() }
 }
 

@@ -9,9 +9,10 @@ const left = "\x1b[D"
 
 type Player { state: App, session: ui.Session }
 
+// A player who has just set out.
 fn Player.new() -> Player {
   var player = Player { state: App.new(1), session: ui.Session.new((80, 24)) }
-  _ = player.screen()
+  player.press("\r")
   player
 }
 
@@ -101,7 +102,7 @@ test "nightfall ends the drive" {
 test "the debrief draws the real route, and then an overlay that can be lifted" {
   var player = Player.new()
   drivers.hold(edit player.state.game, Controls { heading: :ne, gear: :high }, 300)
-  player.press("q")
+  player.press("qq")
   blank = player.screen()
   player.wait(30)
   traveled = player.screen()
@@ -115,6 +116,43 @@ test "r starts the same storm afresh" {
   var player = Player.new()
   player.press("fww")
   player.wait(5)
-  player.press("qr")
+  player.press("qqr\r")
   expect player.screen() == Player.new().screen()
+}
+
+test "the briefing fits 80 by 24, and the clock waits for it" {
+  var player = Player { state: App.new(1), session: ui.Session.new((80, 24)) }
+  player.wait(5)
+  expect player.screen().contains("get on or off") and not player.screen().contains("…")
+  expect player.state.game.route.is_empty()
+}
+
+test "reading the chart pauses the drive" {
+  var player = Player.new()
+  player.press(each("wm", "wq"))
+  player.wait(5)
+  expect player.screen().contains("Paused") and player.state.game.route.is_empty()
+  player.press("m")
+  player.wait(5)
+  expect player.state.game.route.size == 5
+}
+
+test "a key that comes with the last tick doesn't restart the drive" {
+  var player = Player.new()
+  drivers.hold(edit player.state.game, Controls {}, 3599)
+  player.session.advance(100ms)
+  player.press(each("mm", "f", "w"))
+  player.wait(3)
+  expect player.screen().contains("Night has fallen.")
+}
+
+test "any keys can be pressed on a screen of any size" (columns: u8, rows: u8, choices: [u8; 24]) {
+  var player = Player.new()
+  player.session.resize((Int(columns), Int(rows / 4)))
+  for choice in choices {
+    events = player.session.active_events()
+    player.session.send_event(events[choice % events.size])
+    player.wait(1)
+    expect (player.state.screen is :debrief(_)) == (player.state.game.ending() is not none)
+  }
 }

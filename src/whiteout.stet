@@ -135,8 +135,7 @@ fn Scene.draw_tracks(self, edit frame: Frame) {
 }
 
 fn Scene.draw_ring(self, edit frame: Frame) {
-  var ring = Sketch.new(@viewport)
-  ring.add_ring(@game.navigator.ring)
+  ring = Sketch.of_ring(@viewport, @game.navigator.ring)
   @put_sketch(edit frame, ring, palette.imagined)
 }
 
@@ -150,7 +149,7 @@ fn Scene.seen_at(self, landmark: Landmark) -> Cell? {
 fn Scene.draw_flags(self, edit frame: Frame) {
   flags = @game.mountain.flags
   for index, mark in @game.navigator.flag_marks {
-    style = Style { color: if mark.radius == 0 { palette.sure_flag } else { palette.blind_flag } }
+    style = Style { color: palette.flag(mark.radius) }
     if @seen_at(:flag(index)) is some(cell) {
       @put(edit frame, cell, "⚑", style)
     } else if flags.is_standing(flags.planted[index]) {
@@ -170,7 +169,7 @@ fn Scene.draw_building(self, edit frame: Frame, place: Vector, name: Str) {
 }
 
 fn Scene.draw_tractor(self, edit frame: Frame) {
-  style = Style { color: palette.white, background: palette.sure_flag, bold: true }
+  style = Style { color: palette.white, background: palette.red, bold: true }
   @put(edit frame, @viewport.cell(@estimate()), arrow(@game.controls.heading), style)
 }
 

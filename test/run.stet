@@ -28,10 +28,10 @@ fn main() {
   :started(child) = exec.start(program, options) else panic("it didn't start")
   terminal = Exec.stream(child, :input) else panic("it has no terminal")
   var screen = tui.Pane.new(80, 24, 0)
-  wait_for(terminal, edit screen, "steer")
-  terminal.add("ww".bytes)
+  wait_for(terminal, edit screen, "set out")
+  terminal.add("\rww".bytes)
   wait_for(terminal, edit screen, "Hut?")
-  terminal.add("q".bytes)
+  terminal.add("qq".bytes)
   wait_for(terminal, edit screen, "route you imagined")
   terminal.add("q".bytes)
 
