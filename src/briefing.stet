@@ -13,7 +13,7 @@ pub fn show(storm: u32) {
     ui.text(
       "{hikers.total} hikers are stranded in four shelters. Your snow tractor has {hikers.seats} "
         + "seats, and night falls in {wording.clock(rescue.daylight_ticks)}. "
-        + "Bring them all home to the hut."
+        + "Bring them all home to the hut, which has already vanished behind you."
     )
     topic(
       "The ring",

@@ -5,6 +5,9 @@ import ./geometry { Vector, meter }
 
 pub const hut = Vector {}
 
+// The rescue starts here, where the hut has just gone out of sight.
+pub const trailhead = Vector { north: 45 * meter }
+
 pub table Shelter | letter: Str | title: Str {
   a               | "A"         | "Alder Bothy"
   b               | "B"         | "Bear Hollow"

@@ -1,5 +1,5 @@
 // What's really so: where the tractor is, what the wind does to it, and what can be seen from it.
-import ./chart { Chart, Shelter, hut }
+import ./chart { Chart, trailhead }
 import ./controls { Controls }
 import ./flags { Flags }
 import ./geometry { Ring, Vector, are_within, is_within, meter }
@@ -17,7 +17,7 @@ pub type Mountain {
 }
 
 pub fn Mountain.new(plan: Chart, take wind: Wind) -> Mountain {
-  Mountain { chart: plan, wind, flags: Flags.new(), tractor: hut }
+  Mountain { chart: plan, wind, flags: Flags.new(), tractor: trailhead }
 }
 
 pub fn Mountain.tick(edit self, driving: Controls) {

@@ -1,4 +1,5 @@
 import random
+import ./chart { hut }
 
 fn mountain_with_tractor_at(east: Int, north: Int) -> Mountain {
   var rng = random.new(1)

@@ -10,7 +10,7 @@ const magenta = Color.numbered(127)
 // All that the driver believes is orange, and the tractor's real tracks are blue.
 pub const imagined = Color.numbered(202)
 pub const actual = Color.numbered(19)
-pub const both_routes = Color.numbered(91)
+pub const both_routes = Color.numbered(244)
 
 // Lamplight on timber.
 pub const building = Style { color: :numbered(228), background: :numbered(94), bold: true }

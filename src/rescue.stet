@@ -1,7 +1,7 @@
-// One rescue, from the hut to its ending. It's the only go-between for the mountain, which holds
+// One rescue, from start to end. It's the only go-between for the mountain, which holds
 // the truth, and the navigator, which holds the driver's belief.
 import random
-import ./chart { Chart, Shelter, hut }
+import ./chart { Chart, Shelter, hut, trailhead }
 import ./controls { Controls, ticks_per_second }
 import ./geometry { Ring, Vector, are_within, meter }
 import ./hikers { Hikers }
@@ -12,7 +12,7 @@ import ./wind { Wind }
 pub const daylight_ticks = 6 * 60 * ticks_per_second
 
 // How far hikers will walk between a building and the tractor.
-const reach = 15 * meter
+const reach = 20 * meter
 
 // This stops a key that's held down from planting the whole supply in one spot.
 const flag_spacing = 12 * meter
@@ -47,7 +47,7 @@ pub fn Rescue.new(seed: Int) -> Rescue {
   Rescue {
     hikers: Hikers.scatter(edit rng),
     mountain: Mountain.new(plan, Wind.new(rng)),
-    navigator: Navigator.new(hut),
+    navigator: Navigator.new(trailhead),
   }
 }
 

@@ -27,8 +27,9 @@ test "night falls after six minutes" {
   expect game.ending() == :nightfall
 }
 
-test "a line of flags carries a sure position out from the hut, until it's buried" (seed: u8) {
+test "a line of flags carries a sure position out from the start, until it's buried" (seed: u8) {
   var game = Rescue.new(seed)
+  game.plant_flag()
   for _ in 0..4 {
     hold(edit game, Controls { heading: :e, gear: :low }, 35)
     game.plant_flag()

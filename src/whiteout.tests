@@ -11,11 +11,14 @@ fn has_color(frame: Frame, color: Color) -> Bool {
   frame.runs().any(row => row.any(run => run.style.color == color))
 }
 
-test "the hut vanishes behind the snow, and a ring takes the place of certainty" {
+test "the hut looms out of the snow and vanishes again, and the ring comes back" {
   var game = Rescue.new(1)
+  expect picture(game).text().contains("Hut?") and not picture(game).text().contains("◢")
+
+  hold(edit game, Controls { heading: :s, gear: :low }, 30)
   expect picture(game).text().contains("◢███◣") and not has_color(picture(game), palette.imagined)
 
-  hold(edit game, Controls { gear: :high }, 60)
+  hold(edit game, Controls { heading: :n, gear: :high }, 60)
   expect picture(game).text().contains("Hut?") and not picture(game).text().contains("◢")
   expect has_color(picture(game), palette.imagined)
 }
