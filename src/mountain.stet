@@ -3,7 +3,7 @@ import ./chart { Chart, trailhead }
 import ./controls { Controls }
 import ./flags { Flags }
 import ./geometry { Ring, Vector, are_within, is_within, meter }
-import ./navigator { Landmark, Sighting }
+import ./navigator { Sighting }
 import ./wind { Wind }
 
 // The radius of the circle of visibility.

@@ -2,7 +2,7 @@
 // is never given the wind or a true position.
 import ./controls { Controls }
 import ./flags { Flag }
-import ./geometry { Ring, Vector, are_within, is_within }
+import ./geometry { Ring, Vector, are_within }
 
 // A building is known by its place on the chart, and a flag by the order of its planting.
 pub type Landmark = building(Vector) | flag(Size)

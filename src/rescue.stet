@@ -5,7 +5,7 @@ import ./chart { Chart, Shelter, hut, trailhead }
 import ./controls { Controls, ticks_per_second }
 import ./geometry { Ring, Vector, are_within, meter }
 import ./hikers { Hikers }
-import ./mountain { Mountain }
+import ./mountain { Mountain, sight }
 import ./navigator { Navigator }
 import ./wind { Wind }
 
@@ -70,8 +70,10 @@ pub fn Rescue.tick(edit self) {
   claim @navigator
     == (old @navigator).after_driving(old @controls).after_seeing(@mountain.sightings())
 
+  claim @has_used_landmarks(old @navigator.flag_marks)
+
   @drive()
-  @navigator = @navigator.after_seeing(@mountain.sightings())
+  @look_around()
   @route.push(Waypoint { actual: @mountain.tractor, imagined: @navigator.ring })
   @exchange_hikers()
 }
@@ -93,6 +95,27 @@ fn Rescue.drive(edit self) {
     @mountain.tractor.north - start.north - @controls.stride().north,
     @controls.gear.slip,
   )
+}
+
+fn Rescue.look_around(edit self) {
+  claim @navigator == (old @navigator).after_seeing(@mountain.sightings())
+  claim @has_used_landmarks(old @navigator.flag_marks)
+
+  @navigator = @navigator.after_seeing(@mountain.sightings())
+}
+
+// A building in sight has left no doubt, and a standing flag no more than its mark had.
+pub spec fn Rescue.has_used_landmarks(self, marks: [Ring]) -> Bool {
+  radius = @navigator.ring.radius
+  used_buildings = every place in @mountain.chart.buildings() {
+    if are_within(place, @mountain.tractor, sight) { radius == 0 }
+  }
+
+  used_buildings and every index, flag in @mountain.flags.planted {
+    if @mountain.flags.is_standing(flag) and are_within(flag.place, @mountain.tractor, sight) {
+      index < marks.size and radius <= marks[index].radius
+    }
+  }
 }
 
 fn Rescue.exchange_hikers(edit self) {

@@ -1,4 +1,6 @@
+import extra/tui { Frame }
 import ./drivers { Driver, hold }
+import ./route_map
 
 fn wins(driver: Driver) -> Int {
   var count = 0
@@ -54,6 +56,51 @@ test "a flag is refused beside another, and when there are none left" {
 
   game.plant_flag()
   expect game.plant_flag() fails :none_left
+}
+
+test "hikers board within 20 meters of a shelter, and get off within 20 of the hut" {
+  var game = Rescue.new(each(0..5)), driver = drivers.skilled
+  while game.ending() is none {
+    before = game.hikers
+    game.controls = driver.choose(game)
+    game.tick()
+    expect (game.hikers.home > before.home)
+      == (before.aboard > 0 and game.mountain.is_near(hut, 2000))
+    for shelter in Shelter.all {
+      can_board = before.waiting_at(shelter) > 0 and before.aboard < 5
+      is_there = game.mountain.is_near(game.mountain.chart.place(shelter), 2000)
+      expect (game.hikers.waiting_at(shelter) < before.waiting_at(shelter))
+        == (can_board and is_there)
+    }
+  }
+}
+
+// Drives for a minute with every building out of sight, and then plants a flag and looks at it.
+fn blind_drive(wind_seed: Int) -> Rescue {
+  far_away = Chart { shelters: [Vector { north: -500 * meter }; 4] }
+  var game = Rescue {
+    ..Rescue.new(1),
+    mountain: Mountain.new(far_away, Wind.new(random.new(wind_seed))),
+  }
+
+  hold(edit game, Controls { heading: :n, gear: :high }, 300)
+  hold(edit game, Controls { heading: :ene, gear: :low }, 300)
+  game.plant_flag()
+  hold(edit game, Controls {}, 10)
+  game
+}
+
+fn chart_text(game: Rescue) -> Text {
+  var frame = Frame.new((53, 22))
+  route_map.draw_belief(edit frame, game)
+  frame.text()
+}
+
+test "another wind changes where I am, but not my estimate or my chart" {
+  one = blind_drive(0)
+  other = blind_drive(each(1..10))
+  expect one.mountain.tractor != other.mountain.tractor
+  expect one.navigator == other.navigator and chart_text(one) == chart_text(other)
 }
 
 data Leg { driving: Controls, ticks: u8, plants_flag: Bool }
