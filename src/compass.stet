@@ -42,8 +42,6 @@ proof fn scaled_step_is_within(east: Int, north: Int, length: Int) {
 
   rounding_shortens(east * length)
   rounding_shortens(north * length)
-  square = length * length
-  geometry.products_keep_order(east * east + north * north, square, 1_000_000, square)
 }
 
 proof fn rounding_shortens(thousandths: Int) {

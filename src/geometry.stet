@@ -45,12 +45,14 @@ pub proof fn triangle_inequality(x1: Int, y1: Int, limit1: Int, x2: Int, y2: Int
   dot = x1 * x2 + y1 * y2
   cross = x1 * y2 - y1 * x2
   (square1, square2) = (x1 * x1 + y1 * y1, x2 * x2 + y2 * y2)
+
+  // Lagrange's identity, from which the dot product is at most the product of the limits.
   prove dot * dot + cross * cross == square1 * square2
   products_keep_order(square1, square2, limit1 * limit1, limit2 * limit2)
   side_is_within(dot, cross, limit1 * limit2)
 }
 
-pub proof fn products_keep_order(a: Int, b: Int, larger_a: Int, larger_b: Int) {
+proof fn products_keep_order(a: Int, b: Int, larger_a: Int, larger_b: Int) {
   require 0 <= a <= larger_a and 0 <= b <= larger_b
 
   claim a * b <= larger_a * larger_b

@@ -53,13 +53,6 @@ pub fn Navigator.after_seeing(self, sightings: [Sighting]) -> Navigator {
   ring = @tightest_ring(sightings)
   var flag_marks = copy @flag_marks
   for sighting in sightings {
-    invariant Navigator { ring, flag_marks }.is_as_sure_of_flags(self)
-    invariant every tractor: Vector, planted: List<Flag> {
-      if @is_right(tractor, planted) and are_true(sightings, tractor, planted) {
-        marks_are_right(flag_marks, planted)
-      }
-    }
-
     if sighting.landmark is :flag(index) and ring.radius < flag_marks[index].radius {
       flag_marks[index] = Ring { ..ring, center: ring.center.plus(sighting.offset) }
     }

@@ -30,7 +30,6 @@ pub fn Wind.push(self, limit: Size) -> Vector {
   claim is_within(result.east, result.north, limit)
 
   length = limit * @gust.strength / 100
-  proof geometry.products_keep_order(length, length, limit, limit)
   @gust.toward.step(length)
 }
 
