@@ -31,11 +31,12 @@ pub fn draw(edit frame: Frame, game: Rescue, snow_blown: Vector) {
   scene.draw_course(edit frame)
   scene.draw_tracks(edit frame)
   scene.draw_ring(edit frame)
-  scene.draw_building(edit frame, hut, "Hut")
   for shelter in Shelter.all {
     scene.draw_building(edit frame, game.mountain.chart.place(shelter), shelter.letter)
   }
 
+  // Names can crowd each other at the edge, and the way home matters most.
+  scene.draw_building(edit frame, hut, "Hut")
   scene.draw_flags(edit frame)
   scene.draw_tractor(edit frame)
 }
