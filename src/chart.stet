@@ -33,6 +33,8 @@ pub fn Chart.scatter(edit rng: Rng) -> Chart {
 pub fn Chart.place(self, shelter: Shelter) -> Vector { @shelters[Int(shelter)] }
 
 pub fn Chart.buildings(self) -> [Vector; 5] {
+  claim every spot: Vector { result.has(spot) == (spot == hut or @shelters.has(spot)) }
+
   [hut, @place(:a), @place(:b), @place(:c), @place(:d)]
 }
 
