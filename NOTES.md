@@ -11,3 +11,15 @@
 5. A planted flag never moves, and a buried one never comes back.
 6. The flags carried, standing and buried add up to the starting supply.
 7. No hiker goes missing: each is waiting, aboard or home, and I've won only when all are home.
+
+## Other rules
+- The rescue starts parked 45 m north of the hut, on a sure position.
+- Low gear covers 7 m a second, and the wind can add up to 20% of that. High gear covers 14 m, with up to 35%. The ring grows by those limits.
+- A parked tractor doesn't drift, and its ring doesn't grow. Daylight still runs out, and snow still falls.
+- Nothing blocks the tractor, and the mountain has no edge.
+- Tracks are gone within 15 seconds. They aren't a landmark.
+- A flag is buried 150 seconds after it's planted, and the driver is told, even from afar. It can't be picked up.
+- A flag can't be planted within 12 m of one that's standing.
+- Hikers get on or off as soon as the tractor is within 20 m of a building. Those who don't fit wait for another trip.
+- Only hikers who have reached the hut count as rescued.
+- Time stops during the briefing and while the chart is open.
