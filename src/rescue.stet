@@ -40,6 +40,20 @@ pub type Rescue {
   claim every method { @mountain.flags.follows(old @mountain.flags) }
   claim every method { @navigator.is_as_sure_of_flags(old @navigator) }
 
+  // Neither the tractor nor the ring can move without the route recording it.
+  claim match @route.last() {
+    some(point) => point.actual == @mountain.tractor and point.imagined == @navigator.ring
+    none => @mountain.tractor == trailhead and @navigator.ring == Ring { center: trailhead }
+  }
+
+  // What's been recorded never changes, and never shows the tractor outside its ring.
+  claim every method {
+    @route.size >= old @route.size and @route[..old @route.size] == old @route
+  }
+  claim every point in @route {
+    are_within(point.actual, point.imagined.center, point.imagined.radius)
+  }
+
 // The same seed gives the same shelters, hikers and gusts.
 pub fn Rescue.new(seed: Int) -> Rescue {
   var rng = random.new(seed)
@@ -71,37 +85,35 @@ pub fn Rescue.tick(edit self) {
     == (old @navigator).after_driving(old @controls).after_seeing(@mountain.sightings())
 
   claim @has_used_landmarks(old @navigator.flag_marks)
+  claim @route == old @route + [Waypoint { actual: @mountain.tractor, imagined: @navigator.ring }]
 
-  @drive()
-  @look_around()
+  drive(edit @mountain, edit @navigator, @controls)
+  @navigator = @navigator.after_seeing(@mountain.sightings())
   @route.push(Waypoint { actual: @mountain.tractor, imagined: @navigator.ring })
   @exchange_hikers()
 }
 
-fn Rescue.drive(edit self) {
-  claim @navigator == (old @navigator).after_driving(old @controls)
+// This isn't a method of Rescue, because it leaves the route a tick behind.
+fn drive(edit truth: Mountain, edit belief: Navigator, driving: Controls) {
+  proved require belief.is_right(truth.tractor, truth.flags.planted)
 
-  spec start = @mountain.tractor
-  spec ring = @navigator.ring
-  @mountain.tick(@controls)
-  @navigator = @navigator.after_driving(@controls)
+  claim belief.is_right(truth.tractor, truth.flags.planted)
+  claim belief == (old belief).after_driving(driving)
+
+  spec start = truth.tractor
+  spec ring = belief.ring
+  truth.tick(driving)
+  belief = belief.after_driving(driving)
 
   // The error so far fits the old ring, and this tick's push fits what the ring has grown by.
   proof geometry.triangle_inequality(
     start.east - ring.center.east,
     start.north - ring.center.north,
     ring.radius,
-    @mountain.tractor.east - start.east - @controls.stride().east,
-    @mountain.tractor.north - start.north - @controls.stride().north,
-    @controls.gear.slip,
+    truth.tractor.east - start.east - driving.stride().east,
+    truth.tractor.north - start.north - driving.stride().north,
+    driving.gear.slip,
   )
-}
-
-fn Rescue.look_around(edit self) {
-  claim @navigator == (old @navigator).after_seeing(@mountain.sightings())
-  claim @has_used_landmarks(old @navigator.flag_marks)
-
-  @navigator = @navigator.after_seeing(@mountain.sightings())
 }
 
 // A building in sight has left no doubt, and a standing flag no more than its mark had.
