@@ -3,6 +3,7 @@
 import random
 import ./chart { Chart, Shelter, hut, trailhead }
 import ./controls { Controls, ticks_per_second }
+import ./flags { Flag, ticks_to_bury }
 import ./geometry { Ring, Vector, are_within, meter }
 import ./hikers { Hikers }
 import ./mountain { Mountain, sight }
@@ -40,6 +41,15 @@ pub type Rescue {
   claim every method { @mountain.flags.follows(old @mountain.flags) }
   claim every method { @navigator.is_as_sure_of_flags(old @navigator) }
 
+  // A new flag is where the tractor really is, and the snow keeps time with the route.
+  claim every method {
+    every index, flag in @mountain.flags.planted {
+      index < old @mountain.flags.planted.size or flag.place == @mountain.tractor
+    }
+  }
+
+  claim @mountain.flags.snow_depth == @route.size
+
   // Neither the tractor nor the ring can move without the route recording it.
   claim match @route.last() {
     some(point) => point.actual == @mountain.tractor and point.imagined == @navigator.ring
@@ -53,6 +63,12 @@ pub type Rescue {
   claim every point in @route {
     are_within(point.actual, point.imagined.center, point.imagined.radius)
   }
+
+pub proof fn flags_are_buried_on_time(game: Rescue) {
+  claim every flag in game.mountain.flags.planted {
+    game.mountain.flags.is_standing(flag) == (game.route.size < flag.buried_at_depth)
+  }
+}
 
 // The same seed gives the same shelters, hikers and gusts.
 pub fn Rescue.new(seed: Int) -> Rescue {
@@ -144,6 +160,14 @@ pub fn Rescue.plant_flag(edit self) {
     @navigator.flag_marks == old @navigator.flag_marks + [@navigator.ring]
   }
 
+  // It goes in where the tractor really is, and will stand for its full time.
+  claim if succeeds {
+    @mountain.flags.planted
+      == old @mountain.flags.planted
+        + [Flag { place: old @mountain.tractor, buried_at_depth: @route.size + ticks_to_bury }]
+  }
+
+  claim succeeds == (old @mountain.flags.carried > 0 and not (old self).is_crowded_by_a_flag())
   claim if fails { identical(self, old self) }
 
   if @mountain.flags.carried == 0 { fail NotPlanted.none_left }
@@ -152,7 +176,17 @@ pub fn Rescue.plant_flag(edit self) {
   @navigator = @navigator.after_planting()
 }
 
+pub spec fn Rescue.is_crowded_by_a_flag(self) -> Bool {
+  any flag in @mountain.flags.planted {
+    east = flag.place.east - @mountain.tractor.east
+    north = flag.place.north - @mountain.tractor.north
+    @mountain.flags.is_standing(flag) and east * east + north * north < flag_spacing * flag_spacing
+  }
+}
+
 fn Rescue.is_beside_a_flag(self) -> Bool {
+  claim result == @is_crowded_by_a_flag()
+
   @mountain.sightings()
     .any(seen => seen.landmark is :flag(_) and seen.offset.length() < flag_spacing)
 }

@@ -126,3 +126,18 @@ test "however it's driven, the route stays in its rings and no flag is lost" (
   expect flags.planted.map(flag => flag.place) == planted_at
   expect flags.carried + flags.standing() + flags.buried() == 8
 }
+
+test "a flag is refused within 12 meters of a standing one, but not beside a buried one" {
+  var game = Rescue.new(each(0..5))
+  game.plant_flag()
+  for _ in 0..30 {
+    hold(edit game, Controls { heading: :e, gear: :low }, 1)
+    var trial = copy game
+    if game.mountain.tractor.minus(trailhead).length() < 1200 {
+      expect trial.plant_flag() fails :too_close
+      hold(edit trial, Controls {}, 1500)
+    }
+
+    expect trial.plant_flag() succeeds
+  }
+}
