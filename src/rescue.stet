@@ -50,6 +50,10 @@ pub type Rescue {
 
   claim @mountain.flags.snow_depth == @route.size
 
+  // Hikers get on only at their shelter, and off only at the hut. No building ever moves.
+  claim every method { moved_only_at_buildings(old @hikers, @hikers, @mountain) }
+  claim every method { @mountain.chart == old @mountain.chart }
+
   // Neither the tractor nor the ring can move without the route recording it.
   claim match @route.last() {
     some(point) => point.actual == @mountain.tractor and point.imagined == @navigator.ring
@@ -103,6 +107,10 @@ pub fn Rescue.tick(edit self) {
   claim @has_used_landmarks(old @navigator.flag_marks)
   claim @route == old @route + [Waypoint { actual: @mountain.tractor, imagined: @navigator.ring }]
 
+  // Everyone who can get off or on does so.
+  claim if can_reach(@mountain, hut) { @hikers.home == old @hikers.home + old @hikers.aboard }
+  claim @has_left_no_hiker_behind()
+
   drive(edit @mountain, edit @navigator, @controls)
   @navigator = @navigator.after_seeing(@mountain.sightings())
   @route.push(Waypoint { actual: @mountain.tractor, imagined: @navigator.ring })
@@ -146,7 +154,32 @@ pub spec fn Rescue.has_used_landmarks(self, marks: [Ring]) -> Bool {
   }
 }
 
+pub spec fn can_reach(truth: Mountain, building: Vector) -> Bool {
+  are_within(building, truth.tractor, reach)
+}
+
+pub spec fn moved_only_at_buildings(before: Hikers, after: Hikers, truth: Mountain) -> Bool {
+  arrived = after.home - before.home
+  got_off_at_hut = arrived == 0 or (arrived == before.aboard and can_reach(truth, hut))
+  got_off_at_hut and every shelter: Shelter {
+    boarded = before.waiting_at(shelter) - after.waiting_at(shelter)
+    boarded == 0 or (boarded > 0 and can_reach(truth, truth.chart.place(shelter)))
+  }
+}
+
+// Nobody is left in a shelter that's in reach while there's a free seat.
+pub spec fn Rescue.has_left_no_hiker_behind(self) -> Bool {
+  every shelter: Shelter {
+    if can_reach(@mountain, @mountain.chart.place(shelter)) {
+      @hikers.waiting_at(shelter) == 0 or @hikers.aboard == hikers.seats
+    }
+  }
+}
+
 fn Rescue.exchange_hikers(edit self) {
+  claim if can_reach(@mountain, hut) { @hikers.home == old @hikers.home + old @hikers.aboard }
+  claim @has_left_no_hiker_behind()
+
   if @mountain.is_near(hut, reach) { _ = @hikers.unload() }
   for shelter in Shelter.all {
     if @mountain.is_near(@mountain.chart.place(shelter), reach) { _ = @hikers.board(shelter) }
