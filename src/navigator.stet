@@ -29,6 +29,10 @@ pub fn Navigator.mark(self, landmark: Landmark) -> Ring {
 
 // Dead reckoning: the ring moves as the controls say, and grows by the most the wind could do.
 pub fn Navigator.after_driving(take self, controls: Controls) -> Navigator {
+  claim leads_to(old @ring.center, controls.stride(), result.ring.center)
+  claim result.ring.radius == old @ring.radius + controls.gear.slip
+  claim result.flag_marks == old @flag_marks
+
   @ring.center = @ring.center.plus(controls.stride())
   @ring.radius += controls.gear.slip
   self

@@ -60,10 +60,14 @@ pub type Rescue {
     none => @mountain.tractor == trailhead and @navigator.ring == Ring { center: trailhead }
   }
 
+  // Nobody drives in the dark.
+  claim @route.size <= daylight_ticks
+
   // What's been recorded never changes, and never shows the tractor outside its ring.
   claim every method {
     @route.size >= old @route.size and @route[..old @route.size] == old @route
   }
+
   claim every point in @route {
     are_within(point.actual, point.imagined.center, point.imagined.radius)
   }
@@ -87,6 +91,8 @@ pub fn Rescue.new(seed: Int) -> Rescue {
 
 pub fn Rescue.ending(self) -> Ending? {
   claim (result == :all_home) == @hikers.are_all_home()
+  claim (result == :nightfall) == (@route.size == daylight_ticks and not @hikers.are_all_home())
+  claim if result == :gave_up { @has_given_up }
 
   if @hikers.are_all_home() { return :all_home }
   if @ticks_until_dark() <= 0 { return :nightfall }
@@ -104,7 +110,12 @@ pub fn Rescue.tick(edit self) {
   claim @navigator
     == (old @navigator).after_driving(old @controls).after_seeing(@mountain.sightings())
 
+  // A huge ring would hold the tractor too, so this one grows by no more than the gear can slip.
+  claim @navigator.ring.radius <= old @navigator.ring.radius + @controls.gear.slip
   claim @has_used_landmarks(old @navigator.flag_marks)
+
+  // A tick plants nothing, and adds one true waypoint.
+  claim @mountain.flags.planted == old @mountain.flags.planted
   claim @route == old @route + [Waypoint { actual: @mountain.tractor, imagined: @navigator.ring }]
 
   // Everyone who can get off or on does so.
