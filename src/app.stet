@@ -2,6 +2,7 @@
 import ./controls { ticks_per_second }
 import ./debrief { Debrief }
 import ./geometry { Vector, meter }
+import ./navigator { leads_to }
 import ./news
 import ./rescue { Rescue }
 
@@ -25,6 +26,10 @@ pub fn random_storm() -> u32 { u32(Random.below(100_000)) }
 pub fn App.new(storm: u32) -> App { App { storm, game: Rescue.new(storm) } }
 
 pub fn App.tick(edit self) {
+  // The snow is the player's sign of the wind, so it moves the way that the tractor is pushed.
+  claim @game.mountain.has_drifted(old @game.mountain.tractor, @game.controls)
+  claim leads_to(old @snow_blown, @game.mountain.wind.push(meter), @snow_blown)
+
   before = news.snapshot(@game)
   @game.tick()
   @snow_blown = @snow_blown.plus(@game.mountain.wind.push(meter))

@@ -27,10 +27,18 @@ pub fn Mountain.tick(edit self, driving: Controls) {
     @tractor.north - old @tractor.north - driving.stride().north,
     driving.gear.slip,
   )
+  claim @has_drifted(old @tractor, driving)
 
   @wind.tick()
   @flags.let_snow_fall()
   @tractor = @tractor.plus(driving.stride()).plus(@wind.push(driving.gear.slip))
+}
+
+// Whether the tractor got here from `start` by one stride, and one push of the gust that's blowing.
+pub spec fn Mountain.has_drifted(self, start: Vector, driving: Controls) -> Bool {
+  (stride, push) = (driving.stride(), @wind.push(driving.gear.slip))
+  @tractor.east == start.east + stride.east + push.east
+    and @tractor.north == start.north + stride.north + push.north
 }
 
 pub fn Mountain.plant_flag(edit self) {

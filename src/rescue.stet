@@ -106,6 +106,8 @@ pub fn Rescue.give_up(edit self) { @has_given_up = true }
 pub fn Rescue.tick(edit self) {
   require @ending() is none
 
+  claim @mountain.has_drifted(old @mountain.tractor, @controls)
+
   // The estimate follows from the last one, the controls and what's in sight, and nothing else.
   claim @navigator
     == (old @navigator).after_driving(old @controls).after_seeing(@mountain.sightings())
@@ -133,6 +135,7 @@ fn drive(edit truth: Mountain, edit belief: Navigator, driving: Controls) {
   proved require belief.is_right(truth.tractor, truth.flags.planted)
 
   claim belief.is_right(truth.tractor, truth.flags.planted)
+  claim truth.has_drifted(old truth.tractor, driving)
   claim belief == (old belief).after_driving(driving)
 
   spec start = truth.tractor

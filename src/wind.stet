@@ -33,6 +33,12 @@ pub fn Wind.push(self, limit: Size) -> Vector {
   @gust.toward.step(length)
 }
 
+// Whatever the wind moves, such as the snow and the tractor, it never moves in opposite ways.
+pub proof fn pushes_agree(wind: Wind, one_limit: u16, other_limit: u16) {
+  claim wind.push(one_limit).east * wind.push(other_limit).east >= 0
+  claim wind.push(one_limit).north * wind.push(other_limit).north >= 0
+}
+
 test "the gusts don't cancel out over a drive, but they do change direction" (seed: u32) {
   var wind = Wind.new(random.new(seed)), drift = Vector {}, directions = Set<Heading>()
   for tick in 0..120 * ticks_per_second {
