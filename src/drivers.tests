@@ -5,7 +5,7 @@ import ./compass { Heading, bearing }
 import ./controls { Controls, Gear }
 import ./geometry { Vector, meter }
 import ./hikers
-import ./rescue { Rescue }
+import ./rescue { NotPlanted, Rescue }
 
 pub data Driver { gear: Gear, allows_for_wind: Bool, guessed_drift: Vector = Vector {} }
 
@@ -48,4 +48,24 @@ pub fn Driver.play(take self, seed: Int) -> Rescue {
 pub fn hold(edit game: Rescue, driving: Controls, ticks: Int) {
   game.controls = driving
   for _ in 0..ticks { game.tick() }
+}
+
+// The game every five seconds through two rescues: a careful one, and one that gets badly lost.
+// Each driver plants a flag now and then, so there are sure, blind and buried ones.
+pub fn moments(seed: Int) -> List<Rescue> {
+  var found = List<Rescue>()
+  for gear in [Gear.low, :high] {
+    var game = Rescue.new(seed), driver = Driver { gear, allows_for_wind: gear is :low }
+    while game.ending() is none {
+      if game.route.size % 300 == 0 {
+        _ = game.plant_flag() catch NotPlanted(_) {}
+      }
+
+      game.controls = driver.choose(game)
+      if game.route.size % 50 == 0 { found.push(game) }
+      game.tick()
+    }
+  }
+
+  found
 }

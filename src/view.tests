@@ -1,36 +1,11 @@
-// A Session runs the view with no terminal.
 import ./controls { Controls }
 import ./drivers
+import ./players { Player }
 
 const up = "\x1b[A"
 const down = "\x1b[B"
 const right = "\x1b[C"
 const left = "\x1b[D"
-
-type Player { state: App, session: ui.Session }
-
-// A player who has just set out.
-fn Player.new() -> Player {
-  var player = Player { state: App.new(1), session: ui.Session.new((80, 24)) }
-  player.press("\r")
-  player
-}
-
-fn Player.screen(edit self) -> Text {
-  @session.render((edit provider) => with ui.View = edit provider { show(edit @state) }).text()
-}
-
-fn Player.press(edit self, keys: Str) {
-  @session.send_keys(keys)
-  _ = @screen()
-}
-
-fn Player.wait(edit self, ticks: Int) {
-  for _ in 0..ticks {
-    @session.advance(100ms)
-    _ = @screen()
-  }
-}
 
 test "the arrows and the letters both drive" {
   var player = Player.new()

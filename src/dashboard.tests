@@ -1,0 +1,99 @@
+// These tests read the dashboard off the whole screen, both while driving and beside the chart.
+import ./drivers
+import ./players { Player }
+
+const points = "N NNE NE ENE E ESE SE SSE S SSW SW WSW W WNW NW NNW"
+
+// Each row of the dashboard, with one space between its words.
+fn rows_shown(game: Rescue, keys: Str) -> List<Text> {
+  var player = Player.joining(game)
+  player.press(keys)
+  player.screen().lines().first_items(22).map(line => {
+    var row = ""
+    for char in line.char_list().last_items(max(line.char_count() - 53, 0)) { row.push_char(char) }
+    row.words().list().join(" ")
+  })
+}
+
+// The words that follow `name` on its row.
+fn reading(rows: [Text], name: Str) -> List<Str> {
+  row = rows.first_where(line => line.starts_with("{name} ")) else panic("no row has {name}")
+  row[name.size..].words().list()
+}
+
+fn number(word: Str) -> Int { word.to_int() else panic("{word} isn't a number") }
+
+// Adds up the numbers that come just before `noun`.
+fn total_of(rows: [Text], noun: Str) -> Int {
+  rows.filter(row => row.ends_with(" {noun}")).sum(row => {
+    words = row.words().list()
+    number(words[words.size - 2])
+  })
+}
+
+test "the Position gauge gives the ring's radius, and the tractor is never further off" {
+  keys = each("", "m")
+  for game in drivers.moments(1) {
+    meters = match reading(rows_shown(game, keys), "Position")[..] {
+      ["sure"] => 0
+      ["within", digits, "m"] => number(digits)
+      else => panic("the gauge can't be read")
+    }
+
+    ring = game.navigator.ring
+    expect 100 * (meters - 1) < ring.radius <= 100 * meters
+    expect Ring { ..ring, radius: 100 * meters }.contains(game.mountain.tractor)
+  }
+}
+
+test "bearings and distances are measured from the estimate" {
+  keys = each("", "m")
+  for game in drivers.moments(1) {
+    rows = rows_shown(game, keys)
+    estimate = game.navigator.ring.center
+    for index, name in ["Hut", "A", "B", "C", "D"] {
+      place = game.mountain.chart.buildings()[index]
+      (east, north) = (F64(place.east - estimate.east), F64(place.north - estimate.north))
+      [point, meters, "m", ..] = reading(rows, name)[..] else panic("{name} can't be read")
+      expect F64(number(meters)) == ((east * east + north * north).sqrt() / 100.0).floor()
+
+      // The points are 22.5 degrees apart, and the compass's table is rounded to thousandths.
+      turns = points.words().list().find(point) else panic("{point} isn't on the compass")
+      error = (22.5 * F64(turns)).to_radians() - east.atan2(north)
+      expect error.cos() >= 11.5.to_radians().cos()
+    }
+  }
+}
+
+test "the three counts of flags are right, and add up to eight" {
+  keys = each("", "m")
+  var has_seen_all_differ = false
+  for game in drivers.moments(1) {
+    rows = rows_shown(game, keys)
+    carried = total_of(rows, "carried")
+    standing = total_of(rows, "standing")
+    buried = total_of(rows, "buried")
+    planted = game.mountain.flags.planted
+    expect carried + standing + buried == 8 and carried == 8 - planted.size
+    expect buried == planted.count(flag => flag.buried_at_depth <= game.route.size)
+    if 0 < carried < buried < standing { has_seen_all_differ = true }
+  }
+
+  expect has_seen_all_differ
+}
+
+test "each hiker is shown in the right place, and they add up to eight" {
+  keys = each("", "m")
+  for game in drivers.moments(1) {
+    rows = rows_shown(game, keys)
+    seats = reading(rows, "Aboard")
+    aboard = seats.count(seat => seat == "●")
+    expect aboard == game.hikers.aboard and seats.size == 5
+    expect reading(rows, "Hut")[3] == "{game.hikers.home}/8"
+    expect total_of(rows, "waiting") + aboard + game.hikers.home == 8
+    for index, name in ["A", "B", "C", "D"] {
+      waiting = game.hikers.waiting_at(Shelter.all[index])
+      expect reading(rows, name)[3] == if waiting == 0 { "empty" } else { "{waiting}" }
+    }
+  }
+}

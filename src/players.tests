@@ -1,0 +1,41 @@
+// A player for the tests, who presses keys and looks at whole screens. A Session runs the view with
+// no terminal.
+import extra/term_ui as ui
+import extra/tui { Frame }
+import ./app { App }
+import ./rescue { Rescue }
+import ./view
+
+pub data Player { state: App, session: ui.Session }
+
+// A player who has just set out.
+pub fn Player.new(storm: u32 = 1) -> Player {
+  var player = Player { state: App.new(storm), session: ui.Session.new((80, 24)) }
+  player.press("\r")
+  player
+}
+
+// A player who takes over a rescue that's under way.
+pub fn Player.joining(game: Rescue) -> Player {
+  var player = Player.new()
+  player.state.game = game
+  player
+}
+
+pub fn Player.frame(edit self) -> Frame {
+  @session.render((edit provider) => with ui.View = edit provider { view.show(edit @state) })
+}
+
+pub fn Player.screen(edit self) -> Text { @frame().text() }
+
+pub fn Player.press(edit self, keys: Str) {
+  @session.send_keys(keys)
+  _ = @frame()
+}
+
+pub fn Player.wait(edit self, ticks: Int) {
+  for _ in 0..ticks {
+    @session.advance(100ms)
+    _ = @frame()
+  }
+}
