@@ -26,6 +26,13 @@ pub fn Player.frame(edit self) -> Frame {
   @session.render((edit provider) => with ui.View = edit provider { view.show(edit @state) })
 }
 
+// The part of the screen that's left of the dashboard, and above the lines of text.
+pub fn Player.picture(edit self) -> Frame {
+  var picture = Frame.new((53, if @state.screen is :debrief(_) { 23 } else { 22 }))
+  for row, runs in @frame().runs() { picture.put_row(0, row, runs) }
+  picture
+}
+
 pub fn Player.screen(edit self) -> Text { @frame().text() }
 
 pub fn Player.press(edit self, keys: Str) {

@@ -24,6 +24,17 @@ test "a far place is pinned to the edge, on its bearing" {
   expect small().cell_toward(Vector { east: 20 }, 1) == Cell { column: 6, row: 2 }
 }
 
+test "a pinned place is on the screen, and within a cell of its bearing" (east: i16, north: i16) {
+  (far, pinned) =
+    (small().cell(Vector { east, north }), small().cell_toward(Vector { east, north }, 1))
+  expect 1 <= pinned.column <= 9 and 0 <= pinned.row <= 4
+  (across, down) = (far.column - 5, far.row - 2)
+  (pinned_across, pinned_down) = (pinned.column - 5, pinned.row - 2)
+  expect pinned == far or pinned_across.abs() == 4 or pinned_down.abs() == 2
+  expect across * pinned_across + down * pinned_down >= 0
+  expect (across * pinned_down - down * pinned_across).abs() <= across.abs() + down.abs()
+}
+
 test "dots in one cell share a character, and those off the screen are left out" {
   var sketch = Sketch.new(small())
   sketch.add(Vector { east: -5, north: 15 })

@@ -1,5 +1,7 @@
 import ./controls { Controls }
 import ./drivers { hold }
+import ./pictures { check_ring, dots, glyphs, is_beside }
+import ./players { Player }
 
 fn picture(game: Rescue) -> Frame {
   var frame = Frame.new((54, 22))
@@ -41,4 +43,108 @@ test "a flag is solid in sight, hollow when remembered, and gone when buried" {
   expect picture(game).text().contains("⚐") and not picture(game).text().contains("⚑")
   hold(edit game, Controls {}, 1500)
   expect not picture(game).text().contains("⚐")
+}
+
+// What a player sees of this game, and the scale that it should have.
+fn windshield(game: Rescue) -> (Frame, Viewport) {
+  var player = Player.joining(game)
+  (player.picture(), Viewport.new(53, 22, game.navigator.ring.center, extent))
+}
+
+test "the ring is drawn at its full radius, all around the estimate" {
+  var whole_rings = 0
+  for game in drivers.moments(1) {
+    (frame, viewport) = windshield(game)
+    is_whole = check_ring(frame, viewport, game.navigator.ring)
+
+    // The tractor can cover a smaller one, and a larger one runs off the screen.
+    if 10 * meter <= game.navigator.ring.radius <= 125 * meter {
+      expect is_whole
+      whole_rings += 1
+    }
+  }
+
+  expect whole_rings > 20
+}
+
+test "the clear circle reaches 40 meters, and the ground shows nowhere else" {
+  for game in drivers.moments(1) {
+    (frame, viewport) = windshield(game)
+    circle = Ring { center: game.navigator.ring.center, radius: 4000 }
+    for glyph in glyphs(frame) {
+      if glyph.style.background == palette.red or glyph.style == palette.building { continue }
+      is_inside = circle.contains(viewport.place(glyph.cell))
+      expect (glyph.style.background == clear_ground) == is_inside
+      expect is_inside or glyph.char != '~'
+    }
+  }
+}
+
+// Where something that's really at `place` belongs on a screen that's centered on the estimate.
+fn apparent(game: Rescue, place: Vector) -> Vector {
+  game.navigator.ring.center.plus(place.minus(game.mountain.tractor))
+}
+
+fn is_in_sight(game: Rescue, place: Vector) -> Bool {
+  Ring { center: game.mountain.tractor, radius: 4000 }.contains(place)
+}
+
+test "tracks are drawn only where the tractor has really been, and only in sight" {
+  var dots_seen = 0
+  for game in drivers.moments(1) {
+    (frame, viewport) = windshield(game)
+    trail = game.route.last_items(150).map(point => point.actual)
+    visible = trail.filter(place => is_in_sight(game, place)).map(place => apparent(game, place))
+    tracks = dots(frame, viewport, palette.actual)
+    expect tracks.all(dot => is_beside(dot, visible, viewport))
+    dots_seen += tracks.size
+  }
+
+  expect dots_seen > 500
+}
+
+// The buildings and flags as they should appear, on an otherwise empty frame. What's out of sight
+// is placed by belief alone.
+fn expected_landmarks(game: Rescue, viewport: Viewport) -> Frame {
+  var frame = Frame.new((viewport.columns, viewport.rows))
+  for (index, name) in [(1, "A"), (2, "B"), (3, "C"), (4, "D"), (0, "Hut")] {
+    place = game.mountain.chart.buildings()[index]
+    ink = Style { color: palette.ink }
+    if is_in_sight(game, place) {
+      cell = viewport.cell(apparent(game, place))
+      left = cell.column - (name.size + 1) / 2
+      frame.put(left, cell.row - 1, "◢{"█".repeat(name.size)}◣", ink)
+      frame.put(left, cell.row, " {name} ", palette.building)
+    } else {
+      cell = viewport.cell_toward(place, 2)
+      frame.put(cell.column - name.size / 2, cell.row, "{name}?", ink)
+    }
+  }
+
+  for index, flag in game.mountain.flags.planted {
+    if flag.buried_at_depth <= game.route.size { continue }
+    mark = game.navigator.flag_marks[index]
+    is_seen = is_in_sight(game, flag.place)
+    cell = viewport.cell(if is_seen { apparent(game, flag.place) } else { mark.center })
+    color = if mark.radius == 0 { palette.red } else { Color.numbered(127) }
+    frame.put(cell.column, cell.row, if is_seen { "⚑" } else { "⚐" }, Style { color })
+  }
+
+  // The tractor covers whatever is at the center.
+  frame.put(viewport.columns / 2, viewport.rows / 2, " ", Style {})
+  frame
+}
+
+// Leaves out the snow and the tractor, which are white, and the curves.
+fn landmarks(frame: Frame) -> List<(Cell, Char, Color)> {
+  glyphs(frame)
+    .filter(it => it.char != ' ' and it.style.color != palette.white and not it.is_braille())
+    .map(it => (it.cell, it.char, it.style.color))
+}
+
+test "a landmark is drawn where it's seen, or else where the driver believes it to be" {
+  for game in drivers.moments(each(1..4)) {
+    (frame, viewport) = windshield(game)
+    expect landmarks(frame) == landmarks(expected_landmarks(game, viewport))
+  }
 }

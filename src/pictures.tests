@@ -1,0 +1,63 @@
+// Reads a picture back from the screen, so that tests can measure what the player is shown.
+import extra/tui { Color, Frame, Style }
+import ./geometry { Ring, Vector }
+import ./palette
+import ./plot { Cell, Viewport }
+
+pub data Glyph { cell: Cell, char: Char, style: Style }
+
+pub fn glyphs(frame: Frame) -> List<Glyph> {
+  var found = List<Glyph>()
+  for row, runs in frame.runs() {
+    var column = 0
+    for run in runs {
+      for char in run.text.chars {
+        found.push(Glyph { cell: Cell { column, row }, char, style: run.style })
+        column += 1
+      }
+    }
+  }
+
+  found
+}
+
+pub fn Glyph.is_braille(self) -> Bool { 0x2800 <= Int(@char) <= 0x28ff }
+
+// How much ground one Braille dot covers.
+pub fn dot_size(viewport: Viewport) -> Int {
+  (left, right) = (Cell { column: 0, row: 0 }, Cell { column: 1, row: 0 })
+  viewport.place(right).minus(viewport.place(left)).east / 2
+}
+
+// For each bit of a Braille character, how many half dots it is east and north of the cell's
+// center.
+const dot_offsets = [(-1, 3), (-1, 1), (-1, -1), (1, 3), (1, 1), (1, -1), (-1, -3), (1, -3)]
+
+// The place on the ground of each Braille dot that has this color.
+pub fn dots(frame: Frame, viewport: Viewport, color: Color) -> List<Vector> {
+  size = dot_size(viewport)
+  var places = List<Vector>()
+  for glyph in glyphs(frame) {
+    if not glyph.is_braille() or glyph.style.color != color { continue }
+    for bit, (east, north) in dot_offsets {
+      if (Int(glyph.char) >> bit) % 2 == 0 { continue }
+      offset = Vector { east: east * size / 2, north: north * size / 2 }
+      places.push(viewport.place(glyph.cell).plus(offset))
+    }
+  }
+
+  places
+}
+
+// Whether `place` is within a dot of one of `others`.
+pub fn is_beside(place: Vector, others: [Vector], viewport: Viewport) -> Bool {
+  around = Ring { center: place, radius: dot_size(viewport) }
+  others.any(other => around.contains(other))
+}
+
+// Expects every orange dot to be on the ring's edge. It returns true if they go all the way around.
+pub fn check_ring(frame: Frame, viewport: Viewport, ring: Ring) -> Bool {
+  spokes = dots(frame, viewport, palette.imagined).map(dot => dot.minus(ring.center))
+  expect spokes.all(spoke => (spoke.length() - ring.radius).abs() <= dot_size(viewport))
+  Set.of(spokes.map(spoke => (spoke.east > 0, spoke.north > 0))).size == 4
+}
