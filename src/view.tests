@@ -1,5 +1,8 @@
+import ./compass { Heading }
 import ./controls { Controls }
 import ./drivers
+import ./geometry { meter }
+import ./pictures { Glyph, glyphs }
 import ./players { Player }
 
 const up = "\x1b[A"
@@ -129,5 +132,45 @@ test "any keys can be pressed on a screen of any size" (columns: u8, rows: u8, c
     player.session.send_event(events[choice % events.size])
     player.wait(1)
     expect (player.state.screen is :debrief(_)) == (player.state.game.ending() is not none)
+  }
+}
+
+// Passes time without drawing, which is quicker than waiting.
+fn Player.skip(edit self, driving: Controls, ticks: Int) {
+  @state.game.controls = driving
+  for _ in 0..ticks { @state.tick() }
+}
+
+// Drives for `ticks` in high gear, with `delay` of a parked minute before it and the rest after.
+// The delay changes which gusts push the tractor, but by the end the weather is the same, and the
+// tracks are gone.
+fn after_late_start(heading: Heading, ticks: Int, delay: Int) -> Player {
+  var player = Player.new()
+  player.skip(Controls { heading }, delay)
+  player.skip(Controls { heading, gear: :high }, ticks)
+  player.skip(Controls { heading }, 750 - delay)
+  player
+}
+
+// Every cell and its style. The ripples are left out, since they're the real ground going by.
+fn Player.all_but_ripples(edit self) -> List<Glyph> {
+  glyphs(@frame())
+    .map(glyph => if glyph.char == '~' { Glyph { ..glyph, char: ' ' } } else { glyph })
+}
+
+test "until the ending, no screen depends on where a lost tractor really is" {
+  // These courses pass no building in this storm.
+  (heading, ticks) = each((Heading.n, 80), (Heading.nne, 150), (Heading.ne, 400))
+  var one = after_late_start(heading, ticks, 0), other = after_late_start(heading, ticks, 600)
+  gap = one.state.game.mountain.tractor.minus(other.state.game.mountain.tractor)
+  expect gap.length() > 10 * meter
+
+  // They plant a flag, drive out of its sight, read the chart and drive on.
+  for keys in ["", "f", "ww", "f", "", "", "m", "m", "d"] {
+    one.press(keys)
+    other.press(keys)
+    expect one.all_but_ripples() == other.all_but_ripples()
+    one.wait(15)
+    other.wait(15)
   }
 }
