@@ -148,3 +148,65 @@ test "a landmark is drawn where it's seen, or else where the driver believes it 
     expect landmarks(frame) == landmarks(expected_landmarks(game, viewport))
   }
 }
+
+// The cells of one layer of snow: the near streaks, or the far dots.
+fn flakes(frame: Frame, shapes: Str) -> Set<Cell> {
+  Set.of(glyphs(frame).filter(it => shapes.contains("{it.char}")).map(it => it.cell))
+}
+
+// The step that lays the most of the earlier flakes on later ones. A cell is twice as tall as it's
+// wide.
+fn movement(earlier: Set<Cell>, later: Set<Cell>) -> Vector {
+  var best = Vector {}, most = 0
+  for right in -16..=16 {
+    for up in -8..=8 {
+      matches = earlier.count(it => later.has(Cell { column: it.column + right, row: it.row - up }))
+      if matches > most {
+        (best, most) = (Vector { east: right, north: 2 * up }, matches)
+      }
+    }
+  }
+
+  best
+}
+
+fn degrees_between(one: Vector, other: Vector) -> F64 {
+  cross = one.east * other.north - one.north * other.east
+  dot = one.east * other.east + one.north * other.north
+  F64(cross).atan2(F64(dot)).to_degrees().abs()
+}
+
+test "the snow blows the way that the tractor is pushed" {
+  shapes = each(`|/-\`, "•")
+  var quarters = Set<(Bool, Bool)>()
+  for storm in 0..16 {
+    var player = Player.new(u32(storm))
+    earlier = flakes(player.picture(), shapes)
+    player.press("ww")
+    player.wait(15)
+
+    // With no wind, it would have gone 21 meters north.
+    drift = player.state.game.mountain.tractor.minus(Vector { north: (45 + 21) * meter })
+    blown = movement(earlier, flakes(player.picture(), shapes))
+
+    // The snow moves by whole cells, so its direction is rough.
+    expect blown != Vector {} and degrees_between(blown, drift) < 25.0
+    quarters.add((drift.east > 0, drift.north > 0))
+  }
+
+  expect quarters.size == 4
+}
+
+test "the streaks of snow lie along the gust" {
+  var gusts = Set<Heading>()
+  for game in [1, 2, 3].flat_map(storm => drivers.moments(storm)) {
+    (frame, _) = windshield(game)
+    gust = game.mountain.wind.gust.toward
+    lean = gust.east * gust.north
+    shape = if lean > 0 { "/" } else if lean < 0 { `\` } else if gust.east == 0 { "|" } else { "-" }
+    expect flakes(frame, shape).size > 20 and flakes(frame, shape) == flakes(frame, `|/-\`)
+    gusts.add(gust)
+  }
+
+  expect gusts.size == 16
+}
