@@ -1,0 +1,41 @@
+import ./controls { Controls }
+import ./drivers { hold }
+import ./geometry { meter }
+import ./players { Player }
+
+// A player who drove north for 30 seconds, waited for 15 and gave up.
+fn quitter() -> Player {
+  var player = Player.new(7)
+  player.press("f")
+  hold(edit player.state.game, Controls { gear: :high }, 300)
+  hold(edit player.state.game, Controls {}, 150)
+  player.press("qq")
+  player
+}
+
+test "the legend gives each route and mark the color that it has on the sheet" {
+  (sample, meaning, color) = each(
+    ("⠤⠒⠒", "route you traveled", palette.actual),
+    ("⠤⠒⠒", "route you imagined", palette.imagined),
+    ("⠤⠒⠒", "both together", palette.both_routes),
+    (" T ", "where you were", palette.actual),
+    (" ? ", "where you thought", palette.imagined),
+  )
+
+  var player = quitter()
+  row = player.frame().runs().first_where(runs => runs.any(run => run.text.contains(meaning)))
+    else panic("it isn't in the legend")
+  expect row.any(run => run.text == sample and run.style.color == color)
+}
+
+test "the results are those of the rescue that was played" {
+  var player = quitter()
+  game = player.state.game
+  for words in ["You called it off.", "Storm     7", "0 of 8", "Time      0:45", "1 planted"] {
+    expect player.screen().contains(words)
+  }
+
+  strayed = game.route.map(point => point.actual.minus(point.imagined.center).length()).max() else 0
+  expect strayed > 50 * meter and player.screen().contains("Strayed   up to {strayed / meter} m")
+  expect player.screen().contains("Traveled  {length_traveled(game.route) / meter} m")
+}
