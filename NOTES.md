@@ -22,4 +22,5 @@
 - A flag can't be planted within 12 m of one that's standing.
 - Hikers get on or off as soon as the tractor is within 20 m of a building. Those who don't fit wait for another trip.
 - Only hikers who have reached the hut count as rescued.
+- News shows for five seconds, or until there's more. If two things happen at once, the lesser is told afterward.
 - Time stops during the briefing and while the chart is open.

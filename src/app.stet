@@ -18,6 +18,8 @@ pub type App {
   pub readonly snow_blown: Vector = Vector {},
   headline: Text = "",
   headline_ticks_left: Size = 0,
+  // News that came with something more important, and waits until the headline is free.
+  held_news: Deque<Text> = Deque(),
 }
 
 // The number is short, so that it's easy to pass on.
@@ -34,7 +36,11 @@ pub fn App.tick(edit self) {
   @game.tick()
   @snow_blown = @snow_blown.plus(@game.mountain.wind.push(meter))
   if @headline_ticks_left > 0 { @headline_ticks_left -= 1 }
-  if news.of_tick(before, @game) is some(line) { @announce(line) }
+  for index, line in news.of_tick(before, @game) {
+    if index == 0 { @announce(line) } else { @held_news.push_back(line) }
+  }
+
+  if @headline_ticks_left == 0 and @held_news.pop_front() is some(line) { @announce(line) }
   @debrief_if_over()
 }
 

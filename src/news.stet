@@ -21,9 +21,10 @@ pub fn snapshot(game: Rescue) -> Snapshot {
   }
 }
 
-// The most important change in one tick, if there's any.
-pub fn of_tick(before: Snapshot, after: Rescue) -> Text? {
-  of_hikers(before, after) else of_correction(before, after) else of_burial(before, after)
+// The changes in one tick, with the most important first.
+pub fn of_tick(before: Snapshot, after: Rescue) -> List<Text> {
+  lines = [of_hikers(before, after), of_correction(before, after), of_burial(before, after)]
+  lines.filter_map(line => line)
 }
 
 fn of_hikers(before: Snapshot, after: Rescue) -> Text? {

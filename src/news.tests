@@ -7,7 +7,7 @@ test "a whole rescue is told as it happens" {
     game.controls = driver.choose(game)
     before = snapshot(game)
     game.tick()
-    if of_tick(before, game) is some(line) { told.push(line) }
+    told.append(of_tick(before, game))
   }
 
   expect told.any(line => line.starts_with("A landmark! It puts you"))
@@ -24,6 +24,6 @@ test "a burial is told once" {
   for is_told in [false, true, false] {
     before = snapshot(game)
     game.tick()
-    expect (of_tick(before, game) == "The drifts have buried a flag.") == is_told
+    expect of_tick(before, game).has("The drifts have buried a flag.") == is_told
   }
 }

@@ -55,6 +55,29 @@ test "news takes the place of the hint for five seconds" {
   expect player.screen().contains("Press ↑ to drive.")
 }
 
+test "a burial is still told when it comes on the same tick as other news" {
+  var player = Player.new(), driver = drivers.skilled
+  player.press("f")
+
+  // Stop just short of the first shelter, until the flag has one tick left.
+  edit game = player.state.game
+  shelters = game.mountain.chart.shelters
+  while not shelters.any(place => game.mountain.is_near(place, 2080)) {
+    drivers.hold(edit game, Controls { ..driver.choose(game), gear: :low }, 1)
+  }
+
+  last_stretch = driver.choose(game)
+  drivers.hold(edit game, Controls {}, 1499 - game.route.size)
+  game.controls = last_stretch
+  player.wait(1)
+  player.press("ss")
+  expect player.screen().contains("aboard at") and player.screen().contains("1 buried")
+  player.wait(50)
+  expect player.screen().contains("The drifts have buried a flag.")
+  player.wait(50)
+  expect player.screen().contains("Press ↑ to drive.")
+}
+
 test "a whole rescue can be won from the keyboard" {
   set_time_limit(120s)
   var player = Player.new(), driver = drivers.skilled
