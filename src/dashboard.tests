@@ -1,5 +1,6 @@
 // These tests read the dashboard off the whole screen, both while driving and beside the chart.
 import ./drivers
+import ./pictures { glyphs }
 import ./players { Player }
 
 const points = "N NNE NE ENE E ESE SE SSE S SSW SW WSW W WNW NW NNW"
@@ -96,4 +97,37 @@ test "each hiker is shown in the right place, and they add up to eight" {
       expect reading(rows, name)[3] == if waiting == 0 { "empty" } else { "{waiting}" }
     }
   }
+}
+
+test "the compass has its letters in place, and its needle points along the heading" {
+  var player = Player.new()
+  turns = each(0..16)
+  player.press("d".repeat(turns))
+  dial = glyphs(player.frame()).filter(it => it.cell.column >= 53 and it.cell.row < 7)
+  pivot = dial.first_where(it => it.char == '●') else panic("there's no pivot")
+
+  // A cell is twice as tall as it's wide.
+  ways = dial.map(
+    it => (
+      it,
+      Vector {
+        east: it.cell.column - pivot.cell.column,
+        north: 2 * (pivot.cell.row - it.cell.row),
+      },
+    )
+  )
+  for (letter, point) in [('N', Heading.n), ('E', :e), ('S', :s), ('W', :w)] {
+    expect ways.any(((glyph, way)) => glyph.char == letter and bearing(way) == point)
+  }
+
+  needle = ways.filter_map(((glyph, way)) => if glyph.style.color == palette.imagined {
+    way
+  } else {
+    none
+  })
+
+  tip = needle.max_by(way => way.length()) else panic("there's no needle")
+  heading = Heading.all[turns]
+  expect [heading.turned(-1), heading, heading.turned(1)].has(bearing(tip))
+  expect reading(rows_shown(player.state.game, ""), "Heading") == [points.words().list()[turns]]
 }

@@ -210,3 +210,18 @@ test "the streaks of snow lie along the gust" {
 
   expect gusts.size == 16
 }
+
+test "the tractor's arrow and its dotted course point along the heading" {
+  heading = each(Heading.all)
+  var game = Rescue.new(1)
+  game.controls.heading = heading
+  (frame, viewport) = windshield(game)
+  course = dots(frame, viewport, palette.faint).map(dot => dot.minus(game.navigator.ring.center))
+  expect course.size >= 4
+  expect course.all(dot => degrees_between(dot, heading.step(1000)) < 10.0)
+
+  tractor = glyphs(frame).filter(it => it.style.background == palette.red)
+  expect tractor.map(it => it.cell) == [Cell { column: 26, row: 11 }]
+  eighths = "↑↗→↘↓↙←↖".char_list().find(tractor[0].char) else panic("it isn't an arrow")
+  expect (2 * eighths - Int(heading)).abs() <= 1
+}
