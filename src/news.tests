@@ -1,5 +1,6 @@
 import ./controls { Controls }
 import ./drivers
+import ./players { Player }
 
 test "a whole rescue is told as it happens" {
   var game = Rescue.new(1), driver = drivers.skilled, told = List<Text>()
@@ -26,4 +27,60 @@ test "a burial is told once" {
     game.tick()
     expect of_tick(before, game).has("The drifts have buried a flag.") == is_told
   }
+}
+
+test "a landmark's news says how far the reckoning was out, and which way" {
+  var game = Rescue.new(each(1..4)), driver = drivers.skilled, corrections = 0
+  while game.ending() is none {
+    game.controls = driver.choose(game)
+    reckoning = game.navigator.after_driving(game.controls).ring.center
+    before = snapshot(game)
+    game.tick()
+
+    // This driver plants no flags, so each landmark gives the true position.
+    error = game.mountain.tractor.minus(reckoning)
+    told = of_tick(before, game).filter(line => line.starts_with("A landmark!"))
+    if game.navigator.ring.radius == 0 and error.length() >= 500 {
+      way = "{error.length() / 100} m {bearing(error).label()}"
+      expect told == ["A landmark! It puts you {way} of your reckoning."]
+      corrections += 1
+    } else {
+      expect told.is_empty()
+    }
+  }
+
+  expect corrections > 0
+}
+
+// Each tick in high gear adds 49 cm to the ring.
+fn player_after(ticks: Int) -> Player {
+  var player = Player.new()
+  drivers.hold(edit player.state.game, Controls { gear: :high }, ticks)
+  player
+}
+
+test "the hint and a new flag are never surer than the ring" {
+  (ticks, advice, report) = each(
+    (0, "You know just where you are.", "Flag planted on a sure position."),
+    (1, "The wind pushes you", "Flag planted blind. It can only place you within 1 m."),
+    (81, "The wind pushes you", "It can only place you within 40 m."),
+    (82, "Your ring is wider than you can see.", "It can only place you within 41 m."),
+  )
+
+  var player = player_after(ticks)
+  expect player.screen().contains(advice)
+  player.press("f")
+  expect player.screen().contains(report)
+}
+
+test "a ninth flag is refused, and the player is told" {
+  var player = Player.new()
+  for _ in 0..9 {
+    drivers.hold(edit player.state.game, Controls { gear: :high }, 20)
+    expect not player.screen().contains("You have no flags left.")
+    player.press("f")
+  }
+
+  expect player.screen().contains("You have no flags left.")
+    and player.screen().contains("8 standing")
 }

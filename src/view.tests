@@ -121,6 +121,16 @@ test "r starts the same storm afresh" {
   expect player.screen() == Player.new().screen()
 }
 
+test "n starts another storm afresh" {
+  // No random storm has a number this large.
+  var player = Player.new(100_000)
+  player.press("fww")
+  player.wait(5)
+  player.press("qqn\r")
+  expect player.state.storm != 100_000
+  expect player.screen() == Player.new(player.state.storm).screen()
+}
+
 test "the briefing fits 80 by 24, and the clock waits for it" {
   var player = Player { state: App.new(1), session: ui.Session.new((80, 24)) }
   player.wait(5)
