@@ -8,16 +8,20 @@
 2. My estimate comes only from my controls and the landmarks that I really saw.
 3. I see a landmark exactly when it's inside my circle of visibility, unless it's a buried flag.
 4. Seeing a building makes me sure of my position, and seeing a flag makes me at least as sure as when I planted it.
-5. A planted flag never moves, and a buried one never comes back.
+5. A flag is planted where I really am. It never moves, and a buried one never comes back.
 6. The flags carried, standing and buried add up to the starting supply.
 7. No hiker goes missing: each is waiting, aboard or home, and I've won only when all are home.
+8. Hikers get on only at their shelter, and off only at the hut.
+9. The ending shows where I really was at each tick, and where I thought I was. That record never changes.
+10. The screens agree with all of this. They never show me as surer than my ring, and until the ending they don't give my true position away.
+11. The snow blows the way that the wind pushes me.
 
 ## Other rules
 - The rescue starts parked 45 m north of the hut, on a sure position.
 - Low gear covers 7 m a second, and the wind can add up to 20% of that. High gear covers 14 m, with up to 35%. The ring grows by those limits.
 - A parked tractor doesn't drift, and its ring doesn't grow. Daylight still runs out, and snow still falls.
 - Nothing blocks the tractor, and the mountain has no edge.
-- Tracks are gone within 15 seconds. They aren't a landmark.
+- Tracks are gone within 15 seconds. They and the ripples on the ground show how the tractor really moves, but neither is a landmark.
 - A flag is buried 150 seconds after it's planted, and the driver is told, even from afar. It can't be picked up.
 - A flag can't be planted within 12 m of one that's standing.
 - Hikers get on or off as soon as the tractor is within 20 m of a building. Those who don't fit wait for another trip.

@@ -25,17 +25,29 @@ It's made for a terminal of at least 80 by 24, with Unicode and 256 colors.
 
 ## What's proved
 For every storm and every way of driving:
-- The tractor is inside the uncertainty ring.
+- The tractor is inside the uncertainty ring. In each tick, the ring grows by no more than the gear can slip.
 - Each tick's estimate is worked out from the last one, the flags' marks, the controls and the sightings, and nothing else. Planting a flag doesn't change the estimate.
 - The sightings are exactly the buildings and standing flags inside the circle of visibility, each at its true offset.
 - A building in sight shrinks the ring to a point. A flag in sight leaves it no larger than when that flag was planted.
-- A planted flag never moves, and a buried one stays buried. Those carried, standing and buried add up to the supply.
-- The hikers waiting, aboard and home add up, there are never more aboard than seats, and the rescue is won exactly when all are home.
+- A flag is planted where the tractor really is. It's refused only if none is left, or a standing one is too close.
+- A planted flag never moves. It's buried a fixed time after it's planted, and stays buried. Those carried, standing and buried add up to the supply.
+- Hikers get on only within reach of their shelter, and off only within reach of the hut. There, they do so at once, as far as the seats allow.
+- The hikers waiting, aboard and home add up, there are never more aboard than seats, and the rescue is won exactly when all are home. Night falls exactly when the daylight runs out before then.
+- The route that's kept for the ending records each tick's true position and ring, and what's recorded never changes.
+- In each tick, one gust moves both the tractor and the falling snow, and never in opposite ways.
+
+**Where the proofs stop.** They're about the game's state, and not about what's drawn from it. They take the distances, times and counts from the code's constants, whose values are only tested. They don't say that the program never panics: overflow and indexes are checked at run time, and so is the rule that a finished rescue takes no more ticks.
 
 ## What's only tested
-How fast the ring grows, where a flag is planted and when it's buried, boarding, nightfall, the keys and all that's drawn. A robot that allows for the wind wins each of 20 storms in either gear, and one that races along its estimate wins none.
+Most of the screens' tests read an 80 by 24 screen back, and compare it with the game:
+- The dashboard's readings are right, its counts add up, and its bearings and distances are from the estimate.
+- The ring is drawn at its full radius, both while driving and on the chart. The Position gauge and the news are never surer than the ring.
+- Buildings and flags are drawn where they're seen, or else where the driver believes them to be.
+- Two lost drivers who differ only in their true positions see the same screens until the ending. That leaves out the tracks and ripples inside the circle, which show how the tractor really moves.
+- The snow on the screen blows the way that the tractor is pushed.
+- The ending draws each route, the T and the ? in the right place, in the colors that its legend gives.
 
-Overflow and indexes are checked at run time. The proofs don't say that the program never panics.
+The keys, pausing, the news and the passing of real time are only tested too. A robot that allows for the wind wins each of 20 storms in either gear, and one that races along its estimate wins none.
 
 ## The code
-In src/, `mountain` holds what's true, `navigator` holds what the driver believes, and `rescue` runs the two together and states the main rules. `view` has the keys, and shows `briefing`, `whiteout`, `dashboard`, `route_map` and `debrief`.
+In src/, `mountain` holds what's true, `navigator` holds what the driver believes, and `rescue` runs the two together and states the main rules. `view` has the keys, and shows `briefing`, `whiteout`, `dashboard`, `route_map` and `debrief`. The tests share the robots in `drivers`, the keyboard in `players` and the screen reader in `pictures`.
