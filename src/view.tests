@@ -55,11 +55,12 @@ test "news takes the place of the hint for five seconds" {
   expect player.screen().contains("Press ↑ to drive.")
 }
 
-test "a burial is still told when it comes on the same tick as other news" {
+// A player who will pick up hikers on the next tick, and whose flag has `ticks_left` to stand.
+fn about_to_board(ticks_left: Int) -> Player {
   var player = Player.new(), driver = drivers.skilled
   player.press("f")
 
-  // Stop just short of the first shelter, until the flag has one tick left.
+  // Stop just short of the first shelter, and wait.
   edit game = player.state.game
   shelters = game.mountain.chart.shelters
   while not shelters.any(place => game.mountain.is_near(place, 2080)) {
@@ -67,8 +68,13 @@ test "a burial is still told when it comes on the same tick as other news" {
   }
 
   last_stretch = driver.choose(game)
-  drivers.hold(edit game, Controls {}, 1499 - game.route.size)
+  drivers.hold(edit game, Controls {}, 1500 - ticks_left - game.route.size)
   game.controls = last_stretch
+  player
+}
+
+test "a burial is still told when it comes on the same tick as other news" {
+  var player = about_to_board(1)
   player.wait(1)
   player.press("ss")
   expect player.screen().contains("aboard at") and player.screen().contains("1 buried")
@@ -76,6 +82,27 @@ test "a burial is still told when it comes on the same tick as other news" {
   expect player.screen().contains("The drifts have buried a flag.")
   player.wait(50)
   expect player.screen().contains("Press ↑ to drive.")
+}
+
+test "a burial just after a boarding doesn't wipe it off the screen" {
+  var player = about_to_board(2)
+  player.wait(1)
+  player.press("ss")
+  player.wait(15)
+  expect player.screen().contains("aboard at") and player.screen().contains("1 buried")
+  player.wait(15)
+  expect player.screen().contains("The drifts have buried a flag.")
+}
+
+test "a burial is still told when a flag is planted just after it" {
+  var player = Player.new()
+  player.press("f")
+  drivers.hold(edit player.state.game, Controls {}, 1499)
+  player.wait(1)
+  player.press("f")
+  expect player.screen().contains("Flag planted on a sure position.")
+  player.wait(30)
+  expect player.screen().contains("The drifts have buried a flag.")
 }
 
 test "a whole rescue can be won from the keyboard" {
