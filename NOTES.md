@@ -26,5 +26,6 @@
 - A flag can't be planted within 12 m of one that's standing.
 - Hikers get on or off as soon as the tractor is within 20 m of a building. Those who don't fit wait for another trip.
 - Only hikers who have reached the hut count as rescued.
-- News shows for five seconds, or until there's more. If two things happen at once, the lesser is told afterward.
+- News is told in order. Each line shows for five seconds, or for at least two if there's more to tell. If two things happen at once, the lesser is told afterward.
+- Space is answered at once, for five seconds or until it's pressed again. While there's news too, the answer takes the place of the list of keys.
 - Time stops during the briefing and while the chart is open.

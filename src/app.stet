@@ -1,12 +1,10 @@
 // The state of the interface, and what the player can do to it.
-import ./controls { ticks_per_second }
 import ./debrief { Debrief }
 import ./geometry { Vector, meter }
+import ./headlines { Headlines }
 import ./navigator { leads_to }
 import ./news
 import ./rescue { Rescue }
-
-const ticks_to_read = 5 * ticks_per_second
 
 pub type Screen = briefing | driving | reading_chart | debrief(Debrief)
 
@@ -16,10 +14,7 @@ pub type App {
   pub screen: Screen = :briefing,
   // How far the wind has carried the falling snow.
   pub readonly snow_blown: Vector = Vector {},
-  headline: Text = "",
-  headline_ticks_left: Size = 0,
-  // News that came with something more important, and waits until the headline is free.
-  held_news: Deque<Text> = Deque(),
+  pub readonly headlines: Headlines = Headlines.new(),
 }
 
 // The number is short, so that it's easy to pass on.
@@ -35,12 +30,7 @@ pub fn App.tick(edit self) {
   before = news.snapshot(@game)
   @game.tick()
   @snow_blown = @snow_blown.plus(@game.mountain.wind.push(meter))
-  if @headline_ticks_left > 0 { @headline_ticks_left -= 1 }
-  for index, line in news.of_tick(before, @game) {
-    if index == 0 { @announce(line) } else { @held_news.push_back(line) }
-  }
-
-  if @headline_ticks_left == 0 and @held_news.pop_front() is some(line) { @announce(line) }
+  @headlines.tick(news.of_tick(before, @game))
   @debrief_if_over()
 }
 
@@ -54,15 +44,6 @@ fn App.debrief_if_over(edit self) {
 }
 
 pub fn App.plant_flag(edit self) {
-  @game.plant_flag() catch reason { return @announce(news.of_refusal(reason)) }
-  @announce(news.of_planting(@game.navigator.ring.radius))
-}
-
-fn App.announce(edit self, line: Str) {
-  @headline = line
-  @headline_ticks_left = ticks_to_read
-}
-
-pub fn App.fresh_news(self) -> Str? {
-  if @headline_ticks_left > 0 { @headline[..] } else { none }
+  @game.plant_flag() catch reason { return @headlines.reply(news.of_refusal(reason)) }
+  @headlines.reply(news.of_planting(@game.navigator.ring.radius))
 }

@@ -35,13 +35,20 @@ fn show_drive(edit state: App) {
     dashboard.show(state.game)
   })
 
-  if state.fresh_news() is some(line) {
-    ui.label(" {line}", style: Style { color: :yellow, bold: true })
+  // The first headline takes the place of the hint, and a second that of the keys.
+  lines = state.headlines.lines()
+  if lines.get(0) is some(line) {
+    show_headline(line)
   } else {
     ui.label(" {news.hint(state.game)}")
   }
 
-  show_keys("←→ steer   ↑↓ gear   Space plant a flag   m chart and pause   q stop")
+  if lines.get(1) is some(line) {
+    show_headline(line)
+  } else {
+    show_keys("←→ steer   ↑↓ gear   Space plant a flag   m chart and pause   q stop")
+  }
+
   if is_either_pressed(:left, 'a') { state.game.controls.steer(-1) }
   if is_either_pressed(:right, 'd') { state.game.controls.steer(1) }
   if is_either_pressed(:up, 'w') { state.game.controls.shift_up() }
@@ -75,6 +82,10 @@ fn show_debrief(edit state: App, take report: Debrief) {
   if ui.is_pressed(:char('r')) { state = App.new(state.storm) }
   if ui.is_pressed(:char('n')) { state = App.new(app.random_storm()) }
   if ui.is_pressed(:char('q')) { ui.quit() }
+}
+
+fn show_headline(line: Str) {
+  ui.label(" {line}", style: Style { color: :yellow, bold: true })
 }
 
 fn show_keys(help: Str) { ui.label(" {help}", style: Style { dim: true }) }
