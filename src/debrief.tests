@@ -1,5 +1,5 @@
 import ./controls { Controls }
-import ./drivers { hold }
+import ./drivers { Driver, hold }
 import ./geometry { meter }
 import ./players { Player }
 
@@ -38,4 +38,18 @@ test "the results are those of the rescue that was played" {
   strayed = game.route.map(point => point.actual.minus(point.imagined.center).length()).max() else 0
   expect strayed > 50 * meter and player.screen().contains("Strayed   up to {strayed / meter} m")
   expect player.screen().contains("Traveled  {length_traveled(game.route) / meter} m")
+}
+
+test "the distance traveled is the whole of it" {
+  // This route is 1,719.1 meters long.
+  var player = Player.joining(Driver { gear: :low, allows_for_wind: true }.play(0))
+  player.state.give_up()
+  expect player.screen().contains("Traveled  1719 m")
+}
+
+test "the driver strayed at least as far as a landmark said" {
+  // On the way, the news says "A landmark! It puts you 80 m" from the reckoning.
+  var player = Player.joining(drivers.skilled.play(2))
+  player.state.give_up()
+  expect player.screen().contains("Strayed   up to 80 m")
 }
