@@ -53,3 +53,37 @@ test "the driver strayed at least as far as a landmark said" {
   player.state.give_up()
   expect player.screen().contains("Strayed   up to 80 m")
 }
+
+// The meters on the row of the results that has this name.
+fn Player.result(edit self, name: Str) -> F64 {
+  screen = @screen()
+  (_, some(rest)) = screen.cut_text(name) else panic("no row has {name}")
+  rest.words().filter_map(word => word.to_float()).first() else panic("{name} has no number")
+}
+
+fn meters_between(one: Vector, other: Vector) -> F64 {
+  (east, north) = (F64(one.east - other.east), F64(one.north - other.north))
+  (east * east + north * north).sqrt() / 100.0
+}
+
+test "on any drive, the results are true to the meter, and \"up to\" is never exceeded" (
+  storm: u32,
+  legs: [(Controls, u8); 12],
+) {
+  var player = Player.new(storm), odometer = 0.0, widest_gap = 0.0
+  edit game = player.state.game
+  for (driving, ticks) in legs {
+    for _ in 0..ticks {
+      if game.ending() is not none { break }
+      start = game.mountain.tractor
+      hold(edit game, driving, 1)
+      odometer += meters_between(start, game.mountain.tractor)
+      gap = meters_between(game.mountain.tractor, game.navigator.ring.center)
+      widest_gap = max(widest_gap, gap)
+    }
+  }
+
+  player.state.give_up()
+  expect (player.result("Traveled") - odometer).abs() < 1.0
+  expect player.result("Strayed") == widest_gap.ceil()
+}
