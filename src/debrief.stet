@@ -1,6 +1,7 @@
 // The last screen. It draws the route that was traveled, and then lays the imagined one over it.
 import extra/term_ui as ui
 import extra/tui { Color, Run, Style }
+import ./chart { trailhead }
 import ./controls { ticks_per_second }
 import ./dashboard { gauge }
 import ./geometry { Ring, Vector }
@@ -54,22 +55,27 @@ fn show_results(game: Rescue, storm: u32) {
   gauge("Storm", "{storm}")
   gauge("Rescued", "{game.hikers.home} of {hikers.total}")
   gauge("Time", wording.clock(game.route.size))
-  gauge("Traveled", wording.distance(length_traveled(game.route)))
-  gauge("Strayed", "up to {wording.distance(worst_error(game.route))}")
+  gauge("Traveled", wording.distance(length_traveled(trailhead, game.route)))
+  gauge("Strayed", "up to {wording.limit(worst_error(game.route))}")
   gauge("Flags", "{game.mountain.flags.planted.size} planted")
 }
 
-fn length_traveled(route: [Waypoint]) -> Int {
-  var length = 0
-  for tick in 1..route.size {
-    length += route[tick].actual.minus(route[tick - 1].actual).length()
+// There are thousands of steps, so only their sum is rounded.
+fn length_traveled(start: Vector, route: [Waypoint]) -> Int {
+  var length = 0.0, place = start
+  for point in route {
+    length += point.actual.minus(place).exact_length()
+    place = point.actual
   }
 
-  length
+  length.floor().to_int() else panic("a route has a finite length")
 }
 
+// Rounded up, since it's shown as a limit.
 fn worst_error(route: [Waypoint]) -> Int {
-  route.map(point => point.actual.minus(point.imagined.center).length()).max() else 0
+  worst =
+    route.map(point => point.actual.minus(point.imagined.center).exact_length()).max() else 0.0
+  worst.ceil().to_int() else panic("a gap has a finite length")
 }
 
 fn show_legend() {
@@ -92,11 +98,11 @@ fn legend(sample: Str, color: Color, meaning: Str) {
 
 test "the results measure the real route, and its widest gap from the imagined one" {
   imagined = Ring { center: Vector {}, radius: 90 }
-  route = [(0, 0), (30, 40), (30, 0)].map(((east, north)) => Waypoint {
+  route = [(30, 40), (30, 0)].map(((east, north)) => Waypoint {
     actual: Vector { east, north },
     imagined,
   })
 
-  expect length_traveled(route) == 90 and worst_error(route) == 50
-  expect length_traveled([]) == 0 and worst_error([]) == 0
+  expect length_traveled(Vector {}, route) == 90 and worst_error(route) == 50
+  expect length_traveled(Vector {}, []) == 0 and worst_error([]) == 0
 }

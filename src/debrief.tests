@@ -36,8 +36,9 @@ test "the results are those of the rescue that was played" {
   }
 
   strayed = game.route.map(point => point.actual.minus(point.imagined.center).length()).max() else 0
-  expect strayed > 50 * meter and player.screen().contains("Strayed   up to {strayed / meter} m")
-  expect player.screen().contains("Traveled  {length_traveled(game.route) / meter} m")
+  expect strayed > 50 * meter
+    and player.screen().contains("Strayed   up to {strayed.ceil_div(meter)} m")
+  expect player.screen().contains("Traveled  {length_traveled(trailhead, game.route) / meter} m")
 }
 
 test "the distance traveled is the whole of it" {

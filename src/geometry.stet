@@ -17,6 +17,8 @@ pub fn Vector.minus(self, other: Vector) -> Vector {
 // Rounded down.
 pub fn Vector.length(self) -> Int { (@east * @east + @north * @north).isqrt() }
 
+pub fn Vector.exact_length(self) -> F64 { F64(@east * @east + @north * @north).sqrt() }
+
 // Whether a step this far east and north is no longer than `limit`.
 pub spec fn is_within(east: Int, north: Int, limit: Int) -> Bool {
   limit >= 0 and east * east + north * north <= limit * limit

@@ -4,9 +4,11 @@ import ./geometry { meter }
 
 pub fn distance(length: Int) -> Text { "{length / meter} m" }
 
-// This rounds up, so that it never promises more than the ring does.
+// This rounds up, so that what it's a limit on is never further.
+pub fn limit(length: Int) -> Text { "{length.ceil_div(meter)} m" }
+
 pub fn certainty(radius: Size) -> Text {
-  if radius == 0 { "sure" } else { "within {radius.ceil_div(meter)} m" }
+  if radius == 0 { "sure" } else { "within {limit(radius)}" }
 }
 
 pub fn clock(ticks: Int) -> Text {
