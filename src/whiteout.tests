@@ -1,3 +1,4 @@
+import ./compass { bearing }
 import ./controls { Controls }
 import ./drivers { hold }
 import ./pictures { check_ring, dots, glyphs, is_beside }
@@ -224,4 +225,30 @@ test "the tractor's arrow and its dotted course point along the heading" {
   expect tractor.map(it => it.cell) == [Cell { column: 26, row: 11 }]
   eighths = "↑↗→↘↓↙←↖".char_list().find(tractor[0].char) else panic("it isn't an arrow")
   expect (2 * eighths - Int(heading)).abs() <= 1
+}
+
+// Races to where a shelter should be, and marks the spot with a flag.
+fn mark_the_spot(edit game: Rescue, place: Vector) {
+  while place.minus(game.navigator.ring.center).length() > 150 {
+    hold(
+      edit game,
+      Controls { heading: bearing(place.minus(game.navigator.ring.center)), gear: :high },
+      1,
+    )
+  }
+
+  game.plant_flag()
+}
+
+fn creep_toward(edit game: Rescue, place: Vector) {
+  hold(edit game, Controls { heading: bearing(place.minus(game.mountain.tractor)), gear: :low }, 1)
+}
+
+test "a shelter that's found isn't hidden by the flag that was planted in search of it" {
+  var game = Rescue.new(0)
+  shelter = game.mountain.chart.place(:b)
+  mark_the_spot(edit game, shelter)
+  while not is_in_sight(game, shelter) { creep_toward(edit game, shelter) }
+  (frame, _) = windshield(game)
+  expect frame.text().contains(" B ")
 }
