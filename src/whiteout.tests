@@ -3,6 +3,7 @@ import ./controls { Controls }
 import ./drivers { hold }
 import ./pictures { check_ring, dots, glyphs, is_beside }
 import ./players { Player }
+import ./rescue { NotPlanted }
 
 fn picture(game: Rescue) -> Frame {
   var frame = Frame.new((54, 22))
@@ -237,7 +238,7 @@ fn mark_the_spot(edit game: Rescue, place: Vector) {
     )
   }
 
-  game.plant_flag()
+  _ = game.plant_flag() catch NotPlanted(_) {}
 }
 
 fn creep_toward(edit game: Rescue, place: Vector) {
@@ -251,4 +252,25 @@ test "a shelter that's found isn't hidden by the flag that was planted in search
   while not is_in_sight(game, shelter) { creep_toward(edit game, shelter) }
   (frame, _) = windshield(game)
   expect frame.text().contains(" B ")
+}
+
+test "nothing that's in sight is hidden by what's only believed" (storm: u32, detour: Heading) {
+  var game = Rescue.new(storm)
+  game.plant_flag()
+  own_flag = game.mountain.tractor
+  goal = each(own_flag, hut, game.mountain.chart.place(:a))
+  hold(edit game, Controls { heading: detour, gear: :high }, 150)
+  mark_the_spot(edit game, goal)
+  while not game.mountain.is_near(goal, 10 * meter) {
+    creep_toward(edit game, goal)
+    if game.route.size % 10 != 0 or not is_in_sight(game, goal) { continue }
+
+    // The tractor, a flag or a roof may be in front of it, since those are really there.
+    (frame, viewport) = windshield(game)
+    cell = viewport.cell(apparent(game, goal))
+    shown = glyphs(frame).first_where(it => it.cell == cell) else panic("it's off the screen")
+    expect shown.style == palette.building
+      or shown.style.background == palette.red
+      or "⚑◢█◣".contains("{shown.char}")
+  }
 }
