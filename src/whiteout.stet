@@ -31,13 +31,10 @@ pub fn draw(edit frame: Frame, game: Rescue, snow_blown: Vector) {
   scene.draw_course(edit frame)
   scene.draw_tracks(edit frame)
   scene.draw_ring(edit frame)
-  for shelter in Shelter.all {
-    scene.draw_building(edit frame, game.mountain.chart.place(shelter), shelter.letter)
-  }
 
-  // Names can crowd each other at the edge, and the way home matters most.
-  scene.draw_building(edit frame, hut, "Hut")
-  scene.draw_flags(edit frame)
+  // In this order, a mark from the chart can't hide something that's really there.
+  scene.draw_believed(edit frame)
+  scene.draw_seen(edit frame)
   scene.draw_tractor(edit frame)
 }
 
@@ -147,25 +144,44 @@ fn Scene.seen_at(self, landmark: Landmark) -> Cell? {
   @viewport.cell(@estimate().plus(sighting.offset))
 }
 
-fn Scene.draw_flags(self, edit frame: Frame) {
+// Names can crowd each other at the edge. The way home matters most, so the hut is drawn last.
+fn Scene.named_buildings(self) -> List<(Vector, Text)> {
+  var named = List<(Vector, Text)>()
+  for shelter in Shelter.all {
+    named.push((@game.mountain.chart.place(shelter), shelter.letter))
+  }
+
+  named.push((hut, "Hut"))
+  named
+}
+
+// The buildings and standing flags that are out of sight.
+fn Scene.draw_believed(self, edit frame: Frame) {
+  for (place, name) in @named_buildings() {
+    if @seen_at(:building(place)) is none {
+      @put(edit frame, @viewport.cell_toward(place, 2), "{name}?", Style { color: palette.ink })
+    }
+  }
+
   flags = @game.mountain.flags
   for index, mark in @game.navigator.flag_marks {
-    style = Style { color: palette.flag(mark.radius) }
-    if @seen_at(:flag(index)) is some(cell) {
-      @put(edit frame, cell, "⚑", style)
-    } else if flags.is_standing(flags.planted[index]) {
-      @put(edit frame, @viewport.cell(mark.center), "⚐", style)
+    if @seen_at(:flag(index)) is none and flags.is_standing(flags.planted[index]) {
+      @put(edit frame, @viewport.cell(mark.center), "⚐", Style { color: palette.flag(mark.radius) })
     }
   }
 }
 
-fn Scene.draw_building(self, edit frame: Frame, place: Vector, name: Str) {
-  if @seen_at(:building(place)) is some(cell) {
+fn Scene.draw_seen(self, edit frame: Frame) {
+  for (place, name) in @named_buildings() {
+    cell = @seen_at(:building(place)) else continue
     roof = "◢{"█".repeat(name.size)}◣"
     @put(edit frame, Cell { ..cell, row: cell.row - 1 }, roof, Style { color: palette.ink })
     @put(edit frame, cell, " {name} ", palette.building)
-  } else {
-    @put(edit frame, @viewport.cell_toward(place, 2), "{name}?", Style { color: palette.ink })
+  }
+
+  for index, mark in @game.navigator.flag_marks {
+    cell = @seen_at(:flag(index)) else continue
+    @put(edit frame, cell, "⚑", Style { color: palette.flag(mark.radius) })
   }
 }
 

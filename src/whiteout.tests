@@ -106,13 +106,22 @@ test "tracks are drawn only where the tractor has really been, and only in sight
 }
 
 // The buildings and flags as they should appear, on an otherwise empty frame. What's out of sight
-// is placed by belief alone.
+// is placed by belief alone, and goes underneath.
 fn expected_landmarks(game: Rescue, viewport: Viewport) -> Frame {
   var frame = Frame.new((viewport.columns, viewport.rows))
+  for is_seen in [false, true] { add_landmarks(edit frame, game, viewport, is_seen) }
+
+  // The tractor covers whatever is at the center.
+  frame.put(viewport.columns / 2, viewport.rows / 2, " ", Style {})
+  frame
+}
+
+fn add_landmarks(edit frame: Frame, game: Rescue, viewport: Viewport, is_seen: Bool) {
   for (index, name) in [(1, "A"), (2, "B"), (3, "C"), (4, "D"), (0, "Hut")] {
     place = game.mountain.chart.buildings()[index]
+    if is_in_sight(game, place) != is_seen { continue }
     ink = Style { color: palette.ink }
-    if is_in_sight(game, place) {
+    if is_seen {
       cell = viewport.cell(apparent(game, place))
       left = cell.column - (name.size + 1) / 2
       frame.put(left, cell.row - 1, "◢{"█".repeat(name.size)}◣", ink)
@@ -125,16 +134,12 @@ fn expected_landmarks(game: Rescue, viewport: Viewport) -> Frame {
 
   for index, flag in game.mountain.flags.planted {
     if flag.buried_at_depth <= game.route.size { continue }
+    if is_in_sight(game, flag.place) != is_seen { continue }
     mark = game.navigator.flag_marks[index]
-    is_seen = is_in_sight(game, flag.place)
     cell = viewport.cell(if is_seen { apparent(game, flag.place) } else { mark.center })
     color = if mark.radius == 0 { palette.red } else { Color.numbered(127) }
     frame.put(cell.column, cell.row, if is_seen { "⚑" } else { "⚐" }, Style { color })
   }
-
-  // The tractor covers whatever is at the center.
-  frame.put(viewport.columns / 2, viewport.rows / 2, " ", Style {})
-  frame
 }
 
 // Leaves out the snow and the tractor, which are white, and the curves.
