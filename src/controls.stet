@@ -25,7 +25,14 @@ pub fn Controls.shift_down(edit self) {
 }
 
 // How far the tractor would go in one tick if there were no wind.
-pub fn Controls.stride(self) -> Vector { @heading.step(@gear.speed) }
+pub fn Controls.stride(self) -> Vector {
+  // It's along the heading and at the gear's speed, to the centimeter. The tractor and the estimate
+  // both move by this, so no other claim would notice if it were wrong.
+  claim (1000 * result.east - @heading.east * @gear.speed).abs() < 1000
+  claim (1000 * result.north - @heading.north * @gear.speed).abs() < 1000
+
+  @heading.step(@gear.speed)
+}
 
 expect Controls {}.stride() == Vector {}
 expect Controls { heading: :w, gear: :high }.stride() == Vector { east: -140 }

@@ -48,6 +48,12 @@ pub fn Navigator.after_seeing(self, sightings: [Sighting]) -> Navigator {
   claim if sightings.is_empty() { result == self }
   claim result.ring.radius <= @ring.radius and result.is_as_sure_of_flags(self)
   claim every sighting in sightings { result.ring.radius <= @mark(sighting.landmark).radius }
+
+  // A flag that's seen again becomes as sure as the driver is now.
+  claim every sighting in sightings {
+    if sighting.landmark is :flag(index) { result.flag_marks[index].radius <= result.ring.radius }
+  }
+
   claim every tractor: Vector, planted: List<Flag> {
     if @is_right(tractor, planted) and are_true(sightings, tractor, planted) {
       result.is_right(tractor, planted)
