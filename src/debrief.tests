@@ -41,6 +41,14 @@ test "the results are those of the rescue that was played" {
   expect player.screen().contains("Traveled  {length_traveled(trailhead, game.route) / meter} m")
 }
 
+test "hikers who are still aboard don't count as rescued" {
+  var game = Rescue.new(1), driver = drivers.skilled
+  while game.hikers.home == 0 or game.hikers.aboard == 0 { hold(edit game, driver.choose(game), 1) }
+  var player = Player.joining(game)
+  player.press("qq")
+  expect player.screen().contains("Rescued   5 of 8")
+}
+
 test "the distance traveled is the whole of it" {
   // This route is 1,719.1 meters long.
   var player = Player.joining(Driver { gear: :low, allows_for_wind: true }.play(0))

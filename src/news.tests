@@ -18,6 +18,24 @@ test "a whole rescue is told as it happens" {
   expect told.all(line => line.char_count() < 80)
 }
 
+test "a boarding's news names the shelter, and counts only those who got on there" {
+  var game = Rescue.new(each(1..4)), driver = drivers.skilled, boarded = 0
+  while game.ending() is none {
+    game.controls = driver.choose(game)
+    before = snapshot(game)
+    game.tick()
+    for shelter in Shelter.all {
+      count = before.hikers.waiting_at(shelter) - game.hikers.waiting_at(shelter)
+      if count == 0 { continue }
+      line = of_tick(before, game)[0]
+      expect line.starts_with("{count} hiker") and line.contains("aboard at {shelter.title}.")
+      boarded += count
+    }
+  }
+
+  expect boarded == 8
+}
+
 test "a burial is told once" {
   var game = Rescue.new(1)
   game.plant_flag()

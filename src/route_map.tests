@@ -92,6 +92,21 @@ test "the chart shows the estimate, its whole ring and the marks of the standing
   expect whole_rings > 20
 }
 
+test "the chart shows a sure flag in red, and a blind one in magenta" {
+  var game = Rescue.new(1)
+  for _ in 0..2 {
+    game.plant_flag()
+    drivers.hold(edit game, Controls { heading: :ne, gear: :high }, 100)
+  }
+
+  var player = Player.joining(game)
+  player.press("m")
+
+  // The blind one is further north, so it's read first.
+  colors = glyphs(player.picture()).filter(it => it.char == '⚐').map(it => it.style.color)
+  expect colors == [Color.numbered(127), palette.red]
+}
+
 // Expects each dot of `color` to be on the route, and each place on the route to have a dot of that
 // color or of both routes, unless a mark covers it.
 fn check_route(picture: Frame, viewport: Viewport, route: [Vector], color: Color) {
