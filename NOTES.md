@@ -1,7 +1,13 @@
 # Notes
 
-## Open question
+## Open questions
 **How sure is a flag that was planted by a driver who was already unsure?** SPEC.md says that flags restore a sure position, and also that the estimate uses only the controls and landmarks really seen. If such a flag knew its true place, planting one would be a satellite fix, and would break the second rule. So a flag gives back the certainty that it was planted with. One planted in sight of a building or of another sure flag restores the exact position. One planted blind shrinks the ring to the size it had then, and gets better if the driver sees it again with a smaller ring.
+
+**Should the ground show the wind?** The tracks and ripples inside the clear circle follow the tractor's real motion, so a careful player can read the drift from them. They never change the estimate. The alternative is to draw them from the controls alone, which leaves the snow as the only sign.
+
+**Should a ring that's too large for the driving view still be marked there?** After about 45 seconds of driving blind in high gear, the whole ring is off an 80 by 24 screen, and only the Position gauge, the hint and the chart show it. The alternative is to zoom out, or to tint the edge orange.
+
+**Should giving up take a different key from pausing?** Holding q down for a moment pauses, gives up and quits, so the rescue is lost and the ending is never seen. The alternative is to ask for y.
 
 ## Rules that must always hold
 1. I am always inside my uncertainty ring.
@@ -25,6 +31,7 @@
 - A flag is buried 150 seconds after it's planted, and the driver is told, even from afar. It can't be picked up.
 - A flag can't be planted within 12 m of one that's standing.
 - Hikers get on or off as soon as the tractor is within 20 m of a building. Those who don't fit wait for another trip.
+- What's in sight is drawn over what's only believed. Names at the edge of the view can hide each other, with the hut's on top, and the dashboard always lists them all.
 - Only hikers who have reached the hut count as rescued.
 - News is told in order. Each line shows for five seconds, or for at least two if there's more to tell. If two things happen at once, the lesser is told afterward.
 - Space is answered at once, for five seconds or until it's pressed again. While there's news too, the answer takes the place of the list of keys.

@@ -21,33 +21,34 @@ It's made for a terminal of at least 80 by 24, with Unicode and 256 colors.
 
 - You're somewhere inside the **orange ring**, which grows until you see a landmark. A name such as `Hut?` shows where you believe that building to be.
 - The **wind** pushes you the way that the snow blows. Your estimate doesn't allow for it, but you can.
-- A **flag** makes you as sure as you were when you planted it, until it's buried. Red flags were planted on a sure position, and magenta ones blind. A line of red flags beside the hut is hard to miss on the way home.
+- A **flag** makes you as sure as you were when you planted it, until it's buried. While you drive, red flags give a sure position. Magenta ones were planted blind, and turn red if you see them while you're sure. A line of red flags beside the hut is hard to miss on the way home.
 
 ## What's proved
 For every storm and every way of driving:
 - The tractor is inside the uncertainty ring. In each tick, the ring grows by no more than the gear can slip.
+- Apart from the wind, the tractor and the estimate both move along the heading, at the gear's speed.
 - Each tick's estimate is worked out from the last one, the flags' marks, the controls and the sightings, and nothing else. Planting a flag doesn't change the estimate.
 - The sightings are exactly the buildings and standing flags inside the circle of visibility, each at its true offset.
-- A building in sight shrinks the ring to a point. A flag in sight leaves it no larger than when that flag was planted.
+- A building in sight shrinks the ring to a point. A flag in sight leaves it no larger than when that flag was planted. A flag that's seen with a smaller ring keeps that smaller ring.
 - A flag is planted where the tractor really is. It's refused only if none is left, or a standing one is too close.
 - A planted flag never moves. It's buried a fixed time after it's planted, and stays buried. Those carried, standing and buried add up to the supply.
 - Hikers get on only within reach of their shelter, and off only within reach of the hut. There, they do so at once, as far as the seats allow.
 - The hikers waiting, aboard and home add up, there are never more aboard than seats, and the rescue is won exactly when all are home. Night falls exactly when the daylight runs out before then.
 - The route that's kept for the ending records each tick's true position and ring, and what's recorded never changes.
-- In each tick, one gust moves both the tractor and the falling snow, and never in opposite ways.
+- The tractor and the falling snow are never blown in opposite ways. That the wind moves them at all, and the same way, is only tested.
 
-**Where the proofs stop.** They're about the game's state, and not about what's drawn from it. They take the distances, times and counts from the code's constants, whose values are only tested. They don't say that the program never panics: overflow and indexes are checked at run time, and so is the rule that a finished rescue takes no more ticks.
+**Where the proofs stop.** They're about the game's state, and not about what's drawn from it. They take the distances, times, counts and compass points from the code's constants, whose values are only tested. They don't say that the program never panics: overflow and indexes are checked at run time, and so is the rule that a finished rescue takes no more ticks.
 
 ## What's only tested
 Most of the screens' tests read an 80 by 24 screen back, and compare it with the game:
 - The dashboard's readings are right, its counts add up, and its bearings and distances are from the estimate.
-- The ring is drawn at its full radius, both while driving and on the chart. The Position gauge and the news are never surer than the ring.
-- Buildings and flags are drawn where they're seen, or else where the driver believes them to be.
+- The ring is drawn at its full radius, both while driving and on the chart. The chart shows all of it, but a ring of more than about 200 m is off the driving view. The Position gauge and the news are never surer than the ring.
+- Buildings and flags are drawn where they're seen, or else where the driver believes them to be. What's believed never hides what's seen, though names at the edge can hide each other.
 - Two lost drivers who differ only in their true positions see the same screens until the ending. That leaves out the tracks and ripples inside the circle, which show how the tractor really moves.
 - The snow on the screen blows the way that the tractor is pushed.
-- The ending draws each route, the T and the ? in the right place, in the colors that its legend gives.
+- The ending draws each route, the T and the ? in the right place, in the colors that its legend gives. Its distances are right to the meter.
 
-The keys, pausing, the news and the passing of real time are only tested too. A robot that allows for the wind wins each of 20 storms in either gear, and one that races along its estimate wins none.
+The keys, pausing, the news and the passing of real time are only tested too, including that each piece of news gets two seconds on the screen. A robot that allows for the wind wins each of 20 storms in either gear, and one that races along its estimate wins none.
 
 ## The code
-In src/, `mountain` holds what's true, `navigator` holds what the driver believes, and `rescue` runs the two together and states the main rules. `view` has the keys, and shows `briefing`, `whiteout`, `dashboard`, `route_map` and `debrief`. The tests share the robots in `drivers`, the keyboard in `players` and the screen reader in `pictures`.
+In src/, `mountain` holds what's true, `navigator` holds what the driver believes, and `rescue` runs the two together and states the main rules. `view` has the keys, and shows `briefing`, `whiteout`, `dashboard`, `route_map` and `debrief`. `news` words what happens, and `headlines` decides when it's shown. The tests share the robots in `drivers`, the keyboard in `players` and the screen reader in `pictures`.
