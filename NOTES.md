@@ -1,10 +1,6 @@
 # Notes
 
 ## Open questions
-**How sure is a flag that was planted by a driver who was already unsure?** SPEC.md says that flags restore a sure position, and also that the estimate uses only the controls and landmarks really seen. If such a flag knew its true place, planting one would be a satellite fix, and would break the second rule. So a flag gives back the certainty that it was planted with. One planted in sight of a building or of another sure flag restores the exact position. One planted blind shrinks the ring to the size it had then, and gets better if the driver sees it again with a smaller ring.
-
-**Should the ground show the wind?** The tracks and ripples inside the clear circle follow the tractor's real motion, so a careful player can read the drift from them. They never change the estimate. The alternative is to draw them from the controls alone, which leaves the snow as the only sign.
-
 **Should a ring that's too large for the driving view still be marked there?** After about 45 seconds of driving blind in high gear, the whole ring is off an 80 by 24 screen, and only the Position gauge, the hint and the chart show it. The alternative is to zoom out, or to tint the edge orange.
 
 **Should giving up take a different key from pausing?** Holding q down for a moment pauses, gives up and quits, so the rescue is lost and the ending is never seen. The alternative is to ask for y.
@@ -27,7 +23,8 @@
 - Low gear covers 7 m a second, and the wind can add up to 20% of that. High gear covers 14 m, with up to 35%. The ring grows by those limits.
 - A parked tractor doesn't drift, and its ring doesn't grow. Daylight still runs out, and snow still falls.
 - Nothing blocks the tractor, and the mountain has no edge.
-- Tracks are gone within 15 seconds. They and the ripples on the ground show how the tractor really moves, but neither is a landmark.
+- Tracks are gone within 15 seconds. They and the ripples on the ground show the real drift, but never change the estimate.
+- A flag gives back the certainty that it was planted with, so one planted blind gives no sure position. It gets better if the driver sees it again with a smaller ring.
 - A flag is buried 150 seconds after it's planted, and the driver is told, even from afar. It can't be picked up.
 - A flag can't be planted within 12 m of one that's standing.
 - Hikers get on or off as soon as the tractor is within 20 m of a building. Those who don't fit wait for another trip.
