@@ -175,6 +175,21 @@ test "reading the chart pauses the drive" {
   expect player.state.game.route.size == 5
 }
 
+test "holding q only asks whether to give up, and time waits for the answer" {
+  var player = Player.new(7)
+  player.press("w")
+  player.wait(30)
+  player.press("q".repeat(30))
+  expect not player.session.has_quit() and player.screen().contains("Give up the rescue?")
+  player.wait(50)
+  expect player.screen().contains("Daylight  5:57")
+  player.press("m")
+  player.wait(10)
+  for words in ["Heading   N\n", "Gear      low", "Daylight  5:56", "steer"] {
+    expect player.screen().contains(words)
+  }
+}
+
 test "a key that comes with the last tick doesn't restart the drive" {
   var player = Player.new()
   drivers.hold(edit player.state.game, Controls {}, 3599)
