@@ -7,6 +7,7 @@ import ./controls { ticks_per_second }
 import ./dashboard
 import ./debrief { Debrief }
 import ./news
+import ./rescue { Rescue }
 import ./route_map
 import ./whiteout
 
@@ -14,6 +15,10 @@ const tick = 1s / ticks_per_second
 
 // This runs again after every key or timer, so the state changes only inside a handler.
 pub fn show(edit state: App) {
+  // Only y gives up, and no key quits while there's a rescue to lose.
+  claim before Rescue.give_up(_) { last ui.is_pressed(:char('y'), _, _) returned true }
+  claim if ui.quit called { old state.screen is :briefing | :debrief(_) }
+
   match state.screen {
     :briefing => show_briefing(edit state)
     :driving => show_drive(edit state)

@@ -190,6 +190,54 @@ test "holding q only asks whether to give up, and time waits for the answer" {
   }
 }
 
+type Stage = under_way | paused | asked | over
+
+// What the player can tell from the screen.
+fn Player.stage(edit self) -> Stage {
+  screen = @screen()
+  if screen.contains("You called it off.") { return :over }
+  if screen.contains("Give up the rescue?") { return :asked }
+  if screen.contains("Paused") { :paused } else { :under_way }
+}
+
+table after_key(stage: Stage, key: Char) -> Stage {
+  :under_way        | 'm' or 'q'    => :paused
+  :paused           | 'q'           => :asked
+  :asked            | 'y'           => :over
+  :asked            | 'n'           => :paused
+  :paused or :asked | 'm' or '\x1b' => :under_way
+  _                 | _             => stage
+}
+
+// There are extra q's, so that the question comes up often.
+const likely_keys = "qqqqqynm\x1bYwsadf ro\r\t"
+
+test "whatever keys are pressed or held, only y to the question gives up" (choices: [u8; 24]) {
+  var player = Player.new(), stage = Stage.under_way, ticks = 0
+  for choice in choices {
+    key = Char(likely_keys[choice % likely_keys.size])
+    is_stopped = stage != :under_way
+    (controls, flags) = (player.state.game.controls, player.state.game.mountain.flags.carried)
+
+    // The key may repeat once or twice.
+    for _ in 0..=choice / 100 {
+      player.press("{key}")
+      stage = after_key(stage, key)
+      expect player.stage() == stage and not player.session.has_quit()
+      if stage is :over { return }
+    }
+
+    if is_stopped {
+      expect player.state.game.controls == controls
+      expect player.state.game.mountain.flags.carried == flags
+    }
+
+    player.wait(1)
+    if stage is :under_way { ticks += 1 }
+    expect player.state.game.route.size == ticks
+  }
+}
+
 test "a key that comes with the last tick doesn't restart the drive" {
   var player = Player.new()
   drivers.hold(edit player.state.game, Controls {}, 3599)
