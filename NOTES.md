@@ -3,8 +3,6 @@
 ## Open questions
 **Should a ring that's too large for the driving view still be marked there?** After about 45 seconds of driving blind in high gear, the whole ring is off an 80 by 24 screen, and only the Position gauge, the hint and the chart show it. The alternative is to zoom out, or to tint the edge orange.
 
-**Should giving up take a different key from pausing?** Holding q down for a moment pauses, gives up and quits, so the rescue is lost and the ending is never seen. The alternative is to ask for y.
-
 ## Rules that must always hold
 1. I am always inside my uncertainty ring.
 2. My estimate comes only from my controls and the landmarks that I really saw.
@@ -17,6 +15,7 @@
 9. The ending shows where I really was at each tick, and where I thought I was. That record never changes.
 10. The screens agree with all of this. They never show me as surer than my ring, and until the ending they don't give my true position away.
 11. The snow blows the way that the wind pushes me.
+12. I give up a rescue only by answering y to the question.
 
 ## Other rules
 - The rescue starts parked 45 m north of the hut, on a sure position.
@@ -32,4 +31,4 @@
 - Only hikers who have reached the hut count as rescued.
 - News is told in order. Each line shows for five seconds, or for at least two if there's more to tell. If two things happen at once, the lesser is told afterward.
 - Space is answered at once, for five seconds or until it's pressed again. While there's news too, the answer takes the place of the list of keys.
-- Time stops during the briefing and while the chart is open.
+- Time stops during the briefing, while the chart is open and while "Give up the rescue?" is asked. Any key that isn't an answer leaves the question up, except that Ctrl-C always leaves the program.

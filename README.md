@@ -16,7 +16,8 @@ It's made for a terminal of at least 80 by 24, with Unicode and 256 colors.
 | ↑ ↓ or w s | Shifts between parked, low and high |
 | Space or f | Plants a flag |
 | m | Pauses to read the chart, or drives on |
-| q | Pauses. A second q gives up, and a third quits |
+| q | Pauses. On the chart, it asks "Give up the rescue?". It quits from the briefing and the ending |
+| y, n | At that question: gives up, or goes back to the chart. m drives on |
 | o, r, n | At the end: lifts the imagined route, retries the storm, or starts a new one |
 
 - You're somewhere inside the **orange ring**, which grows until you see a landmark. A name such as `Hut?` shows where you believe that building to be.
@@ -36,6 +37,7 @@ For every storm and every way of driving:
 - The hikers waiting, aboard and home add up, there are never more aboard than seats, and the rescue is won exactly when all are home. Night falls exactly when the daylight runs out before then.
 - The route that's kept for the ending records each tick's true position and ring, and what's recorded never changes.
 - The tractor and the falling snow are never blown in opposite ways. That the wind moves them at all, and the same way, is only tested.
+- You give up only by pressing y while the game is asking whether to. It quits only from the briefing or the ending, apart from Ctrl-C and signals. That the question is shown, and that y does give up, is only tested.
 
 **Where the proofs stop.** They're about the game's state, and not about what's drawn from it. They take the distances, times, counts and compass points from the code's constants, whose values are only tested. They don't say that the program never panics: overflow and indexes are checked at run time, and so is the rule that a finished rescue takes no more ticks.
 

@@ -6,7 +6,7 @@ import ./navigator { leads_to }
 import ./news
 import ./rescue { Rescue }
 
-pub type Screen = briefing | driving | reading_chart | debrief(Debrief)
+pub type Screen = briefing | driving | reading_chart | asking_to_give_up | debrief(Debrief)
 
 pub type App {
   pub readonly storm: u32,

@@ -9,7 +9,7 @@ fn quitter() -> Player {
   player.press("f")
   hold(edit player.state.game, Controls { gear: :high }, 300)
   hold(edit player.state.game, Controls {}, 150)
-  player.press("qq")
+  player.press("qqy")
   player
 }
 
@@ -45,7 +45,7 @@ test "hikers who are still aboard don't count as rescued" {
   var game = Rescue.new(1), driver = drivers.skilled
   while game.hikers.home == 0 or game.hikers.aboard == 0 { hold(edit game, driver.choose(game), 1) }
   var player = Player.joining(game)
-  player.press("qq")
+  player.press("qqy")
   expect player.screen().contains("Rescued   5 of 8")
 }
 

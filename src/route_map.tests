@@ -123,7 +123,7 @@ test "the ending draws the real route up to the T, and then the imagined one up 
   actual = game.route.map(point => point.actual)
   imagined = game.route.map(point => point.imagined.center)
   var player = Player.joining(game)
-  player.press("qq")
+  player.press("qqy")
   viewport = scale(player.picture(), game, actual + imagined)
 
   var expected = Marks()

@@ -15,14 +15,16 @@ const tick = 1s / ticks_per_second
 
 // This runs again after every key or timer, so the state changes only inside a handler.
 pub fn show(edit state: App) {
-  // Only y gives up, and no key quits while there's a rescue to lose.
+  // Only y to the question gives up, and no key of ours quits while there's a rescue to lose.
   claim before Rescue.give_up(_) { last ui.is_pressed(:char('y'), _, _) returned true }
+  claim if Rescue.give_up called { old state.screen is :asking_to_give_up }
   claim if ui.quit called { old state.screen is :briefing | :debrief(_) }
 
   match state.screen {
     :briefing => show_briefing(edit state)
     :driving => show_drive(edit state)
     :reading_chart => show_chart(edit state)
+    :asking_to_give_up => show_question(edit state)
     :debrief(report) => show_debrief(edit state, report)
   }
 }
@@ -60,21 +62,33 @@ fn show_drive(edit state: App) {
   if is_either_pressed(:down, 's') { state.game.controls.shift_down() }
   if is_either_pressed(:char(' '), 'f') { state.plant_flag() }
 
-  // q is next to the driving keys, so it only pauses. A second one gives up.
+  // q is next to the driving keys, so it only pauses, however long it's held.
   if is_either_pressed(:char('m'), 'q') { state.screen = :reading_chart }
   if ui.every("drive", tick) { state.tick() }
 }
 
 fn show_chart(edit state: App) {
-  ui.row(height: :fill, () => {
-    ui.canvas((edit frame) => route_map.draw_belief(edit frame, state.game))
-    dashboard.show(state.game)
-  })
-
+  show_belief(state.game)
   ui.label(" Paused. You think that you're at the ?, and you can't be outside its ring.")
   show_keys("m drive on   q give up the rescue")
   if is_either_pressed(:escape, 'm') { state.screen = :driving }
-  if ui.is_pressed(:char('q')) { state.give_up() }
+  if ui.is_pressed(:char('q')) { state.screen = :asking_to_give_up }
+}
+
+fn show_question(edit state: App) {
+  show_belief(state.game)
+  show_headline("Give up the rescue?")
+  show_keys("y give up   n back to the chart   m or Esc drive on")
+  if ui.is_pressed(:char('y')) { state.give_up() }
+  if ui.is_pressed(:char('n')) { state.screen = :reading_chart }
+  if is_either_pressed(:escape, 'm') { state.screen = :driving }
+}
+
+fn show_belief(game: Rescue) {
+  ui.row(height: :fill, () => {
+    ui.canvas((edit frame) => route_map.draw_belief(edit frame, game))
+    dashboard.show(game)
+  })
 }
 
 fn show_debrief(edit state: App, take report: Debrief) {

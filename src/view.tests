@@ -130,7 +130,7 @@ test "nightfall ends the drive" {
 test "the debrief draws the real route, and then an overlay that can be lifted" {
   var player = Player.new()
   drivers.hold(edit player.state.game, Controls { heading: :ne, gear: :high }, 300)
-  player.press("qq")
+  player.press("qqy")
   blank = player.screen()
   player.wait(30)
   traveled = player.screen()
@@ -144,7 +144,7 @@ test "r starts the same storm afresh" {
   var player = Player.new()
   player.press("fww")
   player.wait(5)
-  player.press("qqr\r")
+  player.press("qqyr\r")
   expect player.screen() == Player.new().screen()
 }
 
@@ -153,7 +153,7 @@ test "n starts another storm afresh" {
   var player = Player.new(100_000)
   player.press("fww")
   player.wait(5)
-  player.press("qqn\r")
+  player.press("qqyn\r")
   expect player.state.storm != 100_000
   expect player.screen() == Player.new(player.state.storm).screen()
 }
@@ -188,6 +188,24 @@ test "holding q only asks whether to give up, and time waits for the answer" {
   for words in ["Heading   N\n", "Gear      low", "Daylight  5:56", "steer"] {
     expect player.screen().contains(words)
   }
+}
+
+test "the question lists its answers: n goes back to the chart, and y shows the ending" {
+  var player = Player.new(7)
+  player.press("wq")
+  chart = player.screen()
+  player.press("q")
+  expect player.screen().contains("y give up   n back to the chart   m or Esc drive on")
+  for key in ["n", "y"] {
+    player.press(key)
+    expect player.screen() == chart
+  }
+
+  player.press("qy")
+  expect player.screen().contains("You called it off.")
+  expect player.screen().contains("Rescued   0 of 8") and not player.session.has_quit()
+  player.press("q")
+  expect player.session.has_quit()
 }
 
 type Stage = under_way | paused | asked | over
@@ -288,8 +306,8 @@ test "until the ending, no screen depends on where a lost tractor really is" {
   gap = one.state.game.mountain.tractor.minus(other.state.game.mountain.tractor)
   expect gap.length() > 10 * meter
 
-  // They plant a flag, drive out of its sight, read the chart and drive on.
-  for keys in ["", "f", "ww", "f", "", "", "m", "m", "d"] {
+  // They plant a flag, drive out of its sight, read the chart, think of giving up and drive on.
+  for keys in ["", "f", "ww", "f", "", "", "m", "q", "m", "d"] {
     one.press(keys)
     other.press(keys)
     expect one.all_but_ripples() == other.all_but_ripples()

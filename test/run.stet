@@ -31,7 +31,9 @@ fn main() {
   wait_for(terminal, edit screen, "set out")
   terminal.add("\rww".bytes)
   wait_for(terminal, edit screen, "Hut?")
-  terminal.add("qq".bytes)
+  terminal.add("q".repeat(30).bytes)
+  wait_for(terminal, edit screen, "Give up the rescue?")
+  terminal.add("y".bytes)
   wait_for(terminal, edit screen, "route you imagined")
   terminal.add("q".bytes)
 
