@@ -16,8 +16,9 @@ It's made for a terminal of at least 80 by 24, with Unicode and 256 colors.
 | ↑ ↓ or w s | Shifts between parked, low and high |
 | Space or f | Plants a flag |
 | m | Pauses to read the chart, or drives on |
+| Esc | Closes the chart, and drives on |
 | q | Pauses. On the chart, it asks "Give up the rescue?". It quits from the briefing and the ending |
-| y, n | At that question: gives up, or goes back to the chart. m drives on |
+| y, n | At that question: gives up, or goes back to the chart. m or Esc drives on |
 | o, r, n | At the end: lifts the imagined route, retries the storm, or starts a new one |
 
 - You're somewhere inside the **orange ring**, which grows until you see a landmark. A name such as `Hut?` shows where you believe that building to be.

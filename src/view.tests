@@ -175,6 +175,14 @@ test "reading the chart pauses the drive" {
   expect player.state.game.route.size == 5
 }
 
+test "Esc drives on from the chart, and from the question" {
+  var player = Player.new(7)
+  player.press(each("wm", "wqq"))
+  player.press("\x1b")
+  player.wait(10)
+  expect player.screen().contains("steer") and player.screen().contains("Daylight  5:59")
+}
+
 test "holding q only asks whether to give up, and time waits for the answer" {
   var player = Player.new(7)
   player.press("w")
