@@ -1,7 +1,7 @@
 import ./compass { bearing }
 import ./controls { Controls }
 import ./drivers { hold }
-import ./pictures { check_ring, dots, glyphs, is_beside }
+import ./pictures { Glyph, check_ring, dots, glyphs, is_beside }
 import ./players { Player }
 import ./rescue { NotPlanted }
 
@@ -67,6 +67,34 @@ test "the ring is drawn at its full radius, all around the estimate" {
   }
 
   expect whole_rings > 20
+}
+
+// Whatever is in the ring's orange, but isn't its dots.
+fn edge_marks(frame: Frame) -> List<Glyph> {
+  glyphs(frame).filter(it => it.style.color == palette.imagined and not it.is_braille())
+}
+
+fn has_ring(frame: Frame) -> Bool {
+  glyphs(frame).any(it => it.style.color == palette.imagined and it.is_braille())
+}
+
+test "a ring that has outgrown the view is marked on all four sides, even when parked" {
+  var player = Player.new(7)
+  player.press("ww")
+  player.wait(200)
+  expect has_ring(player.picture()) and edge_marks(player.picture()).is_empty()
+  player.wait(350)
+  for keys in ["", "ss"] {
+    player.press(keys)
+    player.wait(1)
+    cells = edge_marks(player.picture()).map(it => it.cell)
+    expect not has_ring(player.picture())
+    expect [0, 52].all(column => cells.count(it => it.column == column) == 22)
+    expect [0, 21].all(row => cells.count(it => it.row == row) > 40)
+  }
+
+  player.press("m")
+  expect has_ring(player.picture())
 }
 
 test "the clear circle reaches 40 meters, and the ground shows nowhere else" {
