@@ -1,7 +1,7 @@
 import ./compass { bearing }
 import ./controls { Controls }
 import ./drivers { hold }
-import ./pictures { Glyph, check_ring, dots, glyphs, is_beside }
+import ./pictures { Glyph, check_ring, dot_size, dots, glyphs, is_beside }
 import ./players { Player }
 import ./rescue { NotPlanted }
 
@@ -95,6 +95,73 @@ test "a ring that has outgrown the view is marked on all four sides, even when p
 
   player.press("m")
   expect has_ring(player.picture())
+}
+
+// A driving view at least as large as that of an 80 by 24 terminal, and its scale.
+fn larger_windshield(game: Rescue, wider: u8, taller: u8) -> (Frame, Viewport) {
+  var frame = Frame.new((53 + Int(wider / 2), 22 + Int(taller / 8)))
+  draw(edit frame, game, Vector {})
+  (frame, Viewport.new(frame.columns, frame.rows, game.navigator.ring.center, extent))
+}
+
+// How far the view reaches from the estimate. No corner is further off than the top left one.
+fn reach(viewport: Viewport) -> Int {
+  middle = viewport.place(Cell { column: viewport.columns / 2, row: viewport.rows / 2 })
+  half_cell = Vector { east: -dot_size(viewport), north: 2 * dot_size(viewport) }
+  viewport.place(Cell { column: 0, row: 0 }).plus(half_cell).minus(middle).length()
+}
+
+// Expects a mark in each cell of the edge that has no name in it, and nowhere else.
+fn check_marked_edge(frame: Frame) {
+  free_edge = glyphs(frame)
+    .filter(
+      it => [0, frame.columns - 1].has(it.cell.column) or [0, frame.rows - 1].has(it.cell.row)
+    )
+    .filter(it => it.style.color != palette.ink)
+  expect edge_marks(frame) == free_edge
+  expect free_edge.all(it => not ` •|/-\~`.contains("{it.char}"))
+}
+
+test "the edge is marked exactly when the ring is too large to be seen" (
+  storm: u32,
+  heading: Heading,
+  wider: u8,
+  taller: u8,
+) {
+  var game = Rescue.new(storm)
+  (_, scale) = larger_windshield(game, wider, taller)
+  (limit, dot) = (reach(scale), dot_size(scale))
+  while game.navigator.ring.radius < limit + 2 * dot {
+    (frame, _) = larger_windshield(game, wider, taller)
+    radius = game.navigator.ring.radius
+    is_marked = not edge_marks(frame).is_empty()
+    if is_marked { check_marked_edge(frame) }
+
+    // The ring is dotted, so its last dot can leave the view a little before the circle does.
+    if radius < limit - dot { expect not is_marked }
+    if radius > limit { expect is_marked }
+    if radius >= 10 * meter { expect is_marked != has_ring(frame) }
+
+    // Look at every tick while the ring first appears, and while it leaves.
+    ticks = if 2 * dot < radius < limit - 4 * dot { (limit - radius) / 100 } else { 1 }
+    hold(edit game, Controls { heading, gear: :high }, ticks)
+  }
+}
+
+test "the marks go on the tick that a building comes into sight" {
+  var player = Player.new(7)
+  player.press("ww")
+  hold(edit player.state.game, player.state.game.controls, 550)
+  goal = player.state.game.mountain.chart.buildings()[each(0..5)]
+  buildings = player.state.game.mountain.chart.buildings()
+  while not buildings.any(place => is_in_sight(player.state.game, place)) {
+    way = goal.minus(player.state.game.mountain.tractor)
+    if way.length() < 45 * meter { check_marked_edge(player.picture()) }
+    player.state.game.controls.heading = bearing(way)
+    player.wait(1)
+  }
+
+  expect player.screen().contains("Position  sure") and edge_marks(player.picture()).is_empty()
 }
 
 test "the clear circle reaches 40 meters, and the ground shows nowhere else" {
