@@ -1,7 +1,7 @@
 # Notes
 
 ## Open questions
-**Should a ring that's too large for the driving view still be marked there?** After about 45 seconds of driving blind in high gear, the whole ring is off an 80 by 24 screen, and only the Position gauge, the hint and the chart show it. The alternative is to zoom out, or to tint the edge orange.
+None.
 
 ## Rules that must always hold
 1. I am always inside my uncertainty ring.
@@ -16,6 +16,7 @@
 10. The screens agree with all of this. They never show me as surer than my ring, and until the ending they don't give my true position away.
 11. The snow blows the way that the wind pushes me.
 12. I give up a rescue only by answering y to the question.
+13. The edge is marked exactly when my ring is too large for any of it to fall in the driving view.
 
 ## Other rules
 - The rescue starts parked 45 m north of the hut, on a sure position.
@@ -27,6 +28,7 @@
 - A flag is buried 150 seconds after it's planted, and the driver is told, even from afar. It can't be picked up.
 - A flag can't be planted within 12 m of one that's standing.
 - Hikers get on or off as soon as the tractor is within 20 m of a building. Those who don't fit wait for another trip.
+- The ring counts as in the driving view for as long as one of its dots is. The marks that take its place go under names and flags, and the view never zooms out.
 - What's in sight is drawn over what's only believed. Names at the edge of the view can hide each other, with the hut's on top, and the dashboard always lists them all.
 - Only hikers who have reached the hut count as rescued.
 - News is told in order. Each line shows for five seconds, or for at least two if there's more to tell. If two things happen at once, the lesser is told afterward.

@@ -21,7 +21,7 @@ It's made for a terminal of at least 80 by 24, with Unicode and 256 colors.
 | y, n | At that question: gives up, or goes back to the chart. m or Esc drives on |
 | o, r, n | At the end: lifts the imagined route, retries the storm, or starts a new one |
 
-- You're somewhere inside the **orange ring**, which grows until you see a landmark. A name such as `Hut?` shows where you believe that building to be.
+- You're somewhere inside the **orange ring**, which grows until you see a landmark. Once it's too large for any of it to be in view, **orange triangles** line the edge, and the chart still shows it whole. A name such as `Hut?` shows where you believe that building to be.
 - The **wind** pushes you the way that the snow blows. Your estimate doesn't allow for it, but you can.
 - A **flag** makes you as sure as you were when you planted it, until it's buried. While you drive, red flags give a sure position. Magenta ones were planted blind, and turn red if you see them while you're sure. A line of red flags beside the hut is hard to miss on the way home.
 
@@ -45,7 +45,7 @@ For every storm and every way of driving:
 ## What's only tested
 Most of the screens' tests read an 80 by 24 screen back, and compare it with the game:
 - The dashboard's readings are right, its counts add up, and its bearings and distances are from the estimate.
-- The ring is drawn at its full radius, both while driving and on the chart. The chart shows all of it, but a ring of more than about 200 m is off the driving view. The Position gauge and the news are never surer than the ring.
+- The ring is drawn at its full radius, both while driving and on the chart. The chart shows all of it. The edge of the driving view is marked exactly when the ring is too large for any of its dots to fall there, which is tested at larger sizes too, and the marks hide no name. The Position gauge and the news are never surer than the ring.
 - Buildings and flags are drawn where they're seen, or else where the driver believes them to be. What's believed never hides what's seen, though names at the edge can hide each other.
 - Two lost drivers who differ only in their true positions see the same screens until the ending. That leaves out the tracks and ripples inside the circle, which show how the tractor really moves.
 - The snow on the screen blows the way that the tractor is pushed.

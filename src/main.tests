@@ -19,6 +19,16 @@ test "q quits, and the terminal is put back" {
   expect Stdout.out.contains("steer")
 }
 
+test "the marks on the edge show without color" {
+  run_as_written()
+  Env.arguments = ["--storm", "7"]
+  Env.vars["NO_COLOR"] = "1"
+  Stdin.after(1s, "\rww")
+  Stdin.after(56s, "qqyq")
+  expect main() == 0 and not Stdout.out.contains("38;5;")
+  expect ["▲", "▼", "◄", "►"].all(mark => Stdout.out.contains(mark))
+}
+
 test "Ctrl-C isn't a success" {
   run_as_written()
   Stdin.after(1s, "\x03")

@@ -48,6 +48,9 @@ pub fn Viewport.shows(self, cell: Cell) -> Bool {
   0 <= cell.column < @columns and 0 <= cell.row < @rows
 }
 
+// Whether something this long takes up at least a dot.
+pub fn Viewport.can_resolve(self, length: Size) -> Bool { length >= @dot_size }
+
 // Like `cell`, but a far place is drawn in along its bearing until it's on the screen, with
 // `margin` columns to spare.
 pub fn Viewport.cell_toward(self, place: Vector, margin: Size) -> Cell {
@@ -102,6 +105,8 @@ pub fn Sketch.of_ring(viewport: Viewport, ring: Ring) -> Sketch {
 
   sketch
 }
+
+pub fn Sketch.is_empty(self) -> Bool { @dots.is_empty() }
 
 // The cells that both sketches use, with the dots of both. A cell can have only one color.
 pub fn Sketch.overlap(self, other: Sketch) -> Sketch {

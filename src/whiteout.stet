@@ -135,6 +135,25 @@ fn Scene.draw_tracks(self, edit frame: Frame) {
 fn Scene.draw_ring(self, edit frame: Frame) {
   ring = Sketch.of_ring(@viewport, @game.navigator.ring)
   @put_sketch(edit frame, ring, palette.imagined)
+
+  // A ring has no dots in view if it's too small to draw, or else if it's too large.
+  if ring.is_empty() and @viewport.can_resolve(@game.navigator.ring.radius) {
+    @mark_edge(edit frame)
+  }
+}
+
+// The marks point outward, to where the ring is.
+fn Scene.mark_edge(self, edit frame: Frame) {
+  style = Style { color: palette.imagined, bold: true }
+  for row in 0..frame.rows {
+    @put(edit frame, Cell { column: 0, row }, "◄", style)
+    @put(edit frame, Cell { column: frame.columns - 1, row }, "►", style)
+  }
+
+  for column in 0..frame.columns {
+    @put(edit frame, Cell { column, row: 0 }, "▲", style)
+    @put(edit frame, Cell { column, row: frame.rows - 1 }, "▼", style)
+  }
 }
 
 // Where a landmark appears, if it's in sight.

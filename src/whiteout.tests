@@ -237,10 +237,11 @@ fn add_landmarks(edit frame: Frame, game: Rescue, viewport: Viewport, is_seen: B
   }
 }
 
-// Leaves out the snow and the tractor, which are white, and the curves.
+// Leaves out the snow and the tractor, which are white, the curves and the marks on the edge.
 fn landmarks(frame: Frame) -> List<(Cell, Char, Color)> {
   glyphs(frame)
     .filter(it => it.char != ' ' and it.style.color != palette.white and not it.is_braille())
+    .filter(it => it.style.color != palette.imagined)
     .map(it => (it.cell, it.char, it.style.color))
 }
 
