@@ -252,6 +252,15 @@ test "a landmark is drawn where it's seen, or else where the driver believes it 
   }
 }
 
+test "a shelter that lies beyond the hut is named beside it" {
+  var player = Player.new(7)
+  player.press("ww")
+  player.wait(each(300, 400, 550))
+  expect ["Hut?", "A?", "B?", "C?", "D?"].all(name => player.screen().contains(name))
+  bottom = player.picture().text().lines()[21].char_list()
+  expect bottom[25..29] == "Hut?".char_list() and bottom[30..32] == "D?".char_list()
+}
+
 // The cells of one layer of snow: the near streaks, or the far dots.
 fn flakes(frame: Frame, shapes: Str) -> Set<Cell> {
   Set.of(glyphs(frame).filter(it => shapes.contains("{it.char}")).map(it => it.cell))
