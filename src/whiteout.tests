@@ -252,6 +252,48 @@ test "a landmark is drawn where it's seen, or else where the driver believes it 
   }
 }
 
+// The game every five seconds along some straight legs, which can lead far off in any direction.
+fn wanderings(storm: u32, legs: [Heading]) -> List<Rescue> {
+  var game = Rescue.new(storm), found = List<Rescue>()
+  for heading in legs {
+    for _ in 0..8 {
+      hold(edit game, Controls { heading, gear: :high }, 50)
+      found.push(game)
+    }
+  }
+
+  found
+}
+
+test "wherever I drive, each building's name can be read, apart from the others" (
+  storm: u32,
+  legs: [Heading; 3],
+  wider: u8,
+  taller: u8,
+) {
+  for game in wanderings(storm, legs) {
+    (frame, viewport) = larger_windshield(game, wider, taller)
+    words = words_of(frame)
+    for index, name in ["Hut", "A", "B", "C", "D"] {
+      // The tractor covers what's under it.
+      place = game.mountain.chart.buildings()[index]
+      cell = viewport.cell(place)
+      if cell.row == frame.rows / 2 and (cell.column - frame.columns / 2).abs() <= 2 { continue }
+      expect words.has(if is_in_sight(game, place) { name } else { "{name}?" })
+    }
+  }
+}
+
+// Each unbroken run of letters and question marks.
+fn words_of(frame: Frame) -> List<Text> {
+  var text = ""
+  for char in frame.text().chars {
+    text.push_char(if char is 'A'..='Z' | 'a'..='z' | '?' { char } else { ' ' })
+  }
+
+  text.words().map(word => "{word}")
+}
+
 test "a shelter that lies beyond the hut is named beside it" {
   var player = Player.new(7)
   player.press("ww")
