@@ -17,6 +17,7 @@ None.
 11. The snow blows the way that the wind pushes me.
 12. I give up a rescue only by answering y to the question.
 13. The edge is marked exactly when my ring is too large for any of it to fall in the driving view.
+14. No building's name hides another's, on a terminal of 80 by 24 or larger.
 
 ## Other rules
 - The rescue starts parked 45 m north of the hut, on a sure position.
@@ -29,7 +30,9 @@ None.
 - A flag can't be planted within 12 m of one that's standing.
 - Hikers get on or off as soon as the tractor is within 20 m of a building. Those who don't fit wait for another trip.
 - The ring counts as in the driving view for as long as one of its dots is. The marks that take its place go under names and flags, and the view never zooms out.
-- What's in sight is drawn over what's only believed. Names at the edge of the view can hide each other, with the hut's on top, and the dashboard always lists them all.
+- What's in sight is drawn over what's only believed. The tractor or a flag can cover part of a name, and the dashboard always lists them all.
+- The name of a building that's in sight, or believed to be within the view, never makes way. Any other is drawn in to the edge, and slides along it to the nearest place that leaves a cell between it and every other name on its row. The hut chooses first, and then A to D.
+- A slide is counted in cells, and can turn a corner. Of two places that are equally near, the name takes the one that's closer to its building.
 - Only hikers who have reached the hut count as rescued.
 - News is told in order. Each line shows for five seconds, or for at least two if there's more to tell. If two things happen at once, the lesser is told afterward.
 - Space is answered at once, for five seconds or until it's pressed again. While there's news too, the answer takes the place of the list of keys.

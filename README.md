@@ -46,7 +46,7 @@ For every storm and every way of driving:
 Most of the screens' tests read an 80 by 24 screen back, and compare it with the game:
 - The dashboard's readings are right, its counts add up, and its bearings and distances are from the estimate.
 - The ring is drawn at its full radius, both while driving and on the chart. The chart shows all of it. The edge of the driving view is marked exactly when the ring is too large for any of its dots to fall there, which is tested at larger sizes too, and the marks hide no name. The Position gauge and the news are never surer than the ring.
-- Buildings and flags are drawn where they're seen, or else where the driver believes them to be. What's believed never hides what's seen, though names at the edge can hide each other.
+- Buildings and flags are drawn where they're seen, or else where the driver believes them to be. What's believed never hides what's seen. No building's name hides another's, and one at the edge takes the nearest free place. Those two are tested at larger sizes too.
 - Two lost drivers who differ only in their true positions see the same screens until the ending. That leaves out the tracks and ripples inside the circle, which show how the tractor really moves.
 - The snow on the screen blows the way that the tractor is pushed.
 - The ending draws each route, the T and the ? in the right place, in the colors that its legend gives. Its distances are right to the meter.
@@ -54,4 +54,4 @@ Most of the screens' tests read an 80 by 24 screen back, and compare it with the
 The keys, pausing, the news and the passing of real time are only tested too, including that each piece of news gets two seconds on the screen. A robot that allows for the wind wins each of 20 storms in either gear, and one that races along its estimate wins none.
 
 ## The code
-In src/, `mountain` holds what's true, `navigator` holds what the driver believes, and `rescue` runs the two together and states the main rules. `view` has the keys, and shows `briefing`, `whiteout`, `dashboard`, `route_map` and `debrief`. `news` words what happens, and `headlines` decides when it's shown. The tests share the robots in `drivers`, the keyboard in `players` and the screen reader in `pictures`.
+In src/, `mountain` holds what's true, `navigator` holds what the driver believes, and `rescue` runs the two together and states the main rules. `view` has the keys, and shows `briefing`, `whiteout`, `dashboard`, `route_map` and `debrief`. `labels` finds room for the buildings' names. `news` words what happens, and `headlines` decides when it's shown. The tests share the robots in `drivers`, the keyboard in `players` and the screen reader in `pictures`.

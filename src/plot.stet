@@ -51,13 +51,17 @@ pub fn Viewport.shows(self, cell: Cell) -> Bool {
 // Whether something this long takes up at least a dot.
 pub fn Viewport.can_resolve(self, length: Size) -> Bool { length >= @dot_size }
 
+// How many columns and rows there are on both sides of the middle, with `margin` columns to spare.
+fn Viewport.reach(self, margin: Size) -> (Int, Int) {
+  (max((@columns - 1) / 2 - margin, 0), max((@rows - 1) / 2, 0))
+}
+
 // Like `cell`, but a far place is drawn in along its bearing until it's on the screen, with
 // `margin` columns to spare.
 pub fn Viewport.cell_toward(self, place: Vector, margin: Size) -> Cell {
   cell = @cell(place)
   var across = cell.column - @middle().column, down = cell.row - @middle().row
-  max_across = max((@columns - 1) / 2 - margin, 0)
-  max_down = max((@rows - 1) / 2, 0)
+  (max_across, max_down) = @reach(margin)
   if across.abs() > max_across {
     (across, down) = (across.sign() * max_across, down * max_across / across.abs())
   }
@@ -67,6 +71,21 @@ pub fn Viewport.cell_toward(self, place: Vector, margin: Size) -> Cell {
   }
 
   Cell { column: @middle().column + across, row: @middle().row + down }
+}
+
+// The cells that `cell_toward` draws far places in to, in reading order.
+pub fn Viewport.edge(self, margin: Size) -> List<Cell> {
+  (max_across, max_down) = @reach(margin)
+  var cells = List<Cell>()
+  for down in -max_down..=max_down {
+    for across in -max_across..=max_across {
+      if across.abs() == max_across or down.abs() == max_down {
+        cells.push(Cell { column: @middle().column + across, row: @middle().row + down })
+      }
+    }
+  }
+
+  cells
 }
 
 // A drawing in dots. What falls outside the viewport is left out.

@@ -8,6 +8,7 @@ import ./chart { Shelter, hut }
 import ./compass { Heading }
 import ./controls { ticks_per_second }
 import ./geometry { Ring, Vector, meter }
+import ./labels { Name }
 import ./mountain { sight }
 import ./navigator { Landmark }
 import ./palette
@@ -53,7 +54,7 @@ fn Scene.backdrop(self, cell: Cell) -> Color {
 
 // Writes text that's centered on a cell, over the backdrop unless the style has a background.
 fn Scene.put(self, edit frame: Frame, center: Cell, text: Str, style: Style) {
-  var cell = Cell { ..center, column: center.column - (text.char_count() - 1) / 2 }
+  var cell = Cell { ..center, column: labels.first_column(center, text) }
   for char in text.chars {
     background = if style.background is :usual { @backdrop(cell) } else { style.background }
     frame.put(cell.column, cell.row, "{char}", Style { ..style, background })
@@ -163,23 +164,25 @@ fn Scene.seen_at(self, landmark: Landmark) -> Cell? {
   @viewport.cell(@estimate().plus(sighting.offset))
 }
 
-// Names can crowd each other at the edge. The way home matters most, so the hut is drawn last.
+// The way home matters most, so the hut has first choice of a place for its name.
 fn Scene.named_buildings(self) -> List<(Vector, Text)> {
-  var named = List<(Vector, Text)>()
+  var named: List<(Vector, Text)> = [(hut, "Hut")]
   for shelter in Shelter.all {
     named.push((@game.mountain.chart.place(shelter), shelter.letter))
   }
 
-  named.push((hut, "Hut"))
   named
 }
 
 // The buildings and standing flags that are out of sight.
 fn Scene.draw_believed(self, edit frame: Frame) {
-  for (place, name) in @named_buildings() {
-    if @seen_at(:building(place)) is none {
-      @put(edit frame, @viewport.cell_toward(place, 2), "{name}?", Style { color: palette.ink })
-    }
+  unseen = @named_buildings()
+    .filter(((place, _)) => @seen_at(:building(place)) is none)
+    .map(((place, name)) => Name { text: "{name}?", place })
+
+  // In a view that's too small to keep the names apart, the first choice goes on top.
+  for label in reverse labels.arrange(@viewport, unseen) {
+    @put(edit frame, label.center, label.name.text, Style { color: palette.ink })
   }
 
   flags = @game.mountain.flags

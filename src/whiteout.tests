@@ -212,8 +212,9 @@ fn expected_landmarks(game: Rescue, viewport: Viewport) -> Frame {
 }
 
 fn add_landmarks(edit frame: Frame, game: Rescue, viewport: Viewport, is_seen: Bool) {
-  for (index, name) in [(1, "A"), (2, "B"), (3, "C"), (4, "D"), (0, "Hut")] {
-    place = game.mountain.chart.buildings()[index]
+  buildings = game.mountain.chart.buildings()
+  for index in [0, 1, 2, 3, 4].sorted_by(it => not viewport.shows(viewport.cell(buildings[it]))) {
+    (place, name) = (buildings[index], ["Hut", "A", "B", "C", "D"][index])
     if is_in_sight(game, place) != is_seen { continue }
     ink = Style { color: palette.ink }
     if is_seen {
@@ -222,7 +223,8 @@ fn add_landmarks(edit frame: Frame, game: Rescue, viewport: Viewport, is_seen: B
       frame.put(left, cell.row - 1, "◢{"█".repeat(name.size)}◣", ink)
       frame.put(left, cell.row, " {name} ", palette.building)
     } else {
-      cell = viewport.cell_toward(place, 2)
+      var cell = viewport.cell_toward(place, 2)
+      if not viewport.shows(viewport.cell(place)) { cell = slid(frame, viewport, place, name) }
       frame.put(cell.column - name.size / 2, cell.row, "{name}?", ink)
     }
   }
@@ -235,6 +237,31 @@ fn add_landmarks(edit frame: Frame, game: Rescue, viewport: Viewport, is_seen: B
     color = if mark.radius == 0 { palette.red } else { Color.numbered(127) }
     frame.put(cell.column, cell.row, if is_seen { "⚑" } else { "⚐" }, Style { color })
   }
+}
+
+// Walks both ways around the edge, a cell at a time, until the frame has room for the name.
+fn slid(frame: Frame, viewport: Viewport, place: Vector, name: Str) -> Cell {
+  (left, right) = (3 - frame.columns % 2, frame.columns - 3)
+  (top, bottom) = (1 - frame.rows % 2, frame.rows - 1)
+  var lap = List<Cell>()
+  for column in left..right { lap.push(Cell { column, row: top }) }
+  for row in top..bottom { lap.push(Cell { column: right, row }) }
+  for column in reverse left + 1..right + 1 { lap.push(Cell { column, row: bottom }) }
+  for row in reverse top + 1..bottom + 1 { lap.push(Cell { column: left, row }) }
+
+  start = lap.find(viewport.cell_toward(place, 2)) else panic("it isn't on the edge")
+  used = Set.of(glyphs(frame).filter(it => it.char != ' ').map(it => it.cell))
+  for steps in 0..lap.size {
+    free = [start - steps, start + steps].map(at => lap[at.floor_mod(lap.size)]).filter(cell => {
+      first = cell.column - name.size / 2
+      not used.any(it => it.row == cell.row and first - 1 <= it.column <= first + name.size + 1)
+    })
+
+    best = free.min_by(it => (viewport.place(it).minus(place).exact_length(), it.row, it.column))
+    if best is some(cell) { return cell }
+  }
+
+  panic("there's no room")
 }
 
 // Leaves out the snow and the tractor, which are white, the curves and the marks on the edge.
@@ -281,6 +308,18 @@ test "wherever I drive, each building's name can be read, apart from the others"
       if cell.row == frame.rows / 2 and (cell.column - frame.columns / 2).abs() <= 2 { continue }
       expect words.has(if is_in_sight(game, place) { name } else { "{name}?" })
     }
+  }
+}
+
+test "a name at the edge takes the nearest free place, the hut's first and then A to D" (
+  storm: u32,
+  legs: [Heading; 3],
+  wider: u8,
+  taller: u8,
+) {
+  for game in wanderings(storm, legs) {
+    (frame, viewport) = larger_windshield(game, wider, taller)
+    expect landmarks(frame) == landmarks(expected_landmarks(game, viewport))
   }
 }
 

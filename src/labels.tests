@@ -1,0 +1,30 @@
+// Arranges names for places in these cells, in the driving view of an 80 by 24 terminal.
+fn arranged(cells: List<(Text, Int, Int)>) -> List<(Text, Int, Int)> {
+  viewport = Viewport.new(53, 22, Vector {}, Vector {})
+  names =
+    cells.map(((text, column, row)) => Name { text, place: viewport.place(Cell { column, row }) })
+  arrange(viewport, names).map(it => (it.name.text, it.center.column, it.center.row))
+}
+
+test "even the hut makes way for a shelter that's within the view" {
+  expect arranged([("Hut?", 26, 40), ("A?", 27, 21)]) == [("A?", 27, 21), ("Hut?", 23, 21)]
+}
+
+test "on a side, a name moves by a row, toward its building" {
+  expect arranged([("Hut?", 99, 11), ("A?", 99, 12)]) == [("Hut?", 50, 11), ("A?", 50, 12)]
+  expect arranged([("Hut?", 99, 11), ("A?", 99, 10)]) == [("Hut?", 50, 11), ("A?", 50, 10)]
+}
+
+test "a name slides around a corner" {
+  expect arranged([("Hut?", -22, 31), ("A?", -20, 31)]) == [("Hut?", 2, 21), ("A?", 2, 20)]
+}
+
+test "five names on one bearing spread out in order" {
+  expect arranged([
+    ("Hut?", 26, 40),
+    ("A?", 27, 50),
+    ("B?", 27, 60),
+    ("C?", 27, 70),
+    ("D?", 27, 80),
+  ]) == [("Hut?", 26, 21), ("A?", 30, 21), ("B?", 22, 21), ("C?", 33, 21), ("D?", 19, 21)]
+}
