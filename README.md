@@ -39,8 +39,9 @@ For every storm and every way of driving:
 - The route that's kept for the ending records each tick's true position and ring, and what's recorded never changes.
 - The tractor and the falling snow are never blown in opposite ways. That the wind moves them at all, and the same way, is only tested.
 - You give up only by pressing y while the game is asking whether to. It quits only from the briefing or the ending, apart from Ctrl-C and signals. That the question is shown, and that y does give up, is only tested.
+- In a view with more rows than names, every name is given a place, and one whose building is believed to be beyond the view has at least a cell between it and each other believed name on its row. Drawing them there, and that the names within the view are apart, is only tested.
 
-**Where the proofs stop.** They're about the game's state, and not about what's drawn from it. They take the distances, times, counts and compass points from the code's constants, whose values are only tested. They don't say that the program never panics: overflow and indexes are checked at run time, and so is the rule that a finished rescue takes no more ticks.
+**Where the proofs stop.** They're about the game's state, its keys and where names go, and not about what's drawn. They take the distances, times, counts and compass points from the code's constants, whose values are only tested. They don't say that the program never panics: overflow and indexes are checked at run time, and so is the rule that a finished rescue takes no more ticks.
 
 ## What's only tested
 Most of the screens' tests read an 80 by 24 screen back, and compare it with the game:

@@ -8,6 +8,8 @@ const margin = 2
 // A name, and where its building is believed to be.
 pub data Name { text: Text, place: Vector }
 
+fn Name.is_within(self, viewport: Viewport) -> Bool { viewport.shows(viewport.cell(@place)) }
+
 pub data Label { name: Name, center: Cell }
 
 // Where a text begins if it's centered on a cell.
@@ -26,17 +28,29 @@ fn Label.is_clear_of(self, other: Label) -> Bool {
 // The names of places within the view stay put. The others then choose places on the edge, in
 // order.
 pub fn arrange(viewport: Viewport, names: [Name]) -> List<Label> {
+  claim every name in names { result.any(label => label.name == name) }
+
+  // With more rows than names, there's always room.
+  claim if names.size < viewport.rows { are_legible(result, viewport) }
+
   var labels = List<Label>()
-  for name in names {
-    if viewport.shows(viewport.cell(name.place)) {
+  for at, name in names {
+    invariant labels.map(it => it.name) == names[..at].filter(it => it.is_within(viewport))
+    invariant every label in labels { label.name.is_within(viewport) }
+
+    if name.is_within(viewport) {
       labels.push(Label { name, center: viewport.cell_toward(name.place, margin) })
     }
   }
 
-  for name in names {
-    if not viewport.shows(viewport.cell(name.place)) {
-      labels.push(nearest_free(viewport, name, labels))
-    }
+  for at, name in names {
+    invariant labels.map(it => it.name)
+      == names.filter(it => it.is_within(viewport))
+        + names[..at].filter(it => not it.is_within(viewport))
+    invariant labels.size == at + names[at..].count(it => it.is_within(viewport))
+    invariant if names.size < viewport.rows { are_legible(labels, viewport) }
+
+    if not name.is_within(viewport) { labels.push(nearest_free(viewport, name, labels)) }
   }
 
   labels
@@ -44,6 +58,11 @@ pub fn arrange(viewport: Viewport, names: [Name]) -> List<Label> {
 
 // Of two places that are equally near, it takes the one that's closer to the building.
 fn nearest_free(viewport: Viewport, name: Name, taken: [Label]) -> Label {
+  claim result.name == name
+  claim if taken.size + 1 < viewport.rows {
+    every other in taken { are_apart(result, other) }
+  }
+
   wanted = viewport.cell_toward(name.place, margin)
   free = viewport.edge(margin)
     .filter(center => taken.all(other => Label { name, center }.is_clear_of(other)))
@@ -54,6 +73,37 @@ fn nearest_free(viewport: Viewport, name: Name, taken: [Label]) -> Label {
     )
   )
 
+  proof a_row_is_free(taken, viewport.rows)
+
   // Only a tiny view has no room.
   Label { name, center: nearest else wanted }
+}
+
+// Whether no character of one is on or beside a character of the other.
+spec fn are_apart(one: Label, other: Label) -> Bool {
+  gap = first_column(one.center, one.name.text) - first_column(other.center, other.name.text)
+  one.center.row != other.center.row
+    or gap > other.name.text.char_count()
+    or -gap > one.name.text.char_count()
+}
+
+// No two touch, unless both buildings are within the view, where the chart keeps them far apart.
+spec fn are_legible(labels: [Label], viewport: Viewport) -> Bool {
+  every i in 0..labels.size, j in 0..i {
+    are_apart(labels[i], labels[j])
+      or (labels[i].name.is_within(viewport) and labels[j].name.is_within(viewport))
+  }
+}
+
+proof fn a_row_is_free(taken: [Label], rows: Int) {
+  claim if taken.size + 1 < rows {
+    any row in 1..rows {
+      every label in taken { label.center.row != row }
+    }
+  }
+
+  used = taken.map(label => label.center.row)
+  if rows >= 1 and every row in 1..rows { used.has(row) } {
+    pigeonhole(range_list(1, rows), row => row, used)
+  }
 }

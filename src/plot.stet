@@ -75,14 +75,21 @@ pub fn Viewport.cell_toward(self, place: Vector, margin: Size) -> Cell {
 
 // The cells that `cell_toward` draws far places in to, in reading order.
 pub fn Viewport.edge(self, margin: Size) -> List<Cell> {
+  claim every row in 1..@rows { result.any(cell => cell.row == row) }
+
   (max_across, max_down) = @reach(margin)
+  (left, right) = (@middle().column - max_across, @middle().column + max_across)
+  (top, bottom) = (@middle().row - max_down, @middle().row + max_down)
   var cells = List<Cell>()
-  for down in -max_down..=max_down {
-    for across in -max_across..=max_across {
-      if across.abs() == max_across or down.abs() == max_down {
-        cells.push(Cell { column: @middle().column + across, row: @middle().row + down })
-      }
+  for row in top..bottom + 1 {
+    invariant every done in top..row { cells.any(cell => cell.row == done) }
+
+    cells.push(Cell { column: left, row })
+    if row == top or row == bottom {
+      for column in left + 1..right { cells.push(Cell { column, row }) }
     }
+
+    cells.push(Cell { column: right, row })
   }
 
   cells
