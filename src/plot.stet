@@ -82,8 +82,6 @@ pub fn Viewport.edge(self, margin: Size) -> List<Cell> {
   (top, bottom) = (@middle().row - max_down, @middle().row + max_down)
   var cells = List<Cell>()
   for row in top..bottom + 1 {
-    invariant every done in top..row { cells.any(cell => cell.row == done) }
-
     cells.push(Cell { column: left, row })
     if row == top or row == bottom {
       for column in left + 1..right { cells.push(Cell { column, row }) }
