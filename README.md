@@ -38,8 +38,8 @@ For every storm and every way of driving:
 - The hikers waiting, aboard and home add up, there are never more aboard than seats, and the rescue is won exactly when all are home. Night falls exactly when the daylight runs out before then.
 - The route that's kept for the ending records each tick's true position and ring, and what's recorded never changes.
 - The tractor and the falling snow are never blown in opposite ways. That the wind moves them at all, and the same way, is only tested.
-- You give up only by pressing y while the game is asking whether to. It quits only from the briefing or the ending, apart from Ctrl-C and signals. That the question is shown, and that y does give up, is only tested.
-- In a view with more rows than names, every name is given a place, and one whose building is believed to be beyond the view has at least a cell between it and each other believed name on its row. Drawing them there, and that the names within the view are apart, is only tested.
+- You give up only by pressing y while the game is asking whether to. It quits only from the briefing or the ending, apart from Ctrl-C and signals. That the question is shown, and that y does give up, are only tested.
+- In a view with more rows than names, every name is given a place, and one whose building is believed to be beyond the view has at least a cell between it and each other believed name on its row. That they're drawn there, and that the names within the view are apart, are only tested.
 
 **Where the proofs stop.** They're about the game's state, its keys and where names go, and not about what's drawn. They take the distances, times, counts and compass points from the code's constants, whose values are only tested. They don't say that the program never panics: overflow and indexes are checked at run time, and so is the rule that a finished rescue takes no more ticks.
 
@@ -52,7 +52,7 @@ Most of the screens' tests read an 80 by 24 screen back, and compare it with the
 - The snow on the screen blows the way that the tractor is pushed.
 - The ending draws each route, the T and the ? in the right place, in the colors that its legend gives. Its distances are right to the meter.
 
-The keys, pausing, the news and the passing of real time are only tested too, including that each piece of news gets two seconds on the screen. A robot that allows for the wind wins each of 20 storms in either gear, and one that races along its estimate wins none.
+The other keys, pausing, the news and the passing of real time are only tested too, including that each piece of news gets two seconds on the screen. A robot that allows for the wind wins each of 20 storms in either gear, and one that races along its estimate wins none.
 
 ## The code
 In src/, `mountain` holds what's true, `navigator` holds what the driver believes, and `rescue` runs the two together and states the main rules. `view` has the keys, and shows `briefing`, `whiteout`, `dashboard`, `route_map` and `debrief`. `labels` finds room for the buildings' names. `news` words what happens, and `headlines` decides when it's shown. The tests share the robots in `drivers`, the keyboard in `players` and the screen reader in `pictures`.
