@@ -21,6 +21,23 @@ test "a driver who races along the estimate gets lost" {
   expect wins(Driver { gear: :high, allows_for_wind: false }) == 0
 }
 
+// The numbers were recorded before there were lamps or squalls.
+test "a rescue in fair weather without flags runs as it always has" {
+  var won = 0, checksum = 0
+  for storm in 1..=60 {
+    game = Driver { gear: :low, allows_for_wind: false }.play(storm)
+    if game.ending() == :all_home { won += 1 }
+    for point in game.route {
+      (actual, ring) = (point.actual, point.imagined)
+      for number in [actual.east, actual.north, ring.center.east, ring.center.north, ring.radius] {
+        checksum = (31 * checksum + number).floor_mod(1_000_000_007)
+      }
+    }
+  }
+
+  expect won == 35 and checksum == 184_365_038
+}
+
 test "night falls after six minutes" {
   var game = Rescue.new(1)
   hold(edit game, Controls {}, 3599)
