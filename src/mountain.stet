@@ -9,6 +9,9 @@ import ./wind { Wind }
 // The radius of the circle of visibility.
 pub const sight = 40 * meter
 
+// How far off a standing flag's lamp can be seen.
+pub const lamp_range = 100 * meter
+
 pub type Mountain {
   pub readonly chart: Chart,
   pub readonly wind: Wind,
@@ -55,9 +58,11 @@ pub fn Mountain.sightings(self) -> List<Sighting> {
   // All that's reported is really there to be seen.
   claim navigator.are_true(result, @tractor, @flags.planted)
   claim every seen in result {
-    is_within(seen.offset.east, seen.offset.north, sight) and match seen.landmark {
-      :building(place) => @chart.buildings().has(place)
+    match seen.landmark {
+      :building(place) =>
+        @chart.buildings().has(place) and is_within(seen.offset.east, seen.offset.north, sight)
       :flag(index) => @flags.is_standing(@flags.planted[index])
+        and is_within(seen.offset.east, seen.offset.north, lamp_range)
     }
   }
 
@@ -67,7 +72,7 @@ pub fn Mountain.sightings(self) -> List<Sighting> {
   }
 
   claim every index, flag in @flags.planted {
-    if @flags.is_standing(flag) and are_within(flag.place, @tractor, sight) {
+    if @flags.is_standing(flag) and are_within(flag.place, @tractor, lamp_range) {
       result.any(seen => seen.landmark == :flag(index))
     }
   }
@@ -80,7 +85,7 @@ pub fn Mountain.sightings(self) -> List<Sighting> {
   }
 
   for index, flag in @flags.planted {
-    if @flags.is_standing(flag) and @is_near(flag.place, sight) {
+    if @flags.is_standing(flag) and @is_near(flag.place, lamp_range) {
       sightings.push(Sighting { landmark: :flag(index), offset: flag.place.minus(@tractor) })
     }
   }

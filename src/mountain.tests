@@ -13,6 +13,14 @@ test "the hut is seen from 40 meters and no further" {
   expect mountain_with_tractor_at(2400, 3201).sightings().is_empty()
 }
 
+test "a flag is seen from 100 meters and no further, and the hut beside it isn't" {
+  var planted = mountain_with_tractor_at(0, 0)
+  planted.plant_flag()
+  expect Mountain { ..planted, tractor: Vector { east: 6000, north: 8000 } }.sightings()
+    == [Sighting { landmark: :flag(0), offset: Vector { east: -6000, north: -8000 } }]
+  expect Mountain { ..planted, tractor: Vector { east: 6000, north: 8001 } }.sightings().is_empty()
+}
+
 test "a parked tractor stays put, and sees its flag until that's buried" {
   var mountain = mountain_with_tractor_at(5000, 0)
   mountain.plant_flag()

@@ -15,6 +15,9 @@ pub const both_routes = Color.numbered(244)
 // Lamplight on timber.
 pub const building = Style { color: :numbered(228), background: :numbered(94), bold: true }
 
+// The glow around a flag's lamp.
+pub const lamplight = Color.numbered(229)
+
 // A sure flag is red, and one that was planted blind is magenta.
 pub fn flag(uncertainty: Size) -> Color {
   if uncertainty == 0 { red } else { magenta }

@@ -40,6 +40,16 @@ pub fn Player.press(edit self, keys: Str) {
   _ = @frame()
 }
 
+// Waits until this many ticks have passed since setting out.
+pub fn Player.wait_until(edit self, tick: Int) { @wait(tick - @state.game.route.size) }
+
+// What the dashboard's gauge of this name reads.
+pub fn Player.gauge(edit self, name: Str) -> Text {
+  screen = @screen()
+  (_, some(rest)) = screen.cut_text(name.pad_end(10)) else panic("there's no {name} gauge")
+  rest.lines()[0]
+}
+
 pub fn Player.wait(edit self, ticks: Int) {
   for _ in 0..ticks {
     @session.advance(100ms)

@@ -6,7 +6,7 @@ import ./controls { Controls, ticks_per_second }
 import ./flags { Flag, ticks_to_bury }
 import ./geometry { Ring, Vector, are_within, meter }
 import ./hikers { Hikers }
-import ./mountain { Mountain, sight }
+import ./mountain { Mountain, lamp_range, sight }
 import ./navigator { Navigator }
 import ./wind { Wind }
 
@@ -162,7 +162,7 @@ pub spec fn Rescue.has_used_landmarks(self, marks: [Ring]) -> Bool {
   }
 
   used_buildings and every index, flag in @mountain.flags.planted {
-    if @mountain.flags.is_standing(flag) and are_within(flag.place, @mountain.tractor, sight) {
+    if @mountain.flags.is_standing(flag) and are_within(flag.place, @mountain.tractor, lamp_range) {
       index < marks.size and radius <= marks[index].radius
     }
   }

@@ -119,7 +119,7 @@ fn check_route(picture: Frame, viewport: Viewport, route: [Vector], color: Color
 
 test "the ending draws the real route up to the T, and then the imagined one up to the ?" {
   games = drivers.moments(1)
-  game = games[each(20, 36, games.size - 40, games.size - 1)]
+  game = games[each(20, 31, games.size - 40, games.size - 1)]
   actual = game.route.map(point => point.actual)
   imagined = game.route.map(point => point.imagined.center)
   var player = Player.joining(game)

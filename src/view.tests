@@ -38,8 +38,8 @@ test "the dashboard fits 80 by 24, and follows the drive" {
 
   expect player.screen().count("waiting") == 4 and not player.screen().contains("…")
   player.press("fddww")
-  player.wait(60)
-  for words in ["Heading   NE", "Gear      high", "within", "5:54", "7 carried", "1 standing"] {
+  player.wait(100)
+  for words in ["Heading   NE", "Gear      high", "within", "5:50", "7 carried", "1 standing"] {
     expect player.screen().contains(words)
   }
 }
@@ -314,8 +314,9 @@ test "until the ending, no screen depends on where a lost tractor really is" {
   gap = one.state.game.mountain.tractor.minus(other.state.game.mountain.tractor)
   expect gap.length() > 10 * meter
 
-  // They plant a flag, drive out of its sight, read the chart, think of giving up and drive on.
-  for keys in ["", "f", "ww", "f", "", "", "m", "q", "m", "d"] {
+  // They plant a flag, drive out of its lamp's sight, read the chart, think of giving up and drive
+  // on.
+  for keys in ["", "f", "ww", "f", "", "", "", "", "", "", "m", "q", "m", "d"] {
     one.press(keys)
     other.press(keys)
     expect one.all_but_ripples() == other.all_but_ripples()

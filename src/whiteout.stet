@@ -1,7 +1,8 @@
 // The view from above the cab: blowing snow, a small clear circle, and the driver's chart marks.
 //
-// The screen is centered on the estimate. Real things are drawn only inside the circle, at their
-// offsets from the tractor, so the picture doesn't give the true position away.
+// The screen is centered on the estimate. Real things are drawn only inside the circle, apart from
+// the flags' lamps. They're at their offsets from the tractor, so the picture doesn't give the true
+// position away.
 import random
 import extra/tui { Color, Frame, Style }
 import ./chart { Shelter, hut }
@@ -203,7 +204,12 @@ fn Scene.draw_seen(self, edit frame: Frame) {
 
   for index, mark in @game.navigator.flag_marks {
     cell = @seen_at(:flag(index)) else continue
-    @put(edit frame, cell, "⚑", Style { color: palette.flag(mark.radius) })
+    color = palette.flag(mark.radius)
+    if @game.mountain.is_near(@game.mountain.flags.planted[index].place, sight) {
+      @put(edit frame, cell, "⚑", Style { color })
+    } else {
+      @put(edit frame, cell, "✦", Style { color, background: palette.lamplight, bold: true })
+    }
   }
 }
 

@@ -35,16 +35,75 @@ test "the blizzard erases the tracks" {
   expect not has_color(picture(game), palette.actual)
 }
 
-test "a flag is solid in sight, hollow when remembered, and gone when buried" {
+fn flag_glyphs(frame: Frame) -> List<Glyph> {
+  glyphs(frame).filter(it => it.char is '⚑' | '✦' | '⚐')
+}
+
+fn flag_shapes(frame: Frame) -> List<Char> { flag_glyphs(frame).map(it => it.char) }
+
+test "a flag is solid in the circle, a lamp beyond it, hollow when remembered, and gone when buried" {
   var game = Rescue.new(1)
   hold(edit game, Controls { heading: :e, gear: :low }, 40)
   game.plant_flag()
   hold(edit game, Controls { heading: :e, gear: :low }, 30)
   expect picture(game).text().contains("⚑")
   hold(edit game, Controls { heading: :e, gear: :low }, 60)
-  expect picture(game).text().contains("⚐") and not picture(game).text().contains("⚑")
+  expect flag_shapes(picture(game)) == ['✦']
+  hold(edit game, Controls { heading: :e, gear: :low }, 80)
+  expect flag_shapes(picture(game)) == ['⚐']
   hold(edit game, Controls {}, 1500)
   expect not picture(game).text().contains("⚐")
+}
+
+test "a lamp keeps me sure for 100 meters, and a blind one turns red when I see the first again" {
+  var player = Player.new(7)
+  player.press(" w")
+  player.wait_until(100)
+  expect player.gauge("Position") == "sure"
+  expect player.state.game.mountain.sightings().map(it => it.offset.length() / meter) == [64]
+
+  // A row is about 12 meters, and the tractor is on row 11.
+  [lamp] = flag_glyphs(player.picture())[..] else panic("there's one flag")
+  expect lamp.char == '✦' and lamp.cell == Cell { column: 25, row: 16 }
+  expect lamp.style.color == palette.red and lamp.style.background == palette.lamplight
+
+  for tick in 101..=158 {
+    player.wait_until(tick)
+    expect (player.gauge("Position") == "sure") == (tick <= 157)
+    expect flag_shapes(player.picture()) == [if tick <= 157 { '✦' } else { '⚐' }]
+  }
+
+  player.wait_until(200)
+  expect player.gauge("Position") == "within 7 m"
+  player.press(" dddddddd")
+  for tick in 201..=229 {
+    player.wait_until(tick)
+    expect player.gauge("Position") == "within 7 m"
+  }
+
+  shown = flag_glyphs(player.picture()).map(it => (it.char, it.style.color))
+  expect shown == [('⚑', Color.numbered(127)), ('⚐', palette.red)]
+  player.wait_until(230)
+  expect player.gauge("Position") == "sure"
+  expect flag_glyphs(player.picture()).map(it => (it.char, it.style.color))
+    == [('⚑', palette.red), ('✦', palette.red)]
+}
+
+test "a lamp goes out when its flag is buried" {
+  var player = Player.new(7)
+  player.press(" w")
+  player.wait_until(100)
+  player.press("s")
+  hold(edit player.state.game, Controls {}, 1398)
+  player.wait_until(1499)
+  expect flag_shapes(player.picture()) == ['✦']
+  player.wait_until(1500)
+  expect flag_shapes(player.picture()).is_empty()
+  player.press("w")
+  player.wait(20)
+  expect player.gauge("Position") == "within 3 m"
+  gap = player.state.game.mountain.tractor.minus(chart.trailhead)
+  expect (gap.exact_length() / 100.0).round() == 77.0
 }
 
 // What a player sees of this game, and the scale that it should have.
@@ -170,6 +229,7 @@ test "the clear circle reaches 40 meters, and the ground shows nowhere else" {
     circle = Ring { center: game.navigator.ring.center, radius: 4000 }
     for glyph in glyphs(frame) {
       if glyph.style.background == palette.red or glyph.style == palette.building { continue }
+      if glyph.char == '✦' { continue }
       is_inside = circle.contains(viewport.place(glyph.cell))
       expect (glyph.style.background == clear_ground) == is_inside
       expect is_inside or glyph.char != '~'
@@ -231,11 +291,15 @@ fn add_landmarks(edit frame: Frame, game: Rescue, viewport: Viewport, is_seen: B
 
   for index, flag in game.mountain.flags.planted {
     if flag.buried_at_depth <= game.route.size { continue }
-    if is_in_sight(game, flag.place) != is_seen { continue }
+    if Ring { center: game.mountain.tractor, radius: 10_000 }.contains(flag.place) != is_seen {
+      continue
+    }
+
     mark = game.navigator.flag_marks[index]
     cell = viewport.cell(if is_seen { apparent(game, flag.place) } else { mark.center })
     color = if mark.radius == 0 { palette.red } else { Color.numbered(127) }
-    frame.put(cell.column, cell.row, if is_seen { "⚑" } else { "⚐" }, Style { color })
+    shape = if not is_seen { "⚐" } else if is_in_sight(game, flag.place) { "⚑" } else { "✦" }
+    frame.put(cell.column, cell.row, shape, Style { color })
   }
 }
 
@@ -392,7 +456,7 @@ test "the snow blows the way that the tractor is pushed" {
 
 test "the streaks of snow lie along the gust" {
   var gusts = Set<Heading>()
-  for game in [1, 2, 3].flat_map(storm => drivers.moments(storm)) {
+  for game in [1, 2, 3, 4].flat_map(storm => drivers.moments(storm)) {
     (frame, _) = windshield(game)
     gust = game.mountain.wind.gust.toward
     lean = gust.east * gust.north
@@ -456,12 +520,12 @@ test "nothing that's in sight is hidden by what's only believed" (storm: u32, de
     creep_toward(edit game, goal)
     if game.route.size % 10 != 0 or not is_in_sight(game, goal) { continue }
 
-    // The tractor, a flag or a roof may be in front of it, since those are really there.
+    // The tractor, a flag, a lamp or a roof may be in front of it, since those are really there.
     (frame, viewport) = windshield(game)
     cell = viewport.cell(apparent(game, goal))
     shown = glyphs(frame).first_where(it => it.cell == cell) else panic("it's off the screen")
     expect shown.style == palette.building
       or shown.style.background == palette.red
-      or "⚑◢█◣".contains("{shown.char}")
+      or "⚑✦◢█◣".contains("{shown.char}")
   }
 }
