@@ -5,6 +5,7 @@ import ./headlines { Headlines }
 import ./navigator { leads_to }
 import ./news
 import ./rescue { Rescue }
+import ./weather { Grade }
 
 pub type Screen = briefing | driving | reading_chart | asking_to_give_up | debrief(Debrief)
 
@@ -20,7 +21,9 @@ pub type App {
 // The number is short, so that it's easy to pass on.
 pub fn random_storm() -> u32 { u32(Random.below(100_000)) }
 
-pub fn App.new(storm: u32) -> App { App { storm, game: Rescue.new(storm) } }
+pub fn App.new(storm: u32, grade: Grade) -> App { App { storm, game: Rescue.new(storm, grade) } }
+
+pub fn App.grade(self) -> Grade { @game.mountain.grade }
 
 pub fn App.tick(edit self) {
   // The snow is the player's sign of the wind, so it moves the way that the tractor is pushed.

@@ -7,7 +7,7 @@ data Beat { happened: List<Text>, shown: List<Text> }
 
 // Plays a whole rescue, and presses Space at random, about once in `rarity` ticks.
 fn broadcast(storm: u32, gear: Gear, rarity: Int) -> List<Beat> {
-  var state = App.new(storm), driver = Driver { gear, allows_for_wind: true }
+  var state = App.new(storm, :snowfall), driver = Driver { gear, allows_for_wind: true }
   var rng = random.new(storm), beats = List<Beat>()
   while state.game.ending() is none {
     if rng.below(rarity) == 0 { state.plant_flag() }

@@ -5,11 +5,13 @@ import ./flags
 import ./hikers
 import ./palette
 import ./rescue
+import ./weather { Grade }
 import ./wording
 
-pub fn show(storm: u32) {
+pub fn show(storm: u32, grade: Grade) {
   ui.column(width: :fixed(80), height: :fill, gap: 1, padding: (3, 1), () => {
-    ui.label("⚑ FLAGS IN THE WHITEOUT   storm {storm}", style: Style { bold: true })
+    title = "⚑ FLAGS IN THE WHITEOUT   storm {storm}   grade {grade.label()}"
+    ui.label(title, style: Style { bold: true })
     ui.text(
       "{hikers.total} hikers are stranded in four shelters. Your snow tractor has {hikers.seats} "
         + "seats, and night falls in {wording.clock(rescue.daylight_ticks)}. "
@@ -32,7 +34,12 @@ pub fn show(storm: u32) {
         + "or a red flag is still in sight, and you'll make a line of sure marks to come back to.",
     )
     ui.text("Drive right up to a building, and the hikers will get on or off.")
+    topic("The grade", grade_menu(grade))
   })
+}
+
+fn grade_menu(chosen: Grade) -> Text {
+  Grade.all.map(grade => "{if grade == chosen { "●" } else { "○" }} {grade.label()}").join("    ")
 }
 
 fn topic(title: Str, explanation: Str) {

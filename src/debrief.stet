@@ -53,6 +53,7 @@ table verdict(ending: Ending) -> Str {
 
 fn show_results(game: Rescue, storm: u32) {
   gauge("Storm", "{storm}")
+  gauge("Grade", game.mountain.grade.label())
   gauge("Rescued", "{game.hikers.home} of {hikers.total}")
   gauge("Time", wording.clock(game.route.size))
   gauge("Traveled", wording.distance(length_traveled(trailhead, game.route)))

@@ -1,4 +1,4 @@
-// whiteout [--storm N]
+// whiteout [--storm N] [--grade N]
 //
 // Runs the game on the terminal until the player quits.
 import cli
@@ -8,13 +8,15 @@ import terminal
 import extra/term_ui as ui
 import ./app { App, random_storm }
 import ./view
+import ./weather { Grade, GradeNumber }
 
 // Drive a snow tractor out to stranded hikers, and home again.
 data Options {
-  storm: u32?,  // play this storm, and not a random one
+  storm: u32?,             // play this storm, and not a random one
+  grade: GradeNumber = 1,  // 1 Snowfall, 2 Blizzard or 3 Whiteout
 }
 
-Options is cli.Cli { storm as "--storm N" }
+Options is cli.Cli { storm as "--storm N", grade as "--grade N" }
 
 // How long the program has to finish after a signal such as SIGTERM.
 const time_to_stop = 5s
@@ -36,7 +38,7 @@ fn run_on_screen(edit app: App) -> ui.Ending {
 
 fn main() -> u8 {
   options = cli.read<Options>("whiteout") catch e { return cli.report(e) }
-  var app = App.new(options.storm else random_storm())
+  var app = App.new(options.storm else random_storm(), Grade.numbered(options.grade))
   ending = run_on_screen(edit app) catch e {
     return io.report(1, "whiteout: can't use the terminal: {e}")
   }

@@ -59,3 +59,23 @@ test "a storm that's out of range is refused" {
   Env.arguments = ["--storm", each("-1", "4294967296", "snowy")]
   expect main() == 2
 }
+
+test "--grade presets the grade, which is otherwise 1" {
+  run_as_written()
+  (arguments, chosen) = each(
+    ("--storm 7", "grade 1 Snowfall"),
+    ("--grade 1", "grade 1 Snowfall"),
+    ("--storm 7 --grade 2", "grade 2 Blizzard"),
+    ("--grade 3", "grade 3 Whiteout"),
+  )
+
+  Env.arguments = arguments.words().map(word => "{word}")
+  Stdin.after(1s, "q")
+  expect main() == 0 and Stdout.out.contains(chosen)
+}
+
+test "any other grade is refused" {
+  run_as_written()
+  Env.arguments = ["--grade", each("0", "4", "x", "-1", "", "blizzard")]
+  expect main() == 2 and Log.lines.any(line => line.contains("--grade"))
+}

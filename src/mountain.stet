@@ -4,6 +4,7 @@ import ./controls { Controls }
 import ./flags { Flags }
 import ./geometry { Ring, Vector, are_within, is_within, meter }
 import ./navigator { Sighting }
+import ./weather { Grade }
 import ./wind { Wind }
 
 // The radius of the circle of visibility.
@@ -14,13 +15,14 @@ pub const lamp_range = 100 * meter
 
 pub type Mountain {
   pub readonly chart: Chart,
+  pub readonly grade: Grade,
   pub readonly wind: Wind,
   pub readonly flags: Flags,
   pub readonly tractor: Vector,
 }
 
-pub fn Mountain.new(plan: Chart, take wind: Wind) -> Mountain {
-  Mountain { chart: plan, wind, flags: Flags.new(), tractor: trailhead }
+pub fn Mountain.new(plan: Chart, grade: Grade, take wind: Wind) -> Mountain {
+  Mountain { chart: plan, grade, wind, flags: Flags.new(), tractor: trailhead }
 }
 
 pub fn Mountain.tick(edit self, driving: Controls) {

@@ -4,7 +4,7 @@ import ./chart { hut }
 fn mountain_with_tractor_at(east: Int, north: Int) -> Mountain {
   var rng = random.new(1)
   plan = Chart.scatter(edit rng)
-  Mountain { ..Mountain.new(plan, Wind.new(rng)), tractor: Vector { east, north } }
+  Mountain { ..Mountain.new(plan, :snowfall, Wind.new(rng)), tractor: Vector { east, north } }
 }
 
 test "the hut is seen from 40 meters and no further" {

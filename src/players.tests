@@ -5,12 +5,17 @@ import extra/tui { Frame }
 import ./app { App }
 import ./rescue { Rescue }
 import ./view
+import ./weather { Grade }
 
 pub data Player { state: App, session: ui.Session }
 
+pub fn Player.at_briefing(storm: u32, grade: Grade) -> Player {
+  Player { state: App.new(storm, grade), session: ui.Session.new((80, 24)) }
+}
+
 // A player who has just set out.
-pub fn Player.new(storm: u32 = 1) -> Player {
-  var player = Player { state: App.new(storm), session: ui.Session.new((80, 24)) }
+pub fn Player.new(storm: u32 = 1, grade: Grade = :snowfall) -> Player {
+  var player = Player.at_briefing(storm, grade)
   player.press("\r")
   player
 }

@@ -8,6 +8,7 @@ import ./geometry { Ring, Vector, are_within, meter }
 import ./hikers { Hikers }
 import ./mountain { Mountain, lamp_range, sight }
 import ./navigator { Navigator }
+import ./weather { Grade }
 import ./wind { Wind }
 
 pub const daylight_ticks = 6 * 60 * ticks_per_second
@@ -54,6 +55,9 @@ pub type Rescue {
   claim every method { moved_only_at_buildings(old @hikers, @hikers, @mountain) }
   claim every method { @mountain.chart == old @mountain.chart }
 
+  // The grade is settled before the rescue begins.
+  claim every method { @mountain.grade == old @mountain.grade }
+
   // Neither the tractor nor the ring can move without the route recording it.
   claim match @route.last() {
     some(point) => point.actual == @mountain.tractor and point.imagined == @navigator.ring
@@ -78,13 +82,15 @@ pub proof fn flags_are_buried_on_time(game: Rescue) {
   }
 }
 
-// The same seed gives the same shelters, hikers and gusts.
-pub fn Rescue.new(seed: Int) -> Rescue {
+// The same seed gives the same shelters, hikers and gusts, at every grade.
+pub fn Rescue.new(seed: Int, grade: Grade = :snowfall) -> Rescue {
+  claim result.mountain.grade == grade
+
   var rng = random.new(seed)
   plan = Chart.scatter(edit rng)
   Rescue {
     hikers: Hikers.scatter(edit rng),
-    mountain: Mountain.new(plan, Wind.new(rng)),
+    mountain: Mountain.new(plan, grade, Wind.new(rng)),
     navigator: Navigator.new(trailhead),
   }
 }

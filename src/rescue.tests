@@ -97,7 +97,7 @@ fn blind_drive(wind_seed: Int) -> Rescue {
   far_away = Chart { shelters: [Vector { north: -500 * meter }; 4] }
   var game = Rescue {
     ..Rescue.new(1),
-    mountain: Mountain.new(far_away, Wind.new(random.new(wind_seed))),
+    mountain: Mountain.new(far_away, :snowfall, Wind.new(random.new(wind_seed))),
   }
 
   hold(edit game, Controls { heading: :n, gear: :high }, 300)

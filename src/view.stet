@@ -20,6 +20,9 @@ pub fn show(edit state: App) {
   claim if Rescue.give_up called { old state.screen is :asking_to_give_up }
   claim if ui.quit called { old state.screen is :briefing | :debrief(_) }
 
+  // Only the briefing can change the grade.
+  claim if old state.screen is not :briefing { state.grade() == (old state).grade() }
+
   match state.screen {
     :briefing => show_briefing(edit state)
     :driving => show_drive(edit state)
@@ -30,8 +33,11 @@ pub fn show(edit state: App) {
 }
 
 fn show_briefing(edit state: App) {
-  briefing.show(state.storm)
-  show_keys("Enter set out   q quit")
+  briefing.show(state.storm, state.grade())
+  show_keys("Enter set out   1 2 3 choose the grade   q quit")
+  if ui.is_pressed(:char('1')) { state = App.new(state.storm, :snowfall) }
+  if ui.is_pressed(:char('2')) { state = App.new(state.storm, :blizzard) }
+  if ui.is_pressed(:char('3')) { state = App.new(state.storm, :whiteout) }
   if ui.is_pressed(:enter) { state.screen = :driving }
   if ui.is_pressed(:char('q')) { ui.quit() }
 }
@@ -98,8 +104,8 @@ fn show_debrief(edit state: App, take report: Debrief) {
   if ui.is_pressed(:char('o')) { report.is_overlay_lifted = not report.is_overlay_lifted }
   state.screen = :debrief(report)
 
-  if ui.is_pressed(:char('r')) { state = App.new(state.storm) }
-  if ui.is_pressed(:char('n')) { state = App.new(app.random_storm()) }
+  if ui.is_pressed(:char('r')) { state = App.new(state.storm, state.grade()) }
+  if ui.is_pressed(:char('n')) { state = App.new(app.random_storm(), state.grade()) }
   if ui.is_pressed(:char('q')) { ui.quit() }
 }
 

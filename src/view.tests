@@ -4,6 +4,7 @@ import ./drivers
 import ./geometry { meter }
 import ./pictures { Glyph, glyphs }
 import ./players { Player }
+import ./weather { Grade }
 
 const up = "\x1b[A"
 const down = "\x1b[B"
@@ -159,10 +160,37 @@ test "n starts another storm afresh" {
 }
 
 test "the briefing fits 80 by 24, and the clock waits for it" {
-  var player = Player { state: App.new(1), session: ui.Session.new((80, 24)) }
+  var player = Player.at_briefing(1, :snowfall)
   player.wait(5)
   expect player.screen().contains("get on or off") and not player.screen().contains("…")
   expect player.state.game.route.is_empty()
+}
+
+test "1, 2 and 3 choose the grade on the briefing, and keep the storm" {
+  var player = Player.at_briefing(7, each(Grade.all))
+  (key, label) = each(("1", "1 Snowfall"), ("2", "2 Blizzard"), ("3", "3 Whiteout"))
+  player.press("{key}04")
+  expect player.screen().contains("storm 7   grade {label}")
+  expect player.screen().contains("● {label}") and player.screen().count("●") == 1
+  player.press("\rqqy")
+  expect player.gauge("Grade") == label and not player.screen().contains("…")
+}
+
+test "the grade's keys do nothing on any other screen" {
+  var player = Player.new(7, :blizzard)
+  player.press(each("", "m", "qq", "qqy"))
+  before = player.screen()
+  player.press(each("1", "2", "3"))
+  expect player.screen() == before and player.state.grade() == :blizzard
+}
+
+test "r and n keep the grade" {
+  var player = Player.at_briefing(7, :blizzard)
+  expect player.screen().contains("● 2 Blizzard")
+  player.press("3\r1qqy")
+  expect player.gauge("Grade") == "3 Whiteout"
+  player.press(each("r", "n"))
+  expect player.screen().contains("● 3 Whiteout")
 }
 
 test "reading the chart pauses the drive" {
