@@ -4,8 +4,9 @@ import ./geometry { Vector }
 
 pub const ticks_per_second = 10
 
-// In each tick the tractor drives `speed` centimeters, and the wind can push it up to `slip` more.
-// High gear saves daylight, but skids further for each meter that it covers.
+// In each tick the tractor drives `speed` centimeters, and the wind can push it up to `slip` more,
+// or further in a squall. High gear saves daylight, but skids further for each meter that it
+// covers.
 pub table Gear | speed: Size | slip: Size {
   parked       | 0           | 0
   low          | 70          | 14

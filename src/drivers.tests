@@ -6,6 +6,7 @@ import ./controls { Controls, Gear }
 import ./geometry { Vector, meter }
 import ./hikers
 import ./rescue { NotPlanted, Rescue }
+import ./weather { Grade }
 
 pub data Driver { gear: Gear, allows_for_wind: Bool, guessed_drift: Vector = Vector {} }
 
@@ -25,7 +26,8 @@ pub fn Driver.choose(edit self, game: Rescue) -> Controls {
   ring = game.navigator.ring
   if ring.radius == 0 { @guessed_drift = Vector {} }
   if @allows_for_wind {
-    @guessed_drift = @guessed_drift.plus(game.mountain.wind.gust.toward.step(@gear.slip * 3 / 4))
+    slip = game.mountain.weather().slip(@gear)
+    @guessed_drift = @guessed_drift.plus(game.mountain.wind.gust.toward.step(slip * 3 / 4))
   }
 
   Controls {
@@ -52,10 +54,10 @@ pub fn hold(edit game: Rescue, driving: Controls, ticks: Int) {
 
 // The game every five seconds through two rescues: a careful one, and one that gets badly lost.
 // Each driver plants a flag now and then, so there are sure, blind and buried ones.
-pub fn moments(seed: Int) -> List<Rescue> {
+pub fn moments(seed: Int, grade: Grade = :snowfall) -> List<Rescue> {
   var found = List<Rescue>()
   for gear in [Gear.low, :high] {
-    var game = Rescue.new(seed), driver = Driver { gear, allows_for_wind: gear is :low }
+    var game = Rescue.new(seed, grade), driver = Driver { gear, allows_for_wind: gear is :low }
     while game.ending() is none {
       if game.route.size % 300 == 0 {
         _ = game.plant_flag() catch NotPlanted(_) {}

@@ -13,8 +13,14 @@ test "the hut is seen from 40 meters and no further" {
   expect mountain_with_tractor_at(2400, 3201).sightings().is_empty()
 }
 
+test "in a squall, the hut is seen from 20 meters and no further" {
+  (north, count) = each((1600, 1), (1601, 0))
+  mountain = Mountain { ..mountain_with_tractor_at(1200, north), grade: :whiteout, ticks: 301 }
+  expect mountain.sightings().size == count
+}
+
 test "a flag is seen from 100 meters and no further, and the hut beside it isn't" {
-  var planted = mountain_with_tractor_at(0, 0)
+  var planted = Mountain { ..mountain_with_tractor_at(0, 0), grade: :whiteout, ticks: each(0, 301) }
   planted.plant_flag()
   expect Mountain { ..planted, tractor: Vector { east: 6000, north: 8000 } }.sightings()
     == [Sighting { landmark: :flag(0), offset: Vector { east: -6000, north: -8000 } }]

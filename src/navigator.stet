@@ -1,8 +1,9 @@
-// What the driver believes. It's worked out from the controls and from sightings, and this module
-// is never given the wind or a true position.
+// What the driver believes. It's worked out from the controls, from sightings and from whether
+// there's a squall. This module is never given the gusts or a true position.
 import ./controls { Controls }
 import ./flags { Flag }
 import ./geometry { Ring, Vector, are_within }
+import ./weather { Weather }
 
 // A building is known by its place on the chart, and a flag by the order of its planting.
 pub type Landmark = building(Vector) | flag(Size)
@@ -28,13 +29,13 @@ pub fn Navigator.mark(self, landmark: Landmark) -> Ring {
 }
 
 // Dead reckoning: the ring moves as the controls say, and grows by the most the wind could do.
-pub fn Navigator.after_driving(take self, controls: Controls) -> Navigator {
+pub fn Navigator.after_driving(take self, controls: Controls, weather: Weather) -> Navigator {
   claim leads_to(old @ring.center, controls.stride(), result.ring.center)
-  claim result.ring.radius == old @ring.radius + controls.gear.slip
+  claim result.ring.radius == old @ring.radius + weather.slip(controls.gear)
   claim result.flag_marks == old @flag_marks
 
   @ring.center = @ring.center.plus(controls.stride())
-  @ring.radius += controls.gear.slip
+  @ring.radius += weather.slip(controls.gear)
   self
 }
 

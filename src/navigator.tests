@@ -4,7 +4,7 @@ fn at(east: Int, north: Int) -> Vector { Vector { east, north } }
 fn Navigator.driven_north(self, ticks: Int) -> Navigator {
   var driven = self
   for _ in 0..ticks {
-    driven = driven.after_driving(Controls { heading: :n, gear: :low })
+    driven = driven.after_driving(Controls { heading: :n, gear: :low }, :steady)
   }
 
   driven
@@ -15,7 +15,8 @@ fn start() -> Navigator { Navigator.new(at(0, 0)) }
 test "the ring moves and grows while driving, and not while parked" {
   driven = start().driven_north(10)
   expect driven.ring == Ring { center: at(0, 700), radius: 140 }
-  expect driven.after_driving(Controls { heading: :e, gear: :parked }) == driven
+  expect driven.after_driving(Controls { heading: :e, gear: :parked }, each(:steady, :squall))
+    == driven
 }
 
 test "a building gives the exact position" {

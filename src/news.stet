@@ -3,7 +3,6 @@ import ./chart { Shelter }
 import ./compass { bearing }
 import ./geometry { Vector, meter }
 import ./hikers { Hikers, seats }
-import ./mountain
 import ./rescue { NotPlanted, Rescue }
 import ./wording
 
@@ -72,6 +71,6 @@ pub fn hint(game: Rescue) -> Str {
     return "You know just where you are. A flag planted now would be a sure one."
   }
 
-  if radius <= mountain.sight { return "The wind pushes you the way that the snow blows." }
+  if radius <= game.mountain.sight() { return "The wind pushes you the way that the snow blows." }
   "Your ring is wider than you can see. If a building isn't there, try upwind."
 }

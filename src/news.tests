@@ -51,7 +51,7 @@ test "a landmark's news says how far the reckoning was out, and which way" {
   var game = Rescue.new(each(1..4)), driver = drivers.skilled, corrections = 0
   while game.ending() is none {
     game.controls = driver.choose(game)
-    reckoning = game.navigator.after_driving(game.controls).ring.center
+    reckoning = game.navigator.after_driving(game.controls, :steady).ring.center
     before = snapshot(game)
     game.tick()
 
@@ -89,6 +89,20 @@ test "the hint and a new flag are never surer than the ring" {
   expect player.screen().contains(advice)
   player.press("f")
   expect player.screen().contains(report)
+}
+
+test "the hint that the ring is wider than I can see goes by the present circle" {
+  // In low gear, the ring has grown to 19.88 or 20.02 meters by tick 300.
+  (ticks, is_wider) = each((142, false), (143, true))
+  var game = Rescue.new(7, :whiteout)
+  drivers.hold(edit game, Controls {}, 300 - ticks)
+  drivers.hold(edit game, Controls { gear: :low }, ticks)
+  expect hint(game).starts_with("The wind pushes you")
+  for (wait, is_squall) in [(1, true), (299, true), (1, false)] {
+    drivers.hold(edit game, Controls {}, wait)
+    game.controls.gear = :low
+    expect hint(game).starts_with("Your ring is wider") == (is_wider and is_squall)
+  }
 }
 
 test "a ninth flag is refused, and the player is told" {

@@ -6,7 +6,7 @@ import ./controls { Controls, ticks_per_second }
 import ./flags { Flag, ticks_to_bury }
 import ./geometry { Ring, Vector, are_within, meter }
 import ./hikers { Hikers }
-import ./mountain { Mountain, lamp_range, sight }
+import ./mountain { Mountain, lamp_range }
 import ./navigator { Navigator }
 import ./weather { Grade }
 import ./wind { Wind }
@@ -42,7 +42,7 @@ pub type Rescue {
   claim every method { @mountain.flags.follows(old @mountain.flags) }
   claim every method { @navigator.is_as_sure_of_flags(old @navigator) }
 
-  // A new flag is where the tractor really is, and the snow keeps time with the route.
+  // A new flag is where the tractor really is, and the snow and squalls keep time with the route.
   claim every method {
     every index, flag in @mountain.flags.planted {
       index < old @mountain.flags.planted.size or flag.place == @mountain.tractor
@@ -50,6 +50,7 @@ pub type Rescue {
   }
 
   claim @mountain.flags.snow_depth == @route.size
+  claim @mountain.ticks == @route.size
 
   // Hikers get on only at their shelter, and off only at the hut. No building ever moves.
   claim every method { moved_only_at_buildings(old @hikers, @hikers, @mountain) }
@@ -114,12 +115,15 @@ pub fn Rescue.tick(edit self) {
 
   claim @mountain.has_drifted(old @mountain.tractor, @controls)
 
-  // The estimate follows from the last one, the controls and what's in sight, and nothing else.
+  // The estimate follows from the last one, the controls, the weather and what's in sight, and
+  // nothing else.
   claim @navigator
-    == (old @navigator).after_driving(old @controls).after_seeing(@mountain.sightings())
+    == (old @navigator).after_driving(old @controls, @mountain.weather())
+      .after_seeing(@mountain.sightings())
 
-  // A huge ring would hold the tractor too, so this one grows by no more than the gear can slip.
-  claim @navigator.ring.radius <= old @navigator.ring.radius + @controls.gear.slip
+  // A huge ring would hold the tractor too, so this one grows by no more than the wind could push.
+  claim @navigator.ring.radius
+    <= old @navigator.ring.radius + @mountain.weather().slip(@controls.gear)
   claim @has_used_landmarks(old @navigator.flag_marks)
 
   // A tick plants nothing, and adds one true waypoint.
@@ -142,12 +146,12 @@ fn drive(edit truth: Mountain, edit belief: Navigator, driving: Controls) {
 
   claim belief.is_right(truth.tractor, truth.flags.planted)
   claim truth.has_drifted(old truth.tractor, driving)
-  claim belief == (old belief).after_driving(driving)
+  claim belief == (old belief).after_driving(driving, truth.weather())
 
   spec start = truth.tractor
   spec ring = belief.ring
   truth.tick(driving)
-  belief = belief.after_driving(driving)
+  belief = belief.after_driving(driving, truth.weather())
 
   // The error so far fits the old ring, and this tick's push fits what the ring has grown by.
   proof geometry.triangle_inequality(
@@ -156,7 +160,7 @@ fn drive(edit truth: Mountain, edit belief: Navigator, driving: Controls) {
     ring.radius,
     truth.tractor.east - start.east - driving.stride().east,
     truth.tractor.north - start.north - driving.stride().north,
-    driving.gear.slip,
+    truth.weather().slip(driving.gear),
   )
 }
 
@@ -164,7 +168,7 @@ fn drive(edit truth: Mountain, edit belief: Navigator, driving: Controls) {
 pub spec fn Rescue.has_used_landmarks(self, marks: [Ring]) -> Bool {
   radius = @navigator.ring.radius
   used_buildings = every place in @mountain.chart.buildings() {
-    if are_within(place, @mountain.tractor, sight) { radius == 0 }
+    if are_within(place, @mountain.tractor, @mountain.sight()) { radius == 0 }
   }
 
   used_buildings and every index, flag in @mountain.flags.planted {

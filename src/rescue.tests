@@ -124,9 +124,10 @@ data Leg { driving: Controls, ticks: u8, plants_flag: Bool }
 
 test "however it's driven, the route stays in its rings and no flag is lost" (
   seed: Int,
+  grade: Grade,
   legs: List<Leg>,
 ) {
-  var game = Rescue.new(seed), planted_at = List<Vector>()
+  var game = Rescue.new(seed, grade), planted_at = List<Vector>()
   for leg in legs {
     game.controls = leg.driving
     for _ in 0..leg.ticks {

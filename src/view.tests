@@ -321,9 +321,11 @@ fn Player.skip(edit self, driving: Controls, ticks: Int) {
 // Drives for `ticks` in high gear, with `delay` of a parked minute before it and the rest after.
 // The delay changes which gusts push the tractor, but by the end the weather is the same, and the
 // tracks are gone.
-fn after_late_start(heading: Heading, ticks: Int, delay: Int) -> Player {
-  var player = Player.new()
-  player.skip(Controls { heading }, delay)
+fn after_late_start(heading: Heading, ticks: Int, delay: Int, grade: Grade) -> Player {
+  var player = Player.new(1, grade)
+
+  // Even with no delay it's parked for a tick, so that each imagined route includes the start.
+  player.skip(Controls { heading }, 1 + delay)
   player.skip(Controls { heading, gear: :high }, ticks)
   player.skip(Controls { heading }, 750 - delay)
   player
@@ -338,7 +340,9 @@ fn Player.all_but_ripples(edit self) -> List<Glyph> {
 test "until the ending, no screen depends on where a lost tractor really is" {
   // These courses pass no building in this storm.
   (heading, ticks) = each((Heading.n, 80), (Heading.nne, 150), (Heading.ne, 400))
-  var one = after_late_start(heading, ticks, 0), other = after_late_start(heading, ticks, 600)
+  grade = each(Grade.all)
+  var one = after_late_start(heading, ticks, 0, grade)
+  var other = after_late_start(heading, ticks, 600, grade)
   gap = one.state.game.mountain.tractor.minus(other.state.game.mountain.tractor)
   expect gap.length() > 10 * meter
 

@@ -10,7 +10,6 @@ import ./compass { Heading }
 import ./controls { ticks_per_second }
 import ./geometry { Ring, Vector, meter }
 import ./labels { Name }
-import ./mountain { sight }
 import ./navigator { Landmark }
 import ./palette
 import ./plot { Cell, Sketch, Viewport }
@@ -43,7 +42,7 @@ pub fn draw(edit frame: Frame, game: Rescue, snow_blown: Vector) {
 fn Scene.estimate(self) -> Vector { @game.navigator.ring.center }
 
 fn Scene.is_clear(self, cell: Cell) -> Bool {
-  Ring { center: @estimate(), radius: sight }.contains(@viewport.place(cell))
+  Ring { center: @estimate(), radius: @game.mountain.sight() }.contains(@viewport.place(cell))
 }
 
 // The whiteout darkens through the last minute of daylight.
@@ -126,7 +125,7 @@ fn Scene.draw_tracks(self, edit frame: Frame) {
     var rng = random.new(tick)
     is_erased = route.size - tick > rng.between(ticks_to_erase_tracks / 8, ticks_to_erase_tracks)
     place = route[tick].actual
-    if not is_erased and @game.mountain.is_near(place, sight) {
+    if not is_erased and @game.mountain.is_in_circle(place) {
       tracks.add(@estimate().plus(place.minus(@game.mountain.tractor)))
     }
   }
@@ -205,7 +204,7 @@ fn Scene.draw_seen(self, edit frame: Frame) {
   for index, mark in @game.navigator.flag_marks {
     cell = @seen_at(:flag(index)) else continue
     color = palette.flag(mark.radius)
-    if @game.mountain.is_near(@game.mountain.flags.planted[index].place, sight) {
+    if @game.mountain.is_in_circle(@game.mountain.flags.planted[index].place) {
       @put(edit frame, cell, "⚑", Style { color })
     } else {
       @put(edit frame, cell, "✦", Style { color, background: palette.lamplight, bold: true })

@@ -114,7 +114,7 @@ fn windshield(game: Rescue) -> (Frame, Viewport) {
 
 test "the ring is drawn at its full radius, all around the estimate" {
   var whole_rings = 0
-  for game in drivers.moments(1) {
+  for game in drivers.moments(1, each(:snowfall, :whiteout)) {
     (frame, viewport) = windshield(game)
     is_whole = check_ring(frame, viewport, game.navigator.ring)
 
@@ -223,10 +223,14 @@ test "the marks go on the tick that a building comes into sight" {
   expect player.screen().contains("Position  sure") and edge_marks(player.picture()).is_empty()
 }
 
-test "the clear circle reaches 40 meters, and the ground shows nowhere else" {
-  for game in drivers.moments(1) {
+fn circle_radius(game: Rescue) -> Size {
+  if game.mountain.weather() is :squall { 2000 } else { 4000 }
+}
+
+test "the clear circle reaches 40 meters, or 20 in a squall, and the ground shows nowhere else" {
+  for game in drivers.moments(1, each(:snowfall, :whiteout)) {
     (frame, viewport) = windshield(game)
-    circle = Ring { center: game.navigator.ring.center, radius: 4000 }
+    circle = Ring { center: game.navigator.ring.center, radius: circle_radius(game) }
     for glyph in glyphs(frame) {
       if glyph.style.background == palette.red or glyph.style == palette.building { continue }
       if glyph.char == '✦' { continue }
@@ -243,12 +247,12 @@ fn apparent(game: Rescue, place: Vector) -> Vector {
 }
 
 fn is_in_sight(game: Rescue, place: Vector) -> Bool {
-  Ring { center: game.mountain.tractor, radius: 4000 }.contains(place)
+  Ring { center: game.mountain.tractor, radius: circle_radius(game) }.contains(place)
 }
 
 test "tracks are drawn only where the tractor has really been, and only in sight" {
   var dots_seen = 0
-  for game in drivers.moments(1) {
+  for game in drivers.moments(1, each(:snowfall, :whiteout)) {
     (frame, viewport) = windshield(game)
     trail = game.route.last_items(150).map(point => point.actual)
     visible = trail.filter(place => is_in_sight(game, place)).map(place => apparent(game, place))
@@ -337,7 +341,7 @@ fn landmarks(frame: Frame) -> List<(Cell, Char, Color)> {
 }
 
 test "a landmark is drawn where it's seen, or else where the driver believes it to be" {
-  for game in drivers.moments(each(1..4)) {
+  for game in drivers.moments(each(1..4), each(:snowfall, :whiteout)) {
     (frame, viewport) = windshield(game)
     expect landmarks(frame) == landmarks(expected_landmarks(game, viewport))
   }
