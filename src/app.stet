@@ -34,6 +34,7 @@ pub fn App.tick(edit self) {
   @game.tick()
   @snow_blown = @snow_blown.plus(@game.mountain.wind.push(meter))
   @headlines.tick(news.of_tick(before, @game))
+  if news.squall_warning(@game) is some(warning) { @headlines.interrupt(warning) }
   @debrief_if_over()
 }
 

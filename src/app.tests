@@ -6,8 +6,8 @@ import ./drivers { Driver }
 data Beat { happened: List<Text>, shown: List<Text> }
 
 // Plays a whole rescue, and presses Space at random, about once in `rarity` ticks.
-fn broadcast(storm: u32, gear: Gear, rarity: Int) -> List<Beat> {
-  var state = App.new(storm, :snowfall), driver = Driver { gear, allows_for_wind: true }
+fn broadcast(storm: u32, grade: Grade, gear: Gear, rarity: Int) -> List<Beat> {
+  var state = App.new(storm, grade), driver = Driver { gear, allows_for_wind: true }
   var rng = random.new(storm), beats = List<Beat>()
   while state.game.ending() is none {
     if rng.below(rarity) == 0 { state.plant_flag() }
@@ -20,12 +20,28 @@ fn broadcast(storm: u32, gear: Gear, rarity: Int) -> List<Beat> {
   beats
 }
 
-test "all news gets two seconds on the screen, within ten of happening" (storm: u32) {
-  beats = broadcast(storm, each(Gear.low, :high), each(5, 40, 200))
+test "all news gets two seconds on the screen, within ten of happening" (storm: u32, grade: Grade) {
+  beats = broadcast(storm, grade, each(Gear.low, :high), each(5, 40, 200))
   for tick in 0..beats.size - 100 {
     for line in beats[tick].happened {
       showings = beats[tick..tick + 100].chunks_by(beat => beat.shown.has(line))
       expect showings.any(showing => showing[0].shown.has(line) and showing.size >= 20)
     }
+  }
+}
+
+test "whatever else is news, each squall's warning is five seconds ahead, and its passing is told" (
+  storm: u32,
+) {
+  (grade, warned_at) = each<(Grade, Int?)>((:snowfall, none), (:blizzard, 400), (:whiteout, 250))
+  var was_warning = false
+  for index, beat in broadcast(storm, grade, each(Gear.low, :high), 40) {
+    tick = index + 1
+    is_warning = beat.shown.any(line => line.starts_with("A squall is coming"))
+    expect (is_warning and not was_warning) == (warned_at == tick % 600)
+    was_warning = is_warning
+
+    has_passed = grade != :snowfall and tick > 600 and tick % 600 == 1
+    expect beat.happened.has("The squall has passed.") == has_passed
   }
 }

@@ -5,6 +5,7 @@ import ./chart { Shelter, hut }
 import ./compass { Heading, bearing }
 import ./geometry { Ring, Vector }
 import ./hikers
+import ./mountain { Mountain }
 import ./palette
 import ./plot { Sketch, Viewport }
 import ./rescue { Rescue }
@@ -21,6 +22,7 @@ pub fn show(game: Rescue) {
     gauge("Gear", game.controls.gear.name)
     gauge("Position", wording.certainty(game.navigator.ring.radius))
     gauge("Daylight", wording.clock(game.ticks_until_dark()))
+    gauge("Squall", forecast(game.mountain))
     gauge("Flags", "{flags.carried} carried")
     gauge("", "{flags.standing()} standing")
     gauge("", "{flags.buried()} buried")
@@ -41,6 +43,14 @@ pub fn gauge(name: Str, reading: Str) {
     Run { text: reading, style: Style { bold: true } },
   ]
   ui.styled_text(runs, wraps: false)
+}
+
+fn forecast(outside: Mountain) -> Text {
+  ticks = outside.ticks_until_weather_changes() else return "none"
+  match outside.weather() {
+    :steady => "in {wording.clock(ticks)}"
+    :squall => "ends in {wording.clock(ticks)}"
+  }
 }
 
 fn destination(game: Rescue, name: Str, place: Vector, remark: Str, is_wanted: Bool) {

@@ -2,6 +2,7 @@
 import ./drivers
 import ./pictures { glyphs }
 import ./players { Player }
+import ./weather { Grade }
 
 const points = "N NNE NE ENE E ESE SE SSE S SSW SW WSW W WNW NW NNW"
 
@@ -97,6 +98,25 @@ test "each hiker is shown in the right place, and they add up to eight" {
       expect reading(rows, name)[3] == if waiting == 0 { "empty" } else { "{waiting}" }
     }
   }
+}
+
+test "the Squall gauge counts down to the next change in the weather" {
+  (grade, calm_seconds) = each((Grade.blizzard, 45), (Grade.whiteout, 30))
+  keys = each("", "m")
+  for game in drivers.moments(1, grade) {
+    // These moments are whole seconds, and each belongs to the second that it ends.
+    seconds = if game.route.is_empty() { 0 } else { (game.route.size / 10 - 1) % 60 + 1 }
+    expect reading(rows_shown(game, keys), "Squall").join(" ")
+      == if seconds <= calm_seconds {
+        "in 0:{(calm_seconds - seconds).zero_pad(2)}"
+      } else {
+        "ends in 0:{(60 - seconds).zero_pad(2)}"
+      }
+  }
+}
+
+test "there's never a squall to count down to at grade 1" {
+  expect drivers.moments(1).all(game => reading(rows_shown(game, ""), "Squall") == ["none"])
 }
 
 test "the compass has its letters in place, and its needle points along the heading" {

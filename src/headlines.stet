@@ -28,6 +28,12 @@ pub fn Headlines.tick(edit self, happened: [Text]) {
   if @waiting.pop_front() is some(text) { @news = Line { text } }
 }
 
+// Shows news that can't wait its turn. A line that it cuts short is told again.
+pub fn Headlines.interrupt(edit self, text: Str) {
+  if @news is some(line) and line.ticks_shown < ticks_to_read { @waiting.push_front(line.text) }
+  @news = Line { text }
+}
+
 fn age(edit slot: Line?) {
   edit line = slot else return
   line.ticks_shown += 1
@@ -45,4 +51,18 @@ test "a run of the same news doesn't hold up what follows it" {
   headlines.tick(["landmark"])
   for _ in 0..2 * ticks_to_read { headlines.tick([]) }
   expect headlines.lines() == ["landmark"]
+}
+
+test "an interruption shows at once, and a line is told again only if it was cut short" {
+  (ticks_shown, next) = each((0, "boarded"), (19, "boarded"), (20, "squall"))
+  var headlines = Headlines.new()
+  headlines.tick(["boarded"])
+  for _ in 0..ticks_shown { headlines.tick([]) }
+  headlines.interrupt("squall")
+  for _ in 0..ticks_to_read {
+    expect headlines.lines() == ["squall"]
+    headlines.tick([])
+  }
+
+  expect headlines.lines() == [next]
 }

@@ -26,6 +26,8 @@ pub fn Mountain.new(plan: Chart, grade: Grade, take wind: Wind) -> Mountain {
 // The weather of the latest tick.
 pub fn Mountain.weather(self) -> Weather { @grade.weather_on(@ticks) }
 
+pub fn Mountain.ticks_until_weather_changes(self) -> Int? { @grade.ticks_until_change(@ticks) }
+
 // The radius of the circle of visibility.
 pub fn Mountain.sight(self) -> Size { @weather().sight }
 

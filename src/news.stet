@@ -1,29 +1,56 @@
 // The line that tells the player what has just happened.
 import ./chart { Shelter }
 import ./compass { bearing }
+import ./controls { ticks_per_second }
 import ./geometry { Vector, meter }
 import ./hikers { Hikers, seats }
 import ./rescue { NotPlanted, Rescue }
+import ./weather { Weather }
 import ./wording
 
 // A smaller correction than this isn't worth a message.
 const notable_error = 5 * meter
 
+// How long before a squall the player is warned.
+const warning_ticks = 5 * ticks_per_second
+
 // What's noted before a tick, to compare afterward.
-pub type Snapshot { hikers: Hikers, flags_buried: Size, expected_place: Vector }
+pub type Snapshot { hikers: Hikers, flags_buried: Size, expected_place: Vector, weather: Weather }
 
 pub fn snapshot(game: Rescue) -> Snapshot {
   Snapshot {
     hikers: game.hikers,
     flags_buried: game.mountain.flags.buried(),
     expected_place: game.navigator.ring.center.plus(game.controls.stride()),
+    weather: game.mountain.weather(),
   }
 }
 
 // The changes in one tick, with the most important first.
 pub fn of_tick(before: Snapshot, after: Rescue) -> List<Text> {
-  lines = [of_hikers(before, after), of_correction(before, after), of_burial(before, after)]
+  lines = [
+    of_clearing(before, after),
+    of_hikers(before, after),
+    of_correction(before, after),
+    of_burial(before, after),
+  ]
   lines.filter_map(line => line)
+}
+
+// It's kept apart from the other news, since it would be no use if it were late.
+pub fn squall_warning(game: Rescue) -> Str? {
+  is_due = game.mountain.weather() is :steady
+    and game.mountain.ticks_until_weather_changes() == warning_ticks
+  if is_due {
+    "A squall is coming! You'll see half as far, and drift twice as much."
+  } else {
+    none
+  }
+}
+
+fn of_clearing(before: Snapshot, after: Rescue) -> Text? {
+  has_passed = before.weather is :squall and after.mountain.weather() is :steady
+  if has_passed { "The squall has passed." } else { none }
 }
 
 fn of_hikers(before: Snapshot, after: Rescue) -> Text? {

@@ -49,6 +49,22 @@ pub fn Grade.weather_on(self, tick: Size) -> Weather {
   if ticks_left_in_minute(tick) < @squall_ticks { :squall } else { :steady }
 }
 
+// How many more ticks will have the same weather as this one, unless it will never change.
+pub fn Grade.ticks_until_change(self, tick: Size) -> Int? {
+  claim (result is none) == (self is :snowfall)
+  claim if result is some(left) {
+    left >= 0
+      and @weather_on(tick + left + 1) != @weather_on(tick)
+      and every later in tick..=tick + left { @weather_on(later) == @weather_on(tick) }
+  }
+
+  if @squall_ticks == 0 { return none }
+  match @weather_on(tick) {
+    :steady => ticks_left_in_minute(tick) - @squall_ticks
+    :squall => ticks_left_in_minute(tick)
+  }
+}
+
 // How many ticks of its minute come after this one.
 fn ticks_left_in_minute(tick: Size) -> Int {
   max(tick.round_up(ticks_per_minute), ticks_per_minute) - tick

@@ -97,3 +97,38 @@ test "a storm has the same shelters, hikers and gusts at every grade, and a squa
     }
   }
 }
+
+test "a parked driver watches a squall come and go, and pausing stops it" {
+  var player = Player.new(7, :whiteout)
+  readings = [
+    (0, "in 0:30"),
+    (100, "in 0:20"),
+    (299, "in 0:01"),
+    (300, "in 0:00"),
+    (301, "ends in 0:30"),
+    (400, "ends in 0:20"),
+    (600, "ends in 0:00"),
+    (601, "in 0:30"),
+    (700, "in 0:20"),
+  ]
+
+  for (tick, reading) in readings {
+    player.wait_until(tick)
+    for keys in ["m", "m"] {
+      expect player.gauge("Squall") == reading and player.gauge("Position") == "sure"
+      player.press(keys)
+      if player.screen().contains("Paused") { player.wait(50) }
+    }
+
+    expect player.gauge("Squall") == reading
+  }
+}
+
+test "the news warns of a squall five seconds ahead, and says when it has passed" {
+  (tick, words) = each((250, "A squall is coming"), (601, "The squall has passed."))
+  var player = Player.new(7, :whiteout)
+  player.wait_until(tick - 1)
+  expect not player.screen().contains(words)
+  player.wait_until(tick)
+  expect player.screen().contains(words) and not player.screen().contains("…")
+}
