@@ -22,12 +22,12 @@ pub fn show(game: Rescue) {
     gauge("Gear", game.controls.gear.name)
     gauge("Position", wording.certainty(game.navigator.ring.radius))
     gauge("Daylight", wording.clock(game.ticks_until_dark()))
+    gauge("Wind", "to {game.mountain.wind.gust.toward.label()}")
     gauge("Squall", forecast(game.mountain))
     gauge("Flags", "{flags.carried} carried")
     gauge("", "{flags.standing()} standing")
     gauge("", "{flags.buried()} buried")
     gauge("Aboard", "● ".repeat(aboard) + "○ ".repeat(hikers.seats - aboard))
-    ui.separator()
     destination(game, "Hut", hut, "{game.hikers.home}/{hikers.total} home", aboard > 0)
     for shelter in Shelter.all {
       waiting = game.hikers.waiting_at(shelter)

@@ -100,6 +100,15 @@ test "each hiker is shown in the right place, and they add up to eight" {
   }
 }
 
+test "the Wind gauge gives the point that the present gust blows to" {
+  keys = each("", "m")
+  for game in drivers.moments(1, :whiteout) {
+    point = points.words().list()[Int(game.mountain.wind.gust.toward)]
+    rows = rows_shown(game, keys)
+    expect reading(rows, "Wind") == ["to", point] and not rows.any(row => row.contains("…"))
+  }
+}
+
 test "the Squall gauge counts down to the next change in the weather" {
   (grade, calm_seconds) = each((Grade.blizzard, 45), (Grade.whiteout, 30))
   keys = each("", "m")

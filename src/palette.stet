@@ -4,6 +4,7 @@ import extra/tui { Color, Style }
 pub const ink = Color.numbered(235)
 pub const faint = Color.numbered(242)
 pub const white = Color.numbered(231)
+pub const streak = Color.numbered(24)
 pub const red = Color.numbered(160)
 const magenta = Color.numbered(127)
 

@@ -1,4 +1,5 @@
 // Reads a picture back from the screen, so that tests can measure what the player is shown.
+import arrays
 import extra/tui { Color, Frame, Style }
 import ./geometry { Ring, Vector }
 import ./palette
@@ -22,6 +23,26 @@ pub fn glyphs(frame: Frame) -> List<Glyph> {
 }
 
 pub fn Glyph.is_braille(self) -> Bool { 0x2800 <= Int(@char) <= 0x28ff }
+
+// How bright one of the 256 colors looks, from 0 to 1.
+pub fn luminance(color: Color) -> F64 {
+  :numbered(number) = color else panic("it isn't one of the 256")
+  code = Int(number)
+  levels = if code >= 232 {
+    [8 + 10 * (code - 232); 3]
+  } else {
+    arrays.map([36, 6, 1], step => [0, 95, 135, 175, 215, 255][(code - 16) / step % 6])
+  }
+
+  linear = levels.map(level => ((F64(level) / 255.0 + 0.055) / 1.055).pow(2.4))
+  0.2126 * linear[0] + 0.7152 * linear[1] + 0.0722 * linear[2]
+}
+
+// How well it stands out from its background, from 1 for not at all to 21 for black on white.
+pub fn Glyph.contrast(self) -> F64 {
+  (front, back) = (luminance(@style.color) + 0.05, luminance(@style.background) + 0.05)
+  if front > back { front / back } else { back / front }
+}
 
 // How much ground one Braille dot covers.
 pub fn dot_size(viewport: Viewport) -> Int {

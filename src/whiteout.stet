@@ -95,7 +95,8 @@ fn Scene.draw_snow(self, edit frame: Frame, blown: Vector) {
         " "
       }
 
-      @put(edit frame, cell, glyph, Style { color: palette.white, bold: true })
+      color = if glyph == flake { palette.streak } else { palette.white }
+      @put(edit frame, cell, glyph, Style { color, bold: true })
     }
   }
 }

@@ -60,6 +60,7 @@ test "a lamp keeps me sure for 100 meters, and a blind one turns red when I see 
   player.press(" w")
   player.wait_until(100)
   expect player.gauge("Position") == "sure"
+  expect player.gauge("Squall") == "none" and player.gauge("Wind") == "to ESE"
   expect player.state.game.mountain.sightings().map(it => it.offset.length() / meter) == [64]
 
   // A row is about 12 meters, and the tractor is on row 11.
@@ -332,11 +333,13 @@ fn slid(frame: Frame, viewport: Viewport, place: Vector, name: Str) -> Cell {
   panic("there's no room")
 }
 
-// Leaves out the snow and the tractor, which are white, the curves and the marks on the edge.
+fn Glyph.is_snow(self) -> Bool { `•|/-\`.contains("{@char}") }
+
+// Leaves out the snow, the tractor, which is white, the curves and the marks on the edge.
 fn landmarks(frame: Frame) -> List<(Cell, Char, Color)> {
   glyphs(frame)
     .filter(it => it.char != ' ' and it.style.color != palette.white and not it.is_braille())
-    .filter(it => it.style.color != palette.imagined)
+    .filter(it => it.style.color != palette.imagined and not it.is_snow())
     .map(it => (it.cell, it.char, it.style.color))
 }
 
@@ -470,6 +473,14 @@ test "the streaks of snow lie along the gust" {
   }
 
   expect gusts.size == 16
+}
+
+test "the streaks stand out from the whiteout, even at dusk" {
+  (ticks, least) = each((0, 4.0), (3599, 2.5))
+  var game = Rescue.new(1)
+  hold(edit game, Controls {}, ticks)
+  streaks = glyphs(picture(game)).filter(it => it.is_snow() and it.char != '•')
+  expect streaks.size > 20 and streaks.all(it => it.contrast() >= least)
 }
 
 test "the tractor's arrow and its dotted course point along the heading" {
