@@ -23,3 +23,19 @@ pub const lamplight = Color.numbered(229)
 pub fn flag(uncertainty: Size) -> Color {
   if uncertainty == 0 { red } else { magenta }
 }
+
+// The shade of a color that shows against a squall. The snow is dulled, so that the rest stand out.
+pub fn in_the_dark(color: Color) -> Color {
+  shades: List<(Color, u8)> = [
+    (ink, 255),
+    (faint, 248),
+    (red, 196),
+    (magenta, 201),
+    (actual, 75),
+    (streak, 67),
+    (white, 243),
+  ]
+
+  (_, shade) = shades.first_where(((by_day, _)) => by_day == color) else return color
+  :numbered(shade)
+}

@@ -14,20 +14,28 @@ import ./navigator { Landmark }
 import ./palette
 import ./plot { Cell, Sketch, Viewport }
 import ./rescue { Rescue }
+import ./weather { Weather }
 
 const extent = Vector { east: 125 * meter, north: 125 * meter }
 const ticks_to_erase_tracks = 15 * ticks_per_second
 const dusk_ticks = 60 * ticks_per_second
 const clear_ground = Color.numbered(153)
 
-// The 256 colors end with a ramp of grays, and this is near its bright end.
-const daylight_gray = 252
+// How the weather looks outside the circle. The 256 colors end with a ramp of grays from 232 to
+// 255, and dusk takes the backdrop `dusk_steps` down it. The rarities are for `is_speckled`.
+data Look { gray: Int, dusk_steps: Int, streak_rarity: Int, dot_rarity: Int }
 
-type Scene { game: read Rescue, viewport: Viewport }
+table look(weather: Weather) -> Look {
+  :steady => Look { gray: 252, dusk_steps: 6, streak_rarity: 17, dot_rarity: 11 }
+  :squall => Look { gray: 236, dusk_steps: 4, streak_rarity: 4, dot_rarity: 6 }
+}
+
+// `marked` has the cells in which something has been drawn over the snow.
+type Scene { game: read Rescue, viewport: Viewport, weather: Weather, marked: Set<Cell> = Set() }
 
 pub fn draw(edit frame: Frame, game: Rescue, snow_blown: Vector) {
   viewport = Viewport.new(frame.columns, frame.rows, game.navigator.ring.center, extent)
-  scene = Scene { game, viewport }
+  var scene = Scene { game, viewport, weather: game.mountain.weather() }
   scene.draw_snow(edit frame, snow_blown)
   scene.draw_course(edit frame)
   scene.draw_tracks(edit frame)
@@ -37,32 +45,40 @@ pub fn draw(edit frame: Frame, game: Rescue, snow_blown: Vector) {
   scene.draw_believed(edit frame)
   scene.draw_seen(edit frame)
   scene.draw_tractor(edit frame)
+  if scene.weather is :squall { scene.part_snow(edit frame) }
 }
 
 fn Scene.estimate(self) -> Vector { @game.navigator.ring.center }
 
 fn Scene.is_clear(self, cell: Cell) -> Bool {
-  Ring { center: @estimate(), radius: @game.mountain.sight() }.contains(@viewport.place(cell))
+  Ring { center: @estimate(), radius: @weather.sight }.contains(@viewport.place(cell))
 }
 
 // The whiteout darkens through the last minute of daylight.
-fn Scene.backdrop(self, cell: Cell) -> Color {
-  if @is_clear(cell) { return clear_ground }
+fn Scene.backdrop(self) -> Color {
   dusk = max(dusk_ticks - @game.ticks_until_dark(), 0)
-  :numbered(u8(daylight_gray - 6 * dusk / dusk_ticks))
+  :numbered(u8(look(@weather).gray - look(@weather).dusk_steps * dusk / dusk_ticks))
 }
 
-// Writes text that's centered on a cell, over the backdrop unless the style has a background.
-fn Scene.put(self, edit frame: Frame, center: Cell, text: Str, style: Style) {
+// Fits a style to the ground or the snow that's behind a cell, unless it has its own background.
+fn Scene.style_at(self, cell: Cell, style: Style) -> Style {
+  if style.background is not :usual { return style }
+  if @is_clear(cell) { return Style { ..style, background: clear_ground } }
+  color = if @weather is :squall { palette.in_the_dark(style.color) } else { style.color }
+  Style { ..style, color, background: @backdrop() }
+}
+
+// Writes text that's centered on a cell.
+fn Scene.put(edit self, edit frame: Frame, center: Cell, text: Str, style: Style) {
   var cell = Cell { ..center, column: labels.first_column(center, text) }
   for char in text.chars {
-    background = if style.background is :usual { @backdrop(cell) } else { style.background }
-    frame.put(cell.column, cell.row, "{char}", Style { ..style, background })
+    frame.put(cell.column, cell.row, "{char}", @style_at(cell, style))
+    @marked.add(cell)
     cell.column += 1
   }
 }
 
-fn Scene.put_sketch(self, edit frame: Frame, sketch: Sketch, color: Color) {
+fn Scene.put_sketch(edit self, edit frame: Frame, sketch: Sketch, color: Color) {
   for (cell, glyph) in sketch.glyphs() {
     @put(edit frame, cell, glyph, Style { color, bold: true })
   }
@@ -87,16 +103,29 @@ fn Scene.draw_snow(self, edit frame: Frame, blown: Vector) {
       glyph = if @is_clear(cell) {
         // These ripples lie on the ground, so they show that the tractor is moving.
         if is_speckled(column + ground.column, row + ground.row, 9) { "~" } else { " " }
-      } else if is_speckled(column - across, row + up, 17) {
+      } else if is_speckled(column - across, row + up, look(@weather).streak_rarity) {
         flake
-      } else if is_speckled(column - across / 2, row + up / 2, 11) {
+      } else if is_speckled(column - across / 2, row + up / 2, look(@weather).dot_rarity) {
         "•"
       } else {
         " "
       }
 
       color = if glyph == flake { palette.streak } else { palette.white }
-      @put(edit frame, cell, glyph, Style { color, bold: true })
+      frame.put(column, row, glyph, @style_at(cell, Style { color, bold: true }))
+    }
+  }
+}
+
+// Leaves a gap on each side of all that's been drawn, or without color it would be lost in the
+// snow.
+fn Scene.part_snow(self, edit frame: Frame) {
+  for mark in @marked {
+    for column in [mark.column - 1, mark.column + 1] {
+      cell = Cell { ..mark, column }
+      if not @marked.has(cell) and not @is_clear(cell) {
+        frame.put(column, cell.row, " ", @style_at(cell, Style { color: palette.white }))
+      }
     }
   }
 }
@@ -109,7 +138,7 @@ table streak(wind: Heading) -> Str {
 }
 
 // A dotted line shows where the tractor is aimed.
-fn Scene.draw_course(self, edit frame: Frame) {
+fn Scene.draw_course(edit self, edit frame: Frame) {
   var course = Sketch.new(@viewport)
   for meters in 15..=105 by 15 {
     course.add(@estimate().plus(@game.controls.heading.step(meters * meter)))
@@ -119,7 +148,7 @@ fn Scene.draw_course(self, edit frame: Frame) {
 }
 
 // The tracks break up as they age, until none are left.
-fn Scene.draw_tracks(self, edit frame: Frame) {
+fn Scene.draw_tracks(edit self, edit frame: Frame) {
   var tracks = Sketch.new(@viewport)
   route = @game.route
   for tick in max(route.size - ticks_to_erase_tracks, 0)..route.size {
@@ -134,7 +163,7 @@ fn Scene.draw_tracks(self, edit frame: Frame) {
   @put_sketch(edit frame, tracks, palette.actual)
 }
 
-fn Scene.draw_ring(self, edit frame: Frame) {
+fn Scene.draw_ring(edit self, edit frame: Frame) {
   ring = Sketch.of_ring(@viewport, @game.navigator.ring)
   @put_sketch(edit frame, ring, palette.imagined)
 
@@ -145,7 +174,7 @@ fn Scene.draw_ring(self, edit frame: Frame) {
 }
 
 // The marks point outward, to where the ring is.
-fn Scene.mark_edge(self, edit frame: Frame) {
+fn Scene.mark_edge(edit self, edit frame: Frame) {
   style = Style { color: palette.imagined, bold: true }
   for row in 0..frame.rows {
     @put(edit frame, Cell { column: 0, row }, "◄", style)
@@ -176,7 +205,7 @@ fn Scene.named_buildings(self) -> List<(Vector, Text)> {
 }
 
 // The buildings and standing flags that are out of sight.
-fn Scene.draw_believed(self, edit frame: Frame) {
+fn Scene.draw_believed(edit self, edit frame: Frame) {
   unseen = @named_buildings()
     .filter(((place, _)) => @seen_at(:building(place)) is none)
     .map(((place, name)) => Name { text: "{name}?", place })
@@ -194,7 +223,7 @@ fn Scene.draw_believed(self, edit frame: Frame) {
   }
 }
 
-fn Scene.draw_seen(self, edit frame: Frame) {
+fn Scene.draw_seen(edit self, edit frame: Frame) {
   for (place, name) in @named_buildings() {
     cell = @seen_at(:building(place)) else continue
     roof = "◢{"█".repeat(name.size)}◣"
@@ -213,7 +242,7 @@ fn Scene.draw_seen(self, edit frame: Frame) {
   }
 }
 
-fn Scene.draw_tractor(self, edit frame: Frame) {
+fn Scene.draw_tractor(edit self, edit frame: Frame) {
   style = Style { color: palette.white, background: palette.red, bold: true }
   @put(edit frame, @viewport.cell(@estimate()), arrow(@game.controls.heading), style)
 }

@@ -1,9 +1,10 @@
 import ./compass { bearing }
 import ./controls { Controls }
 import ./drivers { hold }
-import ./pictures { Glyph, check_ring, dot_size, dots, glyphs, is_beside }
+import ./pictures { Glyph, check_ring, dot_size, dots, glyphs, is_beside, luminance }
 import ./players { Player }
 import ./rescue { NotPlanted }
+import ./weather { Grade }
 
 fn picture(game: Rescue) -> Frame {
   var frame = Frame.new((54, 22))
@@ -129,6 +130,16 @@ test "the ring is drawn at its full radius, all around the estimate" {
   expect whole_rings > 20
 }
 
+// Its color as it would be outside a squall.
+fn Glyph.usual_color(self) -> Color {
+  match @style.color {
+    :numbered(255) => palette.ink
+    :numbered(196) => palette.red
+    :numbered(201) => :numbered(127)
+    else => @style.color
+  }
+}
+
 // Whatever is in the ring's orange, but isn't its dots.
 fn edge_marks(frame: Frame) -> List<Glyph> {
   glyphs(frame).filter(it => it.style.color == palette.imagined and not it.is_braille())
@@ -177,18 +188,19 @@ fn check_marked_edge(frame: Frame) {
     .filter(
       it => [0, frame.columns - 1].has(it.cell.column) or [0, frame.rows - 1].has(it.cell.row)
     )
-    .filter(it => it.style.color != palette.ink)
+    .filter(it => it.usual_color() != palette.ink)
   expect edge_marks(frame) == free_edge
   expect free_edge.all(it => not ` •|/-\~`.contains("{it.char}"))
 }
 
 test "the edge is marked exactly when the ring is too large to be seen" (
   storm: u32,
+  grade: Grade,
   heading: Heading,
   wider: u8,
   taller: u8,
 ) {
-  var game = Rescue.new(storm)
+  var game = Rescue.new(storm, grade)
   (_, scale) = larger_windshield(game, wider, taller)
   (limit, dot) = (reach(scale), dot_size(scale))
   while game.navigator.ring.radius < limit + 2 * dot {
@@ -257,7 +269,7 @@ test "tracks are drawn only where the tractor has really been, and only in sight
     (frame, viewport) = windshield(game)
     trail = game.route.last_items(150).map(point => point.actual)
     visible = trail.filter(place => is_in_sight(game, place)).map(place => apparent(game, place))
-    tracks = dots(frame, viewport, palette.actual)
+    tracks = dots(frame, viewport, palette.actual) + dots(frame, viewport, :numbered(75))
     expect tracks.all(dot => is_beside(dot, visible, viewport))
     dots_seen += tracks.size
   }
@@ -340,7 +352,7 @@ fn landmarks(frame: Frame) -> List<(Cell, Char, Color)> {
   glyphs(frame)
     .filter(it => it.char != ' ' and it.style.color != palette.white and not it.is_braille())
     .filter(it => it.style.color != palette.imagined and not it.is_snow())
-    .map(it => (it.cell, it.char, it.style.color))
+    .map(it => (it.cell, it.char, it.usual_color()))
 }
 
 test "a landmark is drawn where it's seen, or else where the driver believes it to be" {
@@ -481,6 +493,40 @@ test "the streaks stand out from the whiteout, even at dusk" {
   hold(edit game, Controls {}, ticks)
   streaks = glyphs(picture(game)).filter(it => it.is_snow() and it.char != '•')
   expect streaks.size > 20 and streaks.all(it => it.contrast() >= least)
+}
+
+test "a squall is darker, and its snow is plainly thicker" {
+  var game = Rescue.new(7, :whiteout)
+  hold(edit game, Controls {}, each(300, 3300))
+  before = glyphs(picture(game))
+  game.tick()
+  during = glyphs(picture(game))
+  expect luminance(during[0].style.background) < luminance(before[0].style.background) / 4.0
+  expect during.count(it => it.is_snow()) > 2 * before.count(it => it.is_snow())
+}
+
+test "in a squall the ring, its marks, the names, the flags and the lamps stand clear of the snow" {
+  var shapes = Set<Char>(), lost = Rescue.new(7, :whiteout)
+  hold(edit lost, Controls { gear: :high }, 550)
+  for game in drivers.moments(1, :whiteout) + drivers.moments(2, :whiteout) + [lost] {
+    if game.mountain.weather() is :steady { continue }
+    (frame, _) = windshield(game)
+    snow = flakes(frame, `•|/-\`)
+    for glyph in glyphs(frame) {
+      if glyph.char == ' ' or glyph.is_snow() or glyph.style.background == clear_ground { continue }
+      expect glyph.contrast() >= 3.0
+      expect [-1, 1].all(step => not snow.has(Cell {
+        ..glyph.cell,
+        column: glyph.cell.column + step,
+      }))
+
+      shapes.add(
+        if glyph.is_braille() and glyph.style.color == palette.imagined { 'o' } else { glyph.char }
+      )
+    }
+  }
+
+  expect "o▲?⚐✦".chars.all(shape => shapes.has(shape))
 }
 
 test "the tractor's arrow and its dotted course point along the heading" {
