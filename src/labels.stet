@@ -1,4 +1,4 @@
-// Finds room in the driving view for the names of the buildings that are out of sight.
+// Finds room for the buildings' names in the driving view, and for their letters on the maps.
 import ./geometry { Vector }
 import ./plot { Cell, Viewport }
 
@@ -77,6 +77,56 @@ fn nearest_free(viewport: Viewport, name: Name, taken: [Label]) -> Label {
 
   // Only a tiny view has no room.
   Label { name, center: nearest else wanted }
+}
+
+// Each letter has its building's cell on the map, unless that's covered or an earlier letter has
+// it. The rest then take the nearest free cells, in order.
+pub fn arrange_letters(
+  viewport: Viewport,
+  letters: [Name],
+  take covered: List<Cell>,
+) -> List<Label> {
+  var labels = List<Label>(), displaced = List<Name>()
+  for name in letters {
+    center = viewport.cell(name.place)
+    if covered.has(center) {
+      displaced.push(name)
+    } else {
+      covered.push(center)
+      labels.push(Label { name, center })
+    }
+  }
+
+  for name in displaced {
+    center = nearest_free_cell(viewport, name.place, covered)
+    covered.push(center)
+    labels.push(Label { name, center })
+  }
+
+  labels
+}
+
+// A cell is twice as tall as it's wide, so a step sideways is the shorter one.
+fn nearest_free_cell(viewport: Viewport, place: Vector, covered: [Cell]) -> Cell {
+  wanted = viewport.cell(place)
+
+  // Even if the covered cells are all in a line, they reach no further than this.
+  reach = covered.size
+  var free = List<Cell>()
+  for row in wanted.row - reach..=wanted.row + reach {
+    for column in wanted.column - reach..=wanted.column + reach {
+      cell = Cell { column, row }
+      if viewport.shows(cell) and not covered.has(cell) { free.push(cell) }
+    }
+  }
+
+  nearest = free.min_by(cell => {
+    (across, down) = ((cell.column - wanted.column).abs(), (cell.row - wanted.row).abs())
+    (across + down, down, viewport.place(cell).minus(place).exact_length())
+  })
+
+  // Only a tiny map has no room.
+  nearest else wanted
 }
 
 // Whether no character of one is on or beside a character of the other.

@@ -28,3 +28,30 @@ test "five names on one bearing spread out in order" {
     ("D?", 27, 80),
   ]) == [("Hut?", 26, 21), ("A?", 30, 21), ("B?", 22, 21), ("C?", 33, 21), ("D?", 19, 21)]
 }
+
+// Arranges the letters H, A, B and so on for these cells, on a map of 9 by 5.
+fn lettered(homes: List<(Int, Int)>, covered: List<(Int, Int)>) -> List<(Text, Int, Int)> {
+  viewport = Viewport.new(9, 5, Vector {}, Vector {})
+  var letters = List<Name>()
+  for index, (column, row) in homes {
+    letters.push(Name {
+      text: "HABCD"[index..index + 1],
+      place: viewport.place(Cell { column, row }),
+    })
+  }
+
+  arrange_letters(viewport, letters, covered.map(((column, row)) => Cell { column, row }))
+    .map(it => (it.name.text, it.center.column, it.center.row))
+}
+
+test "a covered letter steps sideways, or else up or down, and stays on the map" {
+  expect lettered([(4, 2)], [(5, 2)]) == [("H", 4, 2)]
+  expect lettered([(4, 2)], [(4, 2), (3, 2)]) == [("H", 5, 2)]
+  expect lettered([(4, 2)], [(4, 2), (3, 2), (5, 2), (4, 1)]) == [("H", 4, 3)]
+  expect lettered([(0, 0)], [(0, 0), (1, 0)]) == [("H", 0, 1)]
+}
+
+test "a letter that moves doesn't take another's cell, and two in one cell both show" {
+  expect lettered([(4, 2), (3, 2)], [(4, 2)]) == [("A", 3, 2), ("H", 5, 2)]
+  expect lettered([(8, 2), (8, 2)], []) == [("H", 8, 2), ("A", 7, 2)]
+}

@@ -2,11 +2,15 @@
 import extra/tui { Color, Frame, Style }
 import ./chart { Chart, Shelter, hut }
 import ./geometry { Vector, meter }
+import ./labels { Name }
 import ./palette
-import ./plot { Sketch, Viewport }
+import ./plot { Cell, Sketch, Viewport }
 import ./rescue { Rescue }
 
 const margin = 25 * meter
+
+// A flag, the T or the ?.
+data Pin { place: Vector, glyph: Text, style: Style }
 
 pub fn on_paper(color: Color) -> Style { Style { color, background: palette.white, bold: true } }
 
@@ -22,17 +26,15 @@ pub fn draw_belief(edit frame: Frame, game: Rescue) {
   Sketch.of(viewport, imagined).draw(edit frame, on_paper(palette.faint))
   Sketch.of_ring(viewport, ring).draw(edit frame, on_paper(palette.imagined))
   flags = game.mountain.flags
+  var pins = List<Pin>()
   for index, flag in game.navigator.flag_marks {
     if flags.is_standing(flags.planted[index]) {
-      mark(edit frame, viewport, flag.center, "⚐", on_paper(palette.flag(flag.radius)))
+      pins.push(Pin { place: flag.center, glyph: "⚐", style: on_paper(palette.flag(flag.radius)) })
     }
   }
 
-  draw_buildings(edit frame, viewport, game.mountain.chart)
-  mark(edit frame, viewport, ring.center, "?", Style {
-    ..on_paper(palette.imagined),
-    reverse: true,
-  })
+  pins.push(route_end(ring.center, "?", palette.imagined))
+  draw_marks(edit frame, viewport, game.mountain.chart, pins)
 }
 
 // Lays the first `imagined_ticks` of the imagined route over the first `actual_ticks` of the real
@@ -49,19 +51,25 @@ pub fn draw_comparison(edit frame: Frame, game: Rescue, actual_ticks: Size, imag
   under.overlap(over).draw(edit frame, on_paper(palette.both_routes))
 
   flags = game.mountain.flags
+  var pins = List<Pin>()
   for flag in flags.planted {
     glyph = if flags.is_standing(flag) { "⚑" } else { "x" }
-    mark(edit frame, viewport, flag.place, glyph, on_paper(palette.red))
+    pins.push(Pin { place: flag.place, glyph, style: on_paper(palette.red) })
   }
 
-  draw_buildings(edit frame, viewport, game.mountain.chart)
   if imagined[..imagined_ticks].last() is some(place) {
-    mark(edit frame, viewport, place, "?", Style { ..on_paper(palette.imagined), reverse: true })
+    pins.push(route_end(place, "?", palette.imagined))
   }
 
   if actual[..actual_ticks].last() is some(place) {
-    mark(edit frame, viewport, place, "T", Style { ..on_paper(palette.actual), reverse: true })
+    pins.push(route_end(place, "T", palette.actual))
   }
+
+  draw_marks(edit frame, viewport, game.mountain.chart, pins)
+}
+
+fn route_end(place: Vector, glyph: Str, color: Color) -> Pin {
+  Pin { place, glyph, style: Style { ..on_paper(color), reverse: true } }
 }
 
 // Fills the frame with paper, at a scale that shows every building and all of these places.
@@ -82,15 +90,21 @@ fn blank_sheet(edit frame: Frame, plan: Chart, take places: List<Vector>) -> Vie
   Viewport.new(frame.columns, frame.rows, low.plus(half), extent)
 }
 
-fn draw_buildings(edit frame: Frame, viewport: Viewport, plan: Chart) {
-  for shelter in Shelter.all {
-    mark(edit frame, viewport, plan.place(shelter), shelter.letter, palette.building)
+// A later pin covers an earlier one, and the buildings' letters make way for them all.
+fn draw_marks(edit frame: Frame, viewport: Viewport, plan: Chart, pins: [Pin]) {
+  var covered = List<Cell>()
+  for pin in pins {
+    cell = viewport.cell(pin.place)
+    frame.put(cell.column, cell.row, pin.glyph, pin.style)
+    covered.push(cell)
   }
 
-  mark(edit frame, viewport, hut, "H", palette.building)
-}
+  var letters: List<Name> = [Name { text: "H", place: hut }]
+  for shelter in Shelter.all {
+    letters.push(Name { text: shelter.letter, place: plan.place(shelter) })
+  }
 
-fn mark(edit frame: Frame, viewport: Viewport, place: Vector, glyph: Str, style: Style) {
-  cell = viewport.cell(place)
-  frame.put(cell.column, cell.row, glyph, style)
+  for label in labels.arrange_letters(viewport, letters, covered) {
+    frame.put(label.center.column, label.center.row, label.name.text, palette.building)
+  }
 }

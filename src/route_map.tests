@@ -1,8 +1,10 @@
+import ./compass
 import ./controls { Controls }
 import ./drivers
 import ./pictures { check_ring, dot_size, dots, glyphs, is_beside }
 import ./players { Player }
-import ./plot { Cell }
+import ./rescue { NotPlanted }
+import ./weather { Grade }
 
 fn comparison(game: Rescue, actual_ticks: Size, imagined_ticks: Size) -> Frame {
   var frame = Frame.new((53, 23))
@@ -49,12 +51,35 @@ fn marks(picture: Frame) -> Marks {
   )
 }
 
-fn add_buildings(edit expected: Marks, game: Rescue, viewport: Viewport) {
-  for index, letter in "ABCD".char_list() {
-    expected[viewport.cell(game.mountain.chart.shelters[index])] = letter
+// Adds the buildings' letters, looking all over the sheet for a place for each that's in the way.
+fn with_letters(take expected: Marks, game: Rescue, viewport: Viewport) -> Marks {
+  buildings = game.mountain.chart.buildings()
+  for index, letter in "HABCD".char_list() {
+    cell = viewport.cell(buildings[index])
+    if not expected.has(cell) { expected[cell] = letter }
   }
 
-  expected[viewport.cell(hut)] = 'H'
+  sheet = List.filled_by(viewport.columns * viewport.rows, at => Cell {
+    column: at % viewport.columns,
+    row: at / viewport.columns,
+  })
+
+  for index, letter in "HABCD".char_list() {
+    if expected.values().has(letter) { continue }
+    home = viewport.cell(buildings[index])
+    free = sheet
+      .filter(cell => not expected.has(cell))
+      .sorted_by(
+        cell => (
+          (cell.column - home.column).abs() + (cell.row - home.row).abs(),
+          (cell.row - home.row).abs(),
+          viewport.place(cell).minus(buildings[index]).exact_length(),
+        )
+      )
+    expected[free[0]] = letter
+  }
+
+  expected
 }
 
 test "the chart shows the estimate, its whole ring and the marks of the standing flags" {
@@ -75,9 +100,8 @@ test "the chart shows the estimate, its whole ring and the marks of the standing
       expected[viewport.cell(game.navigator.flag_marks[index].center)] = '⚐'
     }
 
-    add_buildings(edit expected, game, viewport)
     expected[viewport.cell(ring.center)] = '?'
-    expect marks(picture) == expected
+    expect marks(picture) == with_letters(expected, game, viewport)
     expect dots(picture, viewport, palette.faint).all(dot => is_beside(dot, imagined, viewport))
     expect viewport.shows(viewport.cell(game.mountain.tractor))
 
@@ -135,24 +159,60 @@ test "the ending draws the real route up to the T, and then the imagined one up 
     }
   }
 
-  add_buildings(edit expected, game, viewport)
   (truth, estimate) =
     (viewport.cell(game.mountain.tractor), viewport.cell(game.navigator.ring.center))
   expect truth != estimate
 
   player.wait(30)
   expected[truth] = 'T'
-  expect marks(player.picture()) == expected
+  expect marks(player.picture()) == with_letters(expected, game, viewport)
   check_route(player.picture(), viewport, actual, palette.actual)
   check_route(player.picture(), viewport, [], palette.imagined)
 
   player.wait(30)
   expected[estimate] = '?'
-  expect marks(player.picture()) == expected
+  expect marks(player.picture()) == with_letters(expected, game, viewport)
   check_route(player.picture(), viewport, actual, palette.actual)
   check_route(player.picture(), viewport, imagined, palette.imagined)
   expect color_at(player.picture(), truth) == palette.actual
   expect color_at(player.picture(), estimate) == palette.imagined
+}
+
+fn cell_of(picture: Frame, char: Char) -> Cell {
+  glyphs(picture).first_where(it => it.char == char)?.cell else panic("there's no {char}")
+}
+
+test "the letter of a shelter that I missed is beside the ?, on the chart and at the ending" {
+  var game = Rescue.new(0)
+  shelter = game.mountain.chart.place(:b)
+  while shelter.minus(game.navigator.ring.center).length() > meter {
+    heading = compass.bearing(shelter.minus(game.navigator.ring.center))
+    drivers.hold(edit game, Controls { heading, gear: :high }, 1)
+  }
+
+  expect game.hikers.aboard == 0
+  var player = Player.joining(game)
+  player.press(each("m", "qqy"))
+  player.wait(60)
+  (letter, estimate) = (cell_of(player.picture(), 'B'), cell_of(player.picture(), '?'))
+  expect letter.row == estimate.row and (letter.column - estimate.column).abs() == 1
+}
+
+test "wherever I drive and plant, both maps show all five letters" (
+  storm: u32,
+  grade: Grade,
+  legs: [(Controls, u16); 6],
+) {
+  var game = Rescue.new(storm, grade)
+  for (driving, length) in legs {
+    _ = game.plant_flag() catch NotPlanted(_) {}
+    drivers.hold(edit game, driving, length % 600)
+    var belief = Frame.new((53, 22))
+    draw_belief(edit belief, game)
+    for sheet in [belief, comparison(game, game.route.size, game.route.size)] {
+      expect "HABCD".chars.all(letter => sheet.text().count("{letter}") == 1)
+    }
+  }
 }
 
 fn color_at(picture: Frame, cell: Cell) -> Color? {
