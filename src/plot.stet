@@ -48,6 +48,9 @@ pub fn Viewport.shows(self, cell: Cell) -> Bool {
   0 <= cell.column < @columns and 0 <= cell.row < @rows
 }
 
+// How much ground a cell covers from west to east.
+pub fn Viewport.cell_width(self) -> Int { 2 * @dot_size }
+
 // Whether something this long takes up at least a dot.
 pub fn Viewport.can_resolve(self, length: Size) -> Bool { length >= @dot_size }
 

@@ -6,6 +6,7 @@ import ./labels { Name }
 import ./palette
 import ./plot { Cell, Sketch, Viewport }
 import ./rescue { Rescue }
+import ./wording
 
 const margin = 25 * meter
 
@@ -72,7 +73,8 @@ fn route_end(place: Vector, glyph: Str, color: Color) -> Pin {
   Pin { place, glyph, style: Style { ..on_paper(color), reverse: true } }
 }
 
-// Fills the frame with paper, at a scale that shows every building and all of these places.
+// Fills the frame with paper, at a scale that shows every building and all of these places. The
+// bottom row is kept for the scale bar.
 fn blank_sheet(edit frame: Frame, plan: Chart, take places: List<Vector>) -> Viewport {
   for row in 0..frame.rows {
     frame.put(0, row, " ".repeat(frame.columns), on_paper(palette.ink))
@@ -87,7 +89,29 @@ fn blank_sheet(edit frame: Frame, plan: Chart, take places: List<Vector>) -> Vie
 
   half = Vector { east: (high.east - low.east) / 2, north: (high.north - low.north) / 2 }
   extent = half.plus(Vector { east: margin, north: margin })
-  Viewport.new(frame.columns, frame.rows, low.plus(half), extent)
+  viewport = Viewport.new(frame.columns, max(frame.rows - 1, 0), low.plus(half), extent)
+  draw_scale_bar(edit frame, viewport)
+  viewport
+}
+
+fn draw_scale_bar(edit frame: Frame, viewport: Viewport) {
+  length = round_length(viewport.columns / 3 * viewport.cell_width())
+
+  // Rounded down, it's within a cell whether it's measured between its ticks or over its whole
+  // width.
+  steps = length / viewport.cell_width()
+  if steps == 0 { return }
+  bar = " ├{"─".repeat(steps - 1)}┤ {wording.distance(length)}"
+
+  // A label that was cut off could be misread.
+  if bar.char_count() <= frame.columns { frame.put(0, frame.rows - 1, bar, on_paper(palette.ink)) }
+}
+
+// The longest of 1, 2, 5, 10, 20, 50 and so on meters that's within `limit`, or else 0.
+fn round_length(limit: Int) -> Int {
+  var unit = meter
+  while 10 * unit <= limit { unit *= 10 }
+  [5 * unit, 2 * unit, unit].first_where(length => length <= limit) else 0
 }
 
 // A later pin covers an earlier one, and the buildings' letters make way for them all.

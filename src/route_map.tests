@@ -43,10 +43,11 @@ fn scale(picture: Frame, game: Rescue, places: List<Vector>) -> Viewport {
 
 type Marks = Map<Cell, Char>
 
-// All that's on the sheet apart from the curves.
+// All that's on the sheet apart from the curves and the scale bar.
 fn marks(picture: Frame) -> Marks {
   Map.of(
-    glyphs(picture).filter(it => it.char != ' ' and not it.is_braille()),
+    glyphs(picture)
+      .filter(it => it.char != ' ' and not it.is_braille() and it.cell.row < picture.rows - 1),
     it => (it.cell, it.char),
   )
 }
@@ -217,4 +218,54 @@ test "wherever I drive and plant, both maps show all five letters" (
 
 fn color_at(picture: Frame, cell: Cell) -> Color? {
   glyphs(picture).first_where(it => it.cell == cell)?.style.color
+}
+
+// How many columns apart the scale bar's ticks are, and the length that it's labeled with.
+fn scale_bar(sheet: Frame) -> (Int, Int) {
+  [bar, digits, "m"] = sheet.text().lines()[sheet.rows - 1].words().list()[..]
+    else panic("the bottom row has more or less than a bar")
+  expect bar == "├{"─".repeat(bar.char_count() - 2)}┤"
+  (bar.char_count() - 1, (digits.to_int() else panic("it has no number")) * meter)
+}
+
+test "each map's scale bar is right to within a cell" (
+  storm: u32,
+  driving: Controls,
+  ticks: u16,
+  wider: u8,
+  taller: u8,
+) {
+  var game = Rescue.new(storm, :whiteout)
+  drivers.hold(edit game, driving, ticks % 3601)
+  ring = game.navigator.ring
+  corner = Vector { east: ring.radius, north: ring.radius }
+  var places = game.route.map(point => point.imagined.center)
+  var sheet = Frame.new((53 + Int(wider), 22 + Int(taller / 4)))
+  if each(true, false) {
+    draw_belief(edit sheet, game)
+    places.extend([ring.center.plus(corner), ring.center.minus(corner)])
+  } else {
+    draw_comparison(edit sheet, game, 0, 0)
+    places.extend(game.route.map(point => point.actual))
+  }
+
+  (steps, length) = scale_bar(sheet)
+  cell_width = 2 * dot_size(scale(sheet, game, places))
+  expect steps >= 6 and steps * cell_width <= length < (steps + 1) * cell_width
+}
+
+test "the scale bar agrees with the distance between two letters, on the chart and at the ending" {
+  var player = Player.new(7)
+  player.press(each("m", "qqy"))
+  sheet = player.picture()
+  (steps, length) = scale_bar(sheet)
+  columns = cell_of(sheet, 'C').column - cell_of(sheet, 'B').column
+  plan = player.state.game.mountain.chart
+  expect (steps - columns * length / (plan.place(:c).east - plan.place(:b).east)).abs() <= 1
+}
+
+test "a narrow map has its whole scale bar or none" {
+  var sheet = Frame.new((each(0..20), 22))
+  draw_belief(edit sheet, Rescue.new(7))
+  expect sheet.text().contains("├") == sheet.text().contains("0 m")
 }
