@@ -1,21 +1,24 @@
 // The first screen, which explains the game.
 import extra/term_ui as ui
 import extra/tui { Style }
+import ./controls { ticks_per_second }
 import ./flags
 import ./hikers
+import ./mountain
 import ./palette
 import ./rescue
 import ./weather { Grade }
 import ./wording
 
 pub fn show(storm: u32, grade: Grade) {
-  ui.column(width: :fixed(80), height: :fill, gap: 1, padding: (3, 1), () => {
+  ui.column(width: :fixed(80), height: :fill, gap: 1, padding: (2, 0), () => {
     title = "⚑ FLAGS IN THE WHITEOUT   storm {storm}   grade {grade.label()}"
     ui.label(title, style: Style { bold: true })
     ui.text(
       "{hikers.total} hikers are stranded in four shelters. Your snow tractor has {hikers.seats} "
         + "seats, and night falls in {wording.clock(rescue.daylight_ticks)}. "
-        + "Bring them all home to the hut, which has already vanished behind you."
+        + "Bring them all home to the hut, which has vanished behind you. "
+        + "Drive right up to a building, and they'll get on or off."
     )
     topic(
       "The ring",
@@ -30,13 +33,21 @@ pub fn show(storm: u32, grade: Grade) {
     topic(
       "The flags",
       "You have {flags.supply}, and each is buried after {wording.clock(flags.ticks_to_bury)}. "
-        + "Seeing one makes you as sure as you were when you planted it. Plant while a building "
-        + "or a red flag is still in sight, and you'll make a line of sure marks to come back to.",
+        + "Its lamp ✦ shows from {wording.distance(mountain.lamp_range)} in any weather, and "
+        + "seeing it makes you as sure as you were when you planted it. Plant while a building or "
+        + "a red lamp is in sight, to make a line of sure marks to come back to.",
     )
-    ui.text("Drive right up to a building, and the hikers will get on or off.")
+    topic(
+      "Squalls",
+      "In a squall you see half as far, and the wind pushes twice as hard. Grade 1 has none. "
+        + "One fills the last {squall_seconds(:blizzard)} seconds of every minute at grade 2, "
+        + "and the last {squall_seconds(:whiteout)} at grade 3.",
+    )
     topic("The grade", grade_menu(grade))
   })
 }
+
+fn squall_seconds(grade: Grade) -> Int { grade.squall_ticks / ticks_per_second }
 
 fn grade_menu(chosen: Grade) -> Text {
   Grade.all.map(grade => "{if grade == chosen { "●" } else { "○" }} {grade.label()}").join("    ")

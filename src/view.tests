@@ -160,9 +160,13 @@ test "n starts another storm afresh" {
 }
 
 test "the briefing fits 80 by 24, and the clock waits for it" {
-  var player = Player.at_briefing(1, :snowfall)
+  var player = Player.at_briefing(each<u32>(1, 4_294_967_295), :snowfall)
   player.wait(5)
-  expect player.screen().contains("get on or off") and not player.screen().contains("…")
+  for words in ["get on or off", "lamp ✦", "100 m", "In a squall", "○ 3 Whiteout", "q quit"] {
+    expect player.screen().contains(words)
+  }
+
+  expect not player.screen().contains("…")
   expect player.state.game.route.is_empty()
 }
 
