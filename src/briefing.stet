@@ -10,8 +10,21 @@ import ./rescue
 import ./weather { Grade }
 import ./wording
 
-pub fn show(storm: u32, grade: Grade) {
-  ui.column(width: :fixed(80), height: :fill, gap: 1, padding: (2, 0), () => {
+// The smallest terminal that everything fits on.
+const least_columns = 80
+const least_rows = 24
+
+// `columns` and `rows` are the terminal's.
+pub fn show(storm: u32, grade: Grade, columns: Size, rows: Size) {
+  // This comes first, since it's the end that's cut off.
+  if columns < least_columns or rows < least_rows {
+    ui.text(
+      "This terminal is smaller than {least_columns} by {least_rows}. Enlarge it to see everything.",
+      style: Style { color: :yellow, bold: true },
+    )
+  }
+
+  ui.column(width: :fixed(least_columns), height: :fill, gap: 1, padding: (2, 0), () => {
     title = "⚑ FLAGS IN THE WHITEOUT   storm {storm}   grade {grade.label()}"
     ui.label(title, style: Style { bold: true })
     ui.text(

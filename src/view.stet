@@ -33,8 +33,11 @@ pub fn show(edit state: App) {
 }
 
 fn show_briefing(edit state: App) {
-  briefing.show(state.storm, state.grade())
-  show_keys("Enter set out   1 2 3 choose the grade   q quit")
+  ui.with_size((columns, rows) => {
+    briefing.show(state.storm, state.grade(), columns, rows)
+    show_keys("Enter set out   1 2 3 choose the grade   q quit")
+  })
+
   if ui.is_pressed(:char('1')) { state = App.new(state.storm, :snowfall) }
   if ui.is_pressed(:char('2')) { state = App.new(state.storm, :blizzard) }
   if ui.is_pressed(:char('3')) { state = App.new(state.storm, :whiteout) }

@@ -170,6 +170,18 @@ test "the briefing fits 80 by 24, and the clock waits for it" {
   expect player.state.game.route.is_empty()
 }
 
+test "the briefing says so exactly when the terminal is smaller than 80 by 24" {
+  var player = Player.at_briefing(1, :snowfall)
+  (columns, rows) = (each(20, 40, 79, 80, 81, 200), each(5, 23, 24, 25, 60))
+  player.session.resize((columns, rows))
+  words = player.screen().words().list().join(" ")
+  expect words.contains("smaller than 80 by 24") == (columns < 80 or rows < 24)
+  expect words.contains("Enter set out")
+
+  player.session.resize((80, 24))
+  expect player.screen() == Player.at_briefing(1, :snowfall).screen()
+}
+
 test "1, 2 and 3 choose the grade on the briefing, and keep the storm" {
   var player = Player.at_briefing(7, each(Grade.all))
   (key, label) = each(("1", "1 Snowfall"), ("2", "2 Blizzard"), ("3", "3 Whiteout"))
