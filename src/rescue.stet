@@ -83,6 +83,15 @@ pub proof fn flags_are_buried_on_time(game: Rescue) {
   }
 }
 
+// The weather, its countdown and the circle go by the grade and the time, and nothing else.
+pub proof fn squalls_keep_time(game: Rescue) {
+  claim game.mountain.weather() == game.mountain.grade.weather_on(game.route.size)
+  claim game.mountain.ticks_until_weather_changes()
+    == game.mountain.grade.ticks_until_change(game.route.size)
+  claim game.mountain.sight()
+    == if game.mountain.weather() is :squall { 20 * meter } else { 40 * meter }
+}
+
 // The same seed gives the same shelters, hikers and gusts, at every grade.
 pub fn Rescue.new(seed: Int, grade: Grade = :snowfall) -> Rescue {
   claim result.mountain.grade == grade
@@ -125,6 +134,16 @@ pub fn Rescue.tick(edit self) {
   claim @navigator.ring.radius
     <= old @navigator.ring.radius + @mountain.weather().slip(@controls.gear)
   claim @has_used_landmarks(old @navigator.flag_marks)
+
+  // However bad the weather, it can't move a parked tractor, or hide a building that's in reach.
+  claim if @controls.gear is :parked {
+    @mountain.tractor == old @mountain.tractor
+      and @navigator.ring.radius <= old @navigator.ring.radius
+  }
+
+  claim every place in @mountain.chart.buildings() {
+    if can_reach(@mountain, place) { @navigator.ring.radius == 0 }
+  }
 
   // A tick plants nothing, and adds one true waypoint.
   claim @mountain.flags.planted == old @mountain.flags.planted

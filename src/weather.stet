@@ -39,7 +39,7 @@ pub spec fn slip_percent(weather: Weather, gear: Gear) -> Int {
 }
 
 // Ticks count from 1, and tick 0 is the moment of setting out.
-pub fn Grade.weather_on(self, tick: Size) -> Weather {
+pub fn Grade.weather_on(self, tick: Int) -> Weather {
   claim (result is :squall) == match self {
     :snowfall => false
     :blizzard => tick > 0 and (tick % 600 >= 451 or tick % 600 == 0)
@@ -66,7 +66,7 @@ pub fn Grade.ticks_until_change(self, tick: Size) -> Int? {
 }
 
 // How many ticks of its minute come after this one.
-fn ticks_left_in_minute(tick: Size) -> Int {
+fn ticks_left_in_minute(tick: Int) -> Int {
   max(tick.round_up(ticks_per_minute), ticks_per_minute) - tick
 }
 
