@@ -36,8 +36,8 @@ pub fn Driver.choose(edit self, game: Rescue) -> Controls {
   }
 }
 
-pub fn Driver.play(take self, seed: Int) -> Rescue {
-  var game = Rescue.new(seed)
+pub fn Driver.play(take self, seed: Int, grade: Grade = :snowfall) -> Rescue {
+  var game = Rescue.new(seed, grade)
   while game.ending() is none {
     game.controls = @choose(game)
     game.tick()

@@ -2,23 +2,25 @@ import extra/tui { Frame }
 import ./drivers { Driver, hold }
 import ./route_map
 
-fn wins(driver: Driver) -> Int {
+fn wins(driver: Driver, grade: Grade) -> Int {
   var count = 0
   for seed in 0..20 {
-    if driver.play(seed).ending() == :all_home { count += 1 }
+    if driver.play(seed, grade).ending() == :all_home { count += 1 }
   }
 
   count
 }
 
-test "a driver who allows for the wind brings everyone home" { expect wins(drivers.skilled) == 20 }
+test "a driver who allows for the wind brings everyone home" {
+  expect wins(drivers.skilled, each(Grade.all)) == 20
+}
 
 test "there's daylight enough to do it all in low gear" {
-  expect wins(Driver { gear: :low, allows_for_wind: true }) == 20
+  expect wins(Driver { gear: :low, allows_for_wind: true }, each(Grade.all)) == 20
 }
 
 test "a driver who races along the estimate gets lost" {
-  expect wins(Driver { gear: :high, allows_for_wind: false }) == 0
+  expect wins(Driver { gear: :high, allows_for_wind: false }, each(Grade.all)) == 0
 }
 
 // The numbers were recorded before there were lamps or squalls.
