@@ -1,5 +1,4 @@
 // Reads a picture back from the screen, so that tests can measure what the player is shown.
-import arrays
 import extra/tui { Color, Frame, Style }
 import ./geometry { Ring, Vector }
 import ./palette
@@ -29,9 +28,9 @@ pub fn luminance(color: Color) -> F64 {
   :numbered(number) = color else panic("it isn't one of the 256")
   code = Int(number)
   levels = if code >= 232 {
-    [8 + 10 * (code - 232); 3]
+    List.filled(3, 8 + 10 * (code - 232))
   } else {
-    arrays.map([36, 6, 1], step => [0, 95, 135, 175, 215, 255][(code - 16) / step % 6])
+    [36, 6, 1].map(step => [0, 95, 135, 175, 215, 255][(code - 16) / step % 6])
   }
 
   linear = levels.map(level => ((F64(level) / 255.0 + 0.055) / 1.055).pow(2.4))
