@@ -25,6 +25,7 @@ pub fn flag(uncertainty: Size) -> Color {
 }
 
 // The shade of a color that shows against a squall. The snow is dulled, so that the rest stand out.
+// It's all one shade, or the terminal would be sent a change of color for almost every flake.
 pub fn in_the_dark(color: Color) -> Color {
   shades: List<(Color, u8)> = [
     (ink, 255),
@@ -33,7 +34,7 @@ pub fn in_the_dark(color: Color) -> Color {
     (magenta, 201),
     (actual, 75),
     (streak, 67),
-    (white, 243),
+    (white, 67),
   ]
 
   (_, shade) = shades.first_where(((by_day, _)) => by_day == color) else return color
