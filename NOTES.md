@@ -24,7 +24,6 @@ None.
 ## Other rules
 - The rescue starts parked 45 m north of the hut, on a sure position.
 - Low gear covers 7 m a second, and the wind can add up to 20% of that. High gear covers 14 m, with up to 35%. A squall doubles both limits, and the gusts' push. The ring grows by each tick's limit.
-- A storm has the same shelters, hikers and gusts at every grade.
 - A squall fills ticks 451 to 600 of each 600 at grade 2, and 301 to 600 at grade 3, counting from 1. The screen shows the weather of the tick that has just passed, so the Squall gauge reads 0:00 on the last tick before each change.
 - A squall's smaller circle goes for buildings, tracks and ripples, and for the hint that the ring is wider than I can see.
 - In a squall, the snow leaves a free cell on each side of whatever else is drawn, so that it can be read without color.
@@ -32,7 +31,6 @@ None.
 - Nothing blocks the tractor, and the mountain has no edge.
 - Tracks are gone within 15 seconds. They and the ripples on the ground show the real drift, but never change the estimate.
 - A flag gives back the certainty that it was planted with, so one planted blind gives no sure position. It gets better if the driver sees it again with a smaller ring.
-- A flag inside the circle is drawn as a flag, and one that's seen beyond it as a lamp, at its true offset. A lamp shows nothing around it.
 - A flag is buried 150 seconds after it's planted, and the driver is told, even from afar. It can't be picked up.
 - A flag can't be planted within 12 m of one that's standing.
 - Hikers get on or off as soon as the tractor is within 20 m of a building. Those who don't fit wait for another trip.
