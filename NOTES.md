@@ -1,7 +1,7 @@
 # Notes
 
 ## Open questions
-None.
+- Should the shovel dig out a buried flag? It was asked to take the nearest flag "however long ago I planted it", but rule 5 says that a buried one never comes back, and the request didn't lift that rule. So c passes over buried flags: it takes the nearest standing one, or says "No flag within reach." To have it dig them out, change rule 5.
 
 ## Rules that must always hold
 1. At every grade I am inside my uncertainty ring, which grows by no more than that tick's wind could push me.
@@ -20,6 +20,8 @@ None.
 14. No building's name hides another's, on a terminal of 80 by 24 or larger.
 15. Squalls depend only on the grade and the time, and come and go when the gauge says.
 16. The grade never changes during a rescue.
+17. A flag that I've shoveled stands for exactly 150 seconds from the last time that I did so.
+18. Shoveling costs no flag, and changes neither my ring nor any other flag.
 
 ## Other rules
 - The rescue starts parked 45 m north of the hut, on a sure position.
@@ -31,11 +33,13 @@ None.
 - Nothing blocks the tractor, and the mountain has no edge.
 - Tracks are gone within 15 seconds. They and the ripples on the ground show the real drift, but never change the estimate.
 - A flag gives back the certainty that it was planted with, so one planted blind gives no sure position. It gets better if the driver sees it again with a smaller ring.
-- A flag is buried 150 seconds after it's planted, and the driver is told, even from afar. It can't be picked up.
+- A flag is buried 150 seconds after it's planted or last shoveled, and the driver is told, even from afar. It can't be picked up.
+- The shovel takes the nearest standing flag within 20 m of where the tractor really is, and exactly 20 m counts. Distances aren't rounded, and of two that are equally near it takes the one planted first.
+- Shoveling takes no time and doesn't stop the tractor. It works in any gear and any weather, with no flags left to plant, and as often as the driver likes, but only on the driving screen. A blind flag is no surer for it.
 - A flag can't be planted within 12 m of one that's standing.
 - Hikers get on or off as soon as the tractor is within 20 m of a building. Those who don't fit wait for another trip.
 - The ring counts as in the driving view for as long as one of its dots is. The marks that take its place go under names and flags, and the view never zooms out.
-- What's in sight is drawn over what's only believed. The tractor, a flag or a lamp can cover part of a name, and the dashboard always lists them all.
+- In the driving view, a name is drawn over a flag that's only remembered, and what's in sight is drawn over both. The tractor, a flag in sight or a lamp can cover part of a name, and the dashboard always lists them all.
 - The name of a building that's in sight, or believed to be within the view, never makes way. Any other is drawn in to the edge, and slides along it to the nearest place that leaves a cell between it and every other name on its row. The hut chooses first, and then A to D.
 - A slide is counted in cells, and can turn a corner. Of two places that are equally near, the name takes the one that's closer to its building.
 - On the chart and the ending, a building's letter makes way for the T, the ? and flags, and takes the nearest free cell. That's counted in cells, and a tie goes to a step sideways, and then to the cell that's closer to the building. A cell with only a route or the ring in it is free.
@@ -44,5 +48,5 @@ None.
 - Only hikers who have reached the hut count as rescued.
 - News is told in order. Each line shows for five seconds, or for at least two if there's more to tell. If two things happen at once, the lesser is told afterward.
 - Only a squall's warning goes out of turn, so that it's always five seconds ahead. A line that it cuts short of two seconds is told again after it.
-- Space is answered at once, for five seconds or until it's pressed again. While there's news too, the answer takes the place of the list of keys.
+- Space and c are answered at once, for five seconds or until either is pressed again. While there's news too, the answer takes the place of the list of keys.
 - Time, and the weather with it, stops during the briefing, while the chart is open and while "Give up the rescue?" is asked. Any key that isn't an answer leaves the question up, except that Ctrl-C always leaves the program.
