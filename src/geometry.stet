@@ -14,6 +14,9 @@ pub fn Vector.minus(self, other: Vector) -> Vector {
   Vector { east: @east - other.east, north: @north - other.north }
 }
 
+// This compares lengths exactly.
+pub fn Vector.squared_length(self) -> Int { @east * @east + @north * @north }
+
 // Rounded down.
 pub fn Vector.length(self) -> Int { (@east * @east + @north * @north).isqrt() }
 
@@ -22,6 +25,10 @@ pub fn Vector.exact_length(self) -> F64 { F64(@east * @east + @north * @north).s
 // Whether a step this far east and north is no longer than `limit`.
 pub spec fn is_within(east: Int, north: Int, limit: Int) -> Bool {
   limit >= 0 and east * east + north * north <= limit * limit
+}
+
+pub spec fn squared_distance(a: Vector, b: Vector) -> Int {
+  (a.east - b.east) * (a.east - b.east) + (a.north - b.north) * (a.north - b.north)
 }
 
 pub spec fn are_within(a: Vector, b: Vector, limit: Int) -> Bool {

@@ -59,6 +59,12 @@ pub fn Mountain.plant_flag(edit self) {
   @flags.plant(@tractor)
 }
 
+pub fn Mountain.shovel_flag(edit self, index: Size) {
+  require index < @flags.planted.size and @flags.is_standing(@flags.planted[index])
+
+  @flags.shovel(index)
+}
+
 pub fn Mountain.is_near(self, place: Vector, distance: Size) -> Bool {
   Ring { center: @tractor, radius: distance }.contains(place)
 }

@@ -4,7 +4,7 @@ import random
 import ./chart { Chart, Shelter, hut, trailhead }
 import ./controls { Controls, ticks_per_second }
 import ./flags { Flag, ticks_to_bury }
-import ./geometry { Ring, Vector, are_within, meter }
+import ./geometry { Ring, Vector, are_within, meter, squared_distance }
 import ./hikers { Hikers }
 import ./mountain { Mountain, lamp_range }
 import ./navigator { Navigator }
@@ -18,6 +18,9 @@ const reach = 20 * meter
 
 // This stops a key that's held down from planting the whole supply in one spot.
 const flag_spacing = 12 * meter
+
+// How far from the tractor a flag can be shoveled.
+pub const shovel_reach = 20 * meter
 
 pub type Ending = all_home | nightfall | gave_up
 
@@ -265,4 +268,49 @@ fn Rescue.is_beside_a_flag(self) -> Bool {
 
   @mountain.sightings()
     .any(seen => seen.landmark is :flag(_) and seen.offset.length() < flag_spacing)
+}
+
+// Gives the nearest standing flag its full time again. It returns false if there's none in reach.
+pub fn Rescue.shovel_flag(edit self) -> Bool {
+  claim result == any flag in old @mountain.flags.planted { (old self).can_shovel(flag) }
+  claim if not result { identical(self, old self) }
+
+  // The nearest will stand for exactly 150 seconds from now, and every other flag is as it was.
+  claim every index, flag in old @mountain.flags.planted {
+    @mountain.flags.planted[index]
+      == if (old self).is_first_to_shovel(index) {
+        Flag { ..flag, buried_at_depth: @route.size + 150 * ticks_per_second }
+      } else {
+        flag
+      }
+  }
+
+  // It costs no flag and no time, doesn't stop the tractor, and tells the driver nothing.
+  claim @mountain.flags.carried == old @mountain.flags.carried
+  claim @route == old @route and @controls == old @controls
+  claim @navigator == old @navigator
+
+  // However the flag is chosen, none is buried any sooner for it.
+  claim every index, flag in old @mountain.flags.planted {
+    @mountain.flags.planted[index].buried_at_depth >= flag.buried_at_depth
+  }
+
+  area = Ring { center: @mountain.tractor, radius: shovel_reach }
+  index = @mountain.flags.nearest_standing(area) else return false
+  @mountain.shovel_flag(index)
+  true
+}
+
+pub spec fn Rescue.can_shovel(self, flag: Flag) -> Bool {
+  @route.size < flag.buried_at_depth and are_within(flag.place, @mountain.tractor, 20 * meter)
+}
+
+// Whether this flag can be shoveled, and any other that can is further off, or as far and newer.
+pub spec fn Rescue.is_first_to_shovel(self, index: Size) -> Bool {
+  planted = @mountain.flags.planted
+  index < planted.size and @can_shovel(planted[index]) and every other, flag in planted {
+    lead = squared_distance(flag.place, @mountain.tractor)
+      - squared_distance(planted[index].place, @mountain.tractor)
+    if @can_shovel(flag) { lead > 0 or (lead == 0 and index <= other) }
+  }
 }

@@ -1,4 +1,5 @@
 import extra/tui { Frame }
+import ./controls { Gear }
 import ./drivers { Driver, hold }
 import ./route_map
 
@@ -159,5 +160,72 @@ test "a flag is refused within 12 meters of a standing one, but not beside a bur
     }
 
     expect trial.plant_flag() succeeds
+  }
+}
+
+test "a buried flag can't be shoveled, and isn't in the way of one that's standing" {
+  var game = Rescue.new(7)
+  game.plant_flag()
+  hold(edit game, Controls {}, 1500)
+  expect not game.shovel_flag() and game.mountain.flags.buried() == 1
+
+  // The buried flag is as near as the new one, or nearer.
+  ticks_away = each(0, 20)
+  hold(edit game, Controls { gear: :low }, ticks_away)
+  game.plant_flag()
+  hold(edit game, Controls { heading: :s, gear: :low }, ticks_away)
+  hold(edit game, Controls {}, 100)
+  expect game.shovel_flag()
+  expect game.mountain.flags.planted.map(flag => flag.buried_at_depth)
+    == [1500, game.route.size + 1500]
+}
+
+test "the shovel works in any gear and any weather, with no flags left to plant" {
+  var game = Rescue.new(7, each(Grade.all))
+  hold(edit game, Controls {}, 300)
+  for _ in 0..8 {
+    hold(edit game, Controls { gear: :high }, 30)
+    game.plant_flag()
+  }
+
+  driving = Controls { gear: each(Gear.all) }
+  hold(edit game, driving, 5)
+  expect game.shovel_flag() and game.controls == driving
+  expect game.mountain.flags.planted.map(flag => flag.buried_at_depth)
+    == [1830, 1860, 1890, 1920, 1950, 1980, 2010, 2045]
+}
+
+// The drives are short and the waits are long, so that flags are often in reach, and often buried.
+data Errand { driving: Controls, ticks: u8, wait: u8, plants_flag: Bool }
+
+test "each flag stands for 150 seconds from when it was last planted or shoveled" (
+  seed: Int,
+  grade: Grade,
+  errands: [Errand; 12],
+) {
+  var game = Rescue.new(seed, grade), places = List<Vector>(), cleared_at = List<Int>()
+  for errand in errands {
+    (ticks, wait) = (Int(errand.ticks % 32), 3 * Int(errand.wait))
+    if game.ticks_until_dark() <= ticks + wait { break }
+    hold(edit game, errand.driving, ticks)
+    hold(edit game, Controls {}, wait)
+    (now, tractor, belief) = (game.route.size, game.mountain.tractor, game.navigator)
+
+    var nearest: Size? = none, least = 2000 * 2000 + 1
+    for index, place in places {
+      square = (place.east - tractor.east).pow(2) + (place.north - tractor.north).pow(2)
+      if now - cleared_at[index] < 1500 and square < least { (nearest, least) = (index, square) }
+    }
+
+    expect game.shovel_flag() == (nearest is not none)
+    if nearest is some(index) { cleared_at[index] = now }
+    expect game.navigator == belief and game.mountain.flags.carried == 8 - places.size
+    expect game.mountain.flags.planted.map(flag => (flag.place, flag.buried_at_depth))
+      == List.filled_by(places.size, index => (places[index], cleared_at[index] + 1500))
+
+    if not errand.plants_flag { continue }
+    game.plant_flag() catch NotPlanted(_) { continue }
+    places.push(tractor)
+    cleared_at.push(now)
   }
 }
