@@ -51,3 +51,8 @@ pub fn App.plant_flag(edit self) {
   @game.plant_flag() catch reason { return @headlines.reply(news.of_refusal(reason)) }
   @headlines.reply(news.of_planting(@game.navigator.ring.radius))
 }
+
+pub fn App.shovel_flag(edit self) {
+  has_found_flag = @game.shovel_flag()
+  @headlines.reply(news.of_shoveling(has_found_flag))
+}

@@ -5,12 +5,13 @@ import ./drivers { Driver }
 // What happened in one tick, and what the player could read at the end of it.
 data Beat { happened: List<Text>, shown: List<Text> }
 
-// Plays a whole rescue, and presses Space at random, about once in `rarity` ticks.
+// Plays a whole rescue, and presses Space and c at random, each about once in `rarity` ticks.
 fn broadcast(storm: u32, grade: Grade, gear: Gear, rarity: Int) -> List<Beat> {
   var state = App.new(storm, grade), driver = Driver { gear, allows_for_wind: true }
   var rng = random.new(storm), beats = List<Beat>()
   while state.game.ending() is none {
     if rng.below(rarity) == 0 { state.plant_flag() }
+    if rng.below(rarity) == 0 { state.shovel_flag() }
     state.game.controls = driver.choose(state.game)
     before = news.snapshot(state.game)
     state.tick()

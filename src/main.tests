@@ -31,7 +31,7 @@ test "the marks on the edge show without color" {
 
 test "Ctrl-C isn't a success" {
   run_as_written()
-  Stdin.after(1s, "\x03")
+  Stdin.after(1s, each("\x03", "\r \x03"))
   expect main() == 130
 }
 

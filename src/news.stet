@@ -2,6 +2,7 @@
 import ./chart { Shelter }
 import ./compass { bearing }
 import ./controls { ticks_per_second }
+import ./flags { ticks_to_bury }
 import ./geometry { Vector, meter }
 import ./hikers { Hikers, seats }
 import ./rescue { NotPlanted, Rescue }
@@ -85,6 +86,11 @@ pub fn of_planting(radius: Size) -> Text {
 pub table of_refusal(reason: NotPlanted) -> Str {
   :none_left => "You have no flags left."
   :too_close => "There's already a flag here."
+}
+
+pub fn of_shoveling(has_found_flag: Bool) -> Text {
+  if not has_found_flag { return "No flag within reach." }
+  "Flag shoveled clear. It will stand for {wording.clock(ticks_to_bury)}."
 }
 
 // What to say when nothing has happened for a while.

@@ -23,6 +23,15 @@ pub fn show(edit state: App) {
   // Only the briefing can change the grade.
   claim if old state.screen is not :briefing { state.grade() == (old state).grade() }
 
+  // Only c shovels, and only while driving. Nothing else in a rescue changes a planted flag's time.
+  claim before Rescue.shovel_flag(_) { last ui.is_pressed(:char('c'), _, _) returned true }
+  claim if Rescue.shovel_flag called { old state.screen is :driving }
+  claim if old state.screen is not :briefing | :debrief(_) and Rescue.shovel_flag never called {
+    every index, flag in old state.game.mountain.flags.planted {
+      state.game.mountain.flags.planted[index] == flag
+    }
+  }
+
   match state.screen {
     :briefing => show_briefing(edit state)
     :driving => show_drive(edit state)
@@ -62,7 +71,7 @@ fn show_drive(edit state: App) {
   if lines.get(1) is some(line) {
     show_headline(line)
   } else {
-    show_keys("←→ steer   ↑↓ gear   Space plant a flag   m chart and pause   q stop")
+    show_keys("←→ steer   ↑↓ gear   Space plant a flag   c shovel   m chart and pause   q stop")
   }
 
   if is_either_pressed(:left, 'a') { state.game.controls.steer(-1) }
@@ -70,6 +79,7 @@ fn show_drive(edit state: App) {
   if is_either_pressed(:up, 'w') { state.game.controls.shift_up() }
   if is_either_pressed(:down, 's') { state.game.controls.shift_down() }
   if is_either_pressed(:char(' '), 'f') { state.plant_flag() }
+  if ui.is_pressed(:char('c')) { state.shovel_flag() }
 
   // q is next to the driving keys, so it only pauses, however long it's held.
   if is_either_pressed(:char('m'), 'q') { state.screen = :reading_chart }

@@ -1,3 +1,4 @@
+import extra/tui { Color }
 import ./compass { Heading }
 import ./controls { Controls }
 import ./drivers
@@ -280,7 +281,7 @@ table after_key(stage: Stage, key: Char) -> Stage {
 }
 
 // There are extra q's, so that the question comes up often.
-const likely_keys = "qqqqqynm\x1bYwsadf ro\r\t"
+const likely_keys = "qqqqqynm\x1bYwsadf cro\r\t"
 
 test "whatever keys are pressed or held, only y to the question gives up" (choices: [u8; 24]) {
   var player = Player.new(), stage = Stage.under_way, ticks = 0
@@ -371,4 +372,183 @@ test "until the ending, no screen depends on where a lost tractor really is" {
     one.wait(15)
     other.wait(15)
   }
+}
+
+const shoveled = "Flag shoveled clear. It will stand for 2:30."
+const out_of_reach = "No flag within reach."
+const burial = "The drifts have buried a flag."
+
+// Like `wait_until`, but quicker, since nothing is drawn on the way.
+fn Player.skip_until(edit self, ticks: Int) {
+  @skip(@state.game.controls, ticks - @state.game.route.size)
+}
+
+// The two lines at the bottom of the screen.
+fn Player.footer(edit self) -> List<Text> {
+  @screen().lines().last_items(2).map(line => "{line.trim()}")
+}
+
+// Parks, and expects the flag with this index to be buried on this very tick.
+fn Player.check_burial(edit self, index: Size, ticks: Int) {
+  @press("ss")
+  @skip_until(ticks - 1)
+  before = @state.game.mountain.flags
+  expect before.is_standing(before.planted[index]) and not @screen().contains(burial)
+  @wait(1)
+  after = @state.game.mountain.flags
+  expect not after.is_standing(after.planted[index])
+  expect @screen().contains("{before.buried() + 1} buried")
+}
+
+// How far off each flag really is, to this many decimal places.
+fn Player.meters_to_flags(self, places: Int) -> List<Text> {
+  mountain = @state.game.mountain
+  gaps = mountain.flags.planted.map(flag => flag.place.minus(mountain.tractor))
+  gaps.map(gap => (gap.exact_length() / 100.0).to_fixed(places))
+}
+
+test "a flag that's shoveled at 100 seconds stands until 250" {
+  var player = Player.new(7)
+  player.press(" ")
+  player.skip_until(1000)
+  player.press("c")
+  expect player.footer()[0] == shoveled
+  for ticks in 1000..2500 {
+    player.wait_until(ticks)
+    screen = player.screen()
+    expect ["7 carried", "1 standing", "0 buried"].all(count => screen.contains(count))
+    expect not screen.contains(burial)
+  }
+
+  player.wait_until(2500)
+  expect ["7 carried", "0 standing", "1 buried", burial].all(it => player.screen().contains(it))
+}
+
+test "a flag that's shoveled on its last tick, and again later, is standing at nightfall" {
+  var player = Player.new(7)
+  player.press(" ")
+  for ticks in [1499, 2900] {
+    player.skip_until(ticks)
+    player.press("c")
+    expect player.footer()[0] == shoveled
+  }
+
+  player.skip_until(3599)
+  expect player.screen().contains("1 standing")
+  player.wait(1)
+  expect player.screen().contains("Night has fallen.") and player.gauge("Flags") == "1 planted"
+
+  // The T covers it once the route is drawn.
+  expect player.picture().text().contains("⚑") and not player.picture().text().contains("x")
+}
+
+test "the shovel reaches 20 meters, and doesn't stop the tractor" {
+  (ticks, places, meters, answer, buried_on) =
+    each((31, 1, "19.4", shoveled, 1531), (32, 2, "20.01", out_of_reach, 1500))
+
+  var player = Player.new(7)
+  player.press(" w")
+  player.wait_until(ticks)
+  expect player.meters_to_flags(places) == [meters]
+  player.press("c")
+  expect player.footer()[0] == answer and player.gauge("Gear") == "low"
+  expect player.state.game.route.size == ticks
+  player.check_burial(0, buried_on)
+}
+
+test "of two flags in reach, only the nearer is shoveled" {
+  var player = Player.new(7)
+  player.press(" w")
+  player.wait_until(25)
+  player.press(" s")
+  expect player.meters_to_flags(0) == ["16", "0"]
+  player.skip_until(600)
+  player.press("c")
+  player.check_burial(0, 1500)
+  player.check_burial(1, 2100)
+}
+
+test "the nearer flag is shoveled even if it's the older" {
+  var player = Player.new(7)
+  player.press(" w")
+  player.wait_until(25)
+  player.press(" dddddddd")
+  player.wait_until(45)
+  player.press("s")
+  expect player.meters_to_flags(0) == ["2", "16"]
+  player.skip_until(600)
+  player.press("c")
+  player.check_burial(1, 1525)
+  player.check_burial(0, 2100)
+}
+
+test "a blind flag can be shoveled in a squall, and is no surer for it" {
+  var player = Player.new(7, :whiteout)
+  player.press("w")
+  player.wait_until(100)
+  player.press(" s")
+  player.skip_until(400)
+  expect player.gauge("Squall").starts_with("ends in")
+  player.press("c")
+  expect player.footer().has(shoveled) and player.gauge("Position") == "within 14 m"
+
+  // The tractor covers the flag, so look back at it from a little way off.
+  var leaver = Player.joining(player.state.game)
+  leaver.press("w")
+  leaver.wait(20)
+  expect glyphs(leaver.picture()).filter(it => it.char == '⚑').map(it => it.style.color)
+    == [Color.numbered(127)]
+  player.check_burial(0, 1900)
+}
+
+test "c does nothing on the chart or at the question" {
+  var player = Player.new(7)
+  player.press("c")
+  expect player.footer()[0] == out_of_reach
+  player.press(" ")
+  expect player.footer()[0] == "Flag planted on a sure position."
+  expect not player.screen().contains(out_of_reach)
+  player.wait_until(100)
+  player.press("mcqc")
+  expect player.screen().contains("Give up the rescue?")
+  player.press("m")
+  expect player.footer()[0].starts_with("Parked")
+  player.check_burial(0, 1500)
+}
+
+test "c does nothing on the briefing or the ending" {
+  var player = Player.at_briefing(7, :snowfall)
+  if each(false, true) {
+    player.press("\r ")
+    player.wait(10)
+    player.press("qqy")
+  }
+
+  (screen, flags) = (player.screen(), player.state.game.mountain.flags)
+  player.press("c")
+  expect player.screen() == screen and player.state.game.mountain.flags == flags
+}
+
+test "c's answer replaces Space's, and shows for five seconds" {
+  var player = Player.new(7)
+  player.press(" ")
+  player.wait(30)
+  player.press("c")
+  keys = "←→ steer   ↑↓ gear   Space plant a flag   c shovel   m chart and pause   q stop"
+  for _ in 0..50 {
+    expect player.footer() == [shoveled, keys]
+    player.wait(1)
+  }
+
+  expect player.footer()[0].starts_with("Parked")
+}
+
+test "a flag that has just been buried is out of reach, and the news of it is still told" {
+  var player = Player.new(7)
+  player.press(" ")
+  player.skip_until(1500)
+  player.press("c")
+  expect player.footer() == [burial, out_of_reach]
+  player.wait(1)
+  expect player.screen().contains("0 standing") and player.screen().contains("1 buried")
 }
