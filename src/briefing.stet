@@ -26,13 +26,18 @@ pub fn show(storm: u32, grade: Grade, columns: Size, rows: Size) {
 
   ui.column(width: :fixed(least_columns), height: :fill, gap: 1, padding: (2, 0), () => {
     title = "⚑ FLAGS IN THE WHITEOUT   storm {storm}   grade {grade.label()}"
-    ui.label(title, style: Style { bold: true })
-    ui.text(
-      "{hikers.total} hikers are stranded in four shelters. Your snow tractor has {hikers.seats} "
-        + "seats, and night falls in {wording.clock(rescue.daylight_ticks)}. "
-        + "Bring them all home to the hut, which has vanished behind you. "
-        + "Drive right up to a building, and they'll get on or off."
-    )
+
+    // There's no row to spare for a gap under the title.
+    ui.column(() => {
+      ui.label(title, style: Style { bold: true })
+      ui.text(
+        "{hikers.total} hikers are stranded in four shelters. Your snow tractor has {hikers.seats} "
+          + "seats, and night falls in {wording.clock(rescue.daylight_ticks)}. "
+          + "Bring them all home to the hut, which has vanished behind you. "
+          + "Drive right up to a building, and they'll get on or off."
+      )
+    })
+
     topic(
       "The ring",
       "You can see only a small circle. Your position is a guess from your compass and speed, "
@@ -48,7 +53,9 @@ pub fn show(storm: u32, grade: Grade, columns: Size, rows: Size) {
       "You have {flags.supply}, and each is buried after {wording.clock(flags.ticks_to_bury)}. "
         + "Its lamp ✦ shows from {wording.distance(mountain.lamp_range)} in any weather, and "
         + "seeing it makes you as sure as you were when you planted it. Plant while a building or "
-        + "a red lamp is in sight, to make a line of sure marks to come back to.",
+        + "a red lamp is in sight, to make a line of sure marks to come back to. "
+        + "Shovel a standing flag with c, within {wording.distance(rescue.shovel_reach)}, "
+        + "to restart its {wording.clock(flags.ticks_to_bury)}.",
     )
     topic(
       "Squalls",

@@ -171,6 +171,21 @@ test "the briefing fits 80 by 24, and the clock waits for it" {
   expect player.state.game.route.is_empty()
 }
 
+test "the briefing explains the shovel, and no other topic is cut short for it" {
+  var player = Player.at_briefing(7, each(Grade.all))
+  words = player.screen().words().list().join(" ")
+  for ending in [
+    "and they'll get on or off. The ring",
+    "until you see a landmark. The wind",
+    "and skids much further. The flags",
+    "to come back to. Shovel a standing flag with c, within 20 m, to restart its 2:30. Squalls",
+    "the last 30 at grade 3. The grade",
+    "3 Whiteout Enter set out",
+  ] {
+    expect words.contains(ending)
+  }
+}
+
 test "the briefing says so exactly when the terminal is smaller than 80 by 24" {
   var player = Player.at_briefing(1, :snowfall)
   (columns, rows) = (each(20, 40, 79, 80, 81, 200), each(5, 23, 24, 25, 60))
