@@ -204,8 +204,15 @@ fn Scene.named_buildings(self) -> List<(Vector, Text)> {
   named
 }
 
-// The buildings and standing flags that are out of sight.
+// The standing flags and buildings that are out of sight, with the names on top.
 fn Scene.draw_believed(edit self, edit frame: Frame) {
+  flags = @game.mountain.flags
+  for index, mark in @game.navigator.flag_marks {
+    if @seen_at(:flag(index)) is none and flags.is_standing(flags.planted[index]) {
+      @put(edit frame, @viewport.cell(mark.center), "⚐", Style { color: palette.flag(mark.radius) })
+    }
+  }
+
   unseen = @named_buildings()
     .filter(((place, _)) => @seen_at(:building(place)) is none)
     .map(((place, name)) => Name { text: "{name}?", place })
@@ -213,13 +220,6 @@ fn Scene.draw_believed(edit self, edit frame: Frame) {
   // In a view that's too small to keep the names apart, the first choice goes on top.
   for label in reverse labels.arrange(@viewport, unseen) {
     @put(edit frame, label.center, label.name.text, Style { color: palette.ink })
-  }
-
-  flags = @game.mountain.flags
-  for index, mark in @game.navigator.flag_marks {
-    if @seen_at(:flag(index)) is none and flags.is_standing(flags.planted[index]) {
-      @put(edit frame, @viewport.cell(mark.center), "⚐", Style { color: palette.flag(mark.radius) })
-    }
   }
 }
 

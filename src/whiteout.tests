@@ -278,7 +278,7 @@ test "tracks are drawn only where the tractor has really been, and only in sight
 }
 
 // The buildings and flags as they should appear, on an otherwise empty frame. What's out of sight
-// is placed by belief alone, and goes underneath.
+// is placed by belief alone, and goes underneath. A remembered flag goes under the names too.
 fn expected_landmarks(game: Rescue, viewport: Viewport) -> Frame {
   var frame = Frame.new((viewport.columns, viewport.rows))
   for is_seen in [false, true] { add_landmarks(edit frame, game, viewport, is_seen) }
@@ -316,7 +316,8 @@ fn add_landmarks(edit frame: Frame, game: Rescue, viewport: Viewport, is_seen: B
     cell = viewport.cell(if is_seen { apparent(game, flag.place) } else { mark.center })
     color = if mark.radius == 0 { palette.red } else { Color.numbered(127) }
     shape = if not is_seen { "⚐" } else if is_in_sight(game, flag.place) { "⚑" } else { "✦" }
-    frame.put(cell.column, cell.row, shape, Style { color })
+    is_on_a_name = glyphs(frame).any(it => it.cell == cell and it.style.color == palette.ink)
+    if is_seen or not is_on_a_name { frame.put(cell.column, cell.row, shape, Style { color }) }
   }
 }
 
@@ -423,6 +424,17 @@ test "a shelter that lies beyond the hut is named beside it" {
   expect ["Hut?", "A?", "B?", "C?", "D?"].all(name => player.screen().contains(name))
   bottom = player.picture().text().lines()[21].char_list()
   expect bottom[25..29] == "Hut?".char_list() and bottom[30..32] == "D?".char_list()
+}
+
+test "a name is drawn over a flag that's only remembered, which the chart still shows" {
+  var player = Player.new(7)
+  player.press(" w")
+  player.wait_until(190)
+  player.press("s")
+  expect player.picture().text().lines()[21].contains("Hut?")
+  expect flag_shapes(player.picture()).is_empty()
+  player.press("m")
+  expect flag_shapes(player.picture()) == ['⚐']
 }
 
 // The cells of one layer of snow: the near streaks, or the far dots.
