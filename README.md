@@ -39,26 +39,42 @@ It's made for a terminal of at least 80 by 24, with Unicode and 256 colors. The 
 | 3 Whiteout | The last 30 seconds of every minute |
 
 ## What's proved
-For every storm, every grade and every way of driving:
-- The tractor is inside the uncertainty ring. In each tick, the ring grows by no more than that tick's wind could push: 20% of the distance in low gear and 35% in high, or 40% and 70% in a squall. A parked tractor doesn't move, and its ring doesn't grow.
-- Apart from the wind, the tractor and the estimate both move along the heading, at the gear's speed.
-- Each tick's estimate is worked out from the last one, the flags' marks, the controls, whether there's a squall and the sightings, and nothing else. Planting a flag doesn't change the estimate.
-- The sightings are exactly the buildings inside that tick's circle of visibility and the standing flags within a lamp's range, each at its true offset. The circle is 40 m, or 20 m in a squall, and never hides a building that hikers can reach.
-- Squalls fill exactly the ticks that the grade gives, and the countdown is the number of ticks left before the weather changes. That the gauge shows it, and the news of squalls, are only tested.
+These hold for every storm, every grade and every way of driving. The game moves in ticks, ten to a second, and your estimate is the center of your ring.
+
+**Your position**
+- The tractor is inside the ring. In each tick, the ring grows by no more than the wind could push you: 20% of the distance driven in low gear and 35% in high, or 40% and 70% in a squall. A parked tractor doesn't move, and its ring doesn't grow.
+- The tractor and the estimate both move along your heading, at the gear's speed. Beyond that, only the wind moves the tractor, and only a landmark moves the estimate.
+- The estimate comes only from your controls, whether there's a squall, the landmarks that you see and where you believe them to be. Planting a flag doesn't change it.
+- You see exactly the buildings inside your circle and the standing flags whose lamps are in range, each at its true distance and direction. The circle is 40 m, or 20 m in a squall, and never hides a building that hikers can reach.
+- A building in sight shrinks the ring to a point. A flag in sight leaves the ring no larger than when you planted that flag. If you see a flag with a smaller ring, it's that sure from then on.
+- The route that's kept for the ending has each tick's true position and ring, and what's recorded never changes.
+
+**The weather**
+- Squalls come and go exactly when the grade says, and the countdown to each change is right.
 - The grade never changes during a rescue, and no key changes it anywhere but on the briefing.
-- A building in sight shrinks the ring to a point. A flag in sight leaves it no larger than when that flag was planted. A flag that's seen with a smaller ring keeps that smaller ring.
+- The tractor and the falling snow are never blown in opposite ways. That the wind moves them at all, and the same way, is only tested.
+
+**Flags and the shovel**
 - A flag is planted where the tractor really is. It's refused only if none is left, or a standing one is too close.
 - A planted flag never moves. It's buried a fixed time after it's planted or last shoveled, and stays buried. Those carried, standing and buried add up to the supply.
-- The shovel takes the nearest standing flag within 20 m, or the first planted of two that are equally near, and is refused only if there's none. That flag then stands for exactly 150 seconds, and never for less than it had left. Shoveling costs no flag and no time, and changes neither the controls, the ring, any flag's mark nor any other flag.
-- Only c shovels, and only while you drive. Nothing else in a rescue changes when a planted flag will be buried. That c does shovel, and its answer, are only tested.
-- Hikers get on only within reach of their shelter, and off only within reach of the hut. There, they do so at once, as far as the seats allow.
-- The hikers waiting, aboard and home add up, there are never more aboard than seats, and the rescue is won exactly when all are home. Night falls exactly when the daylight runs out before then.
-- The route that's kept for the ending records each tick's true position and ring, and what's recorded never changes.
-- The tractor and the falling snow are never blown in opposite ways. That the wind moves them at all, and the same way, is only tested.
-- You give up only by pressing y while the game is asking whether to. It quits only from the briefing or the ending, apart from Ctrl-C and signals. That the question is shown, and that y does give up, are only tested.
-- In a view with more rows than names, every name is given a place, and one whose building is believed to be beyond the view has at least a cell between it and each other believed name on its row. That they're drawn there, and that the names within the view are apart, are only tested.
+- The shovel takes the nearest standing flag within 20 m, or the first planted of two that are equally near. It's refused only if there's none. That flag then stands for exactly 150 seconds, which is never less than it had left.
+- Shoveling costs no flag and no time. It doesn't change your heading, your gear, your ring, any other flag or how sure any flag is.
+- Only c shovels, and only while you drive. Nothing else in a rescue changes when a planted flag will be buried. That c does shovel, and does nothing more, is only tested.
 
-**Where the proofs stop.** They're about the game's state, its keys and where names go, and not about what's drawn. Apart from the circle, the wind's limits, the squalls' times and the shovel's reach and time, they take the distances, times, counts and compass points from the code's constants, whose values are only tested. They don't say that the program never panics: overflow and indexes are checked at run time, and so is the rule that a finished rescue takes no more ticks.
+**Hikers and the ending**
+- Hikers get on only within reach of their shelter, and off only within reach of the hut. There, they do so at once, as far as the seats allow.
+- The hikers waiting, aboard and home add up, and there are never more aboard than seats. You win exactly when all are home, and night falls exactly when the daylight runs out first.
+- A rescue is given up only by y, at "Give up the rescue?". That y works, and that no other key cuts a rescue short in some other way, are only tested.
+- The program quits only from the briefing or the ending, apart from Ctrl-C and signals.
+
+**Names in the driving view**
+- The name of a building that's believed to be beyond the view never touches another name with a `?` on its row, so long as the view has more rows than names. No name is left without a place. That the names of buildings within the view stay apart is only tested.
+
+**Where the proofs stop**
+- They don't cover what's drawn or said: the view, the maps, the gauges, the news, the question and the answers to keys are only tested.
+- They say what driving, planting and shoveling do. Which keys do those things is only tested, except as stated above, and so is that ten ticks take a real second.
+- The squalls' times and the figures in these rules are proved. Other figures, such as the speeds, the lamps' range, the hikers' reach and the number of flags, are only tested, as are the compass's directions.
+- They don't say that the program never panics. Overflow and indexes are checked as it runs, and so is the rule that a finished rescue takes no more ticks.
 
 ## What's only tested
 Most of the screens' tests read an 80 by 24 screen back, and compare it with the game:
