@@ -390,8 +390,10 @@ test "until the ending, no screen depends on where a lost tractor really is" {
 }
 
 const shoveled = "Flag shoveled clear. It will stand for 2:30."
-const out_of_reach = "No flag within reach."
+const out_of_reach = "No standing flag within reach."
 const burial = "The drifts have buried a flag."
+
+fn shoveled_at(way: Str) -> Text { "Flag {way} shoveled clear. It will stand for 2:30." }
 
 // Like `wait_until`, but quicker, since nothing is drawn on the way.
 fn Player.skip_until(edit self, ticks: Int) {
@@ -459,7 +461,7 @@ test "a flag that's shoveled on its last tick, and again later, is standing at n
 
 test "the shovel reaches 20 meters, and doesn't stop the tractor" {
   (ticks, places, meters, answer, buried_on) =
-    each((31, 1, "19.4", shoveled, 1531), (32, 2, "20.01", out_of_reach, 1500))
+    each((31, 1, "19.4", shoveled_at("19 m S"), 1531), (32, 2, "20.01", "{out_of_reach}", 1500))
 
   var player = Player.new(7)
   player.press(" w")
@@ -483,16 +485,23 @@ test "of two flags in reach, only the nearer is shoveled" {
   player.check_burial(1, 2100)
 }
 
-test "the nearer flag is shoveled even if it's the older" {
+// A player who's parked beside the first of two flags, with the second to the north.
+fn between_two_flags() -> Player {
   var player = Player.new(7)
   player.press(" w")
   player.wait_until(25)
   player.press(" dddddddd")
   player.wait_until(45)
   player.press("s")
-  expect player.meters_to_flags(0) == ["2", "16"]
+  expect player.meters_to_flags(2) == ["1.56", "15.99"]
+  player
+}
+
+test "the nearer flag is shoveled even if it's the older" {
+  var player = between_two_flags()
   player.skip_until(600)
   player.press("c")
+  expect player.footer()[0] == shoveled_at("1 m W")
   player.check_burial(1, 1525)
   player.check_burial(0, 2100)
 }
@@ -566,4 +575,41 @@ test "a flag that has just been buried is out of reach, and the news of it is st
   expect player.footer() == [burial, out_of_reach]
   player.wait(1)
   expect player.screen().contains("0 standing") and player.screen().contains("1 buried")
+}
+
+test "beside a buried flag, the answer says that it was another that I shoveled" {
+  var player = between_two_flags()
+  player.skip_until(1510)
+  player.press("c")
+  expect player.footer() == [burial, shoveled_at("15 m N")]
+  expect ["6 carried", "1 standing", "1 buried"].all(count => player.screen().contains(count))
+  player.check_burial(1, 3010)
+}
+
+test "the refusal is the same with no flag as it is on top of a buried one" {
+  var player = Player.new(7)
+  player.press("c")
+  expect player.footer()[0] == out_of_reach
+  player.press(" ")
+  player.skip_until(1600)
+  player.press("c")
+  expect player.footer()[0] == out_of_reach
+  expect ["7 carried", "0 standing", "1 buried"].all(count => player.screen().contains(count))
+}
+
+test "the answer says where the flag was when I pressed c, unless that's under a meter off" {
+  var player = Player.new(7)
+  player.press(" w")
+  for (ticks, meters, answer) in [(1, "0.63", "{shoveled}"), (2, "1.26", shoveled_at("1 m S"))] {
+    player.wait_until(ticks)
+    player.press("c")
+    expect player.meters_to_flags(2) == [meters] and player.footer()[0] == answer
+  }
+
+  player.wait_until(31)
+  player.press("c")
+  for _ in 0..50 {
+    expect player.footer()[0] == shoveled_at("19 m S")
+    player.wait(1)
+  }
 }
