@@ -1,8 +1,5 @@
 # Notes
 
-## Open questions
-- Should the shovel dig out a buried flag? It was asked to take the nearest flag "however long ago I planted it", but rule 5 says that a buried one never comes back, and the request didn't lift that rule. So c passes over buried flags: it takes the nearest standing one, or says "No flag within reach." To have it dig them out, change rule 5.
-
 ## Rules that must always hold
 1. At every grade I am inside my uncertainty ring, which grows by no more than that tick's wind could push me.
 2. My estimate comes only from my controls and the landmarks that I really saw.
@@ -22,6 +19,7 @@
 16. The grade never changes during a rescue.
 17. A flag that I've shoveled stands for exactly 150 seconds from the last time that I did so.
 18. Shoveling costs no flag, and changes neither my ring nor any other flag.
+19. The shovel's answer is true of the flag that it shoveled, and never depends on where a buried flag lies.
 
 ## Other rules
 - The rescue starts parked 45 m north of the hut, on a sure position.
@@ -35,6 +33,7 @@
 - A flag gives back the certainty that it was planted with, so one planted blind gives no sure position. It gets better if the driver sees it again with a smaller ring.
 - A flag is buried 150 seconds after it's planted or last shoveled, and the driver is told, even from afar. It can't be picked up.
 - The shovel takes the nearest standing flag within 20 m of where the tractor really is, and exactly 20 m counts. Distances aren't rounded, and of two that are equally near it takes the one planted first.
+- The shovel's answer gives the flag's real distance from the tractor when c was pressed, rounded down, and the nearest point of the compass. Under 1 m it gives neither. With no standing flag in reach it's "No standing flag within reach.", even on top of a buried one.
 - Shoveling takes no time and doesn't stop the tractor. It works in any gear and any weather, with no flags left to plant, and as often as the driver likes, but only on the driving screen. A blind flag is no surer for it.
 - A flag can't be planted within 12 m of one that's standing.
 - Hikers get on or off as soon as the tractor is within 20 m of a building. Those who don't fit wait for another trip.

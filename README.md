@@ -27,7 +27,7 @@ It's made for a terminal of at least 80 by 24, with Unicode and 256 colors. The 
 - You're somewhere inside the **orange ring**, which grows until you see a landmark. Once it's too large for any of it to be in view, **orange triangles** line the edge, and the chart still shows it whole. A name such as `Hut?` shows where you believe that building to be.
 - The **wind** pushes you the way that the snow blows, and the Wind gauge names that point of the compass. Your estimate doesn't allow for it, but you can.
 - A **flag** makes you as sure as you were when you planted it, until it's buried. While you drive, red flags give a sure position. Magenta ones were planted blind, and turn red if you see them while you're sure. A line of red flags beside the hut is hard to miss on the way home.
-- The drifts bury a flag after 2:30. Until then, the **shovel** gives it a fresh 2:30, as often as you like, and you needn't stop. It costs no flag, and makes a blind one no surer. A flag that's already buried is gone for good.
+- The drifts bury a flag after 2:30. Until then, the **shovel** gives it a fresh 2:30, as often as you like, and you needn't stop. It costs no flag, and makes a blind one no surer. Its answer says which flag it was, as in "Flag 15 m N shoveled clear." A flag that's already buried is gone for good.
 - Every standing flag has a **lamp**, which you see from 100 m in any weather. Seeing the lamp is seeing the flag, but it shows you nothing else. A flag is `⚑` inside your circle, a glowing `✦` beyond it, and `⚐` when it's only remembered.
 - In a **squall** the view darkens, your circle shrinks to 20 m, and the wind pushes twice as hard, so your ring grows twice as fast. You can park and wait one out, if you can spare the daylight. The Squall gauge counts down to each one and to its end, and the news warns you five seconds ahead.
 - The **grade** says how much of the time is squalls. A storm has the same shelters, hikers and gusts at each.
@@ -58,6 +58,7 @@ These hold for every storm, every grade and every way of driving. The game moves
 - A flag is planted where the tractor really is. It's refused only if none is left, or a standing one is too close.
 - A planted flag never moves. It's buried a fixed time after it's planted or last shoveled, and stays buried. Those carried, standing and buried add up to the supply.
 - The shovel takes the nearest standing flag within 20 m, or the first planted of two that are equally near. It's refused only if there's none. That flag then stands for exactly 150 seconds, which is never less than it had left.
+- The shovel reports exactly where that flag is from the tractor. Putting that into meters and a point of the compass is only tested.
 - Shoveling costs no flag and no time. It doesn't change your heading, your gear, your ring, any other flag or how sure any flag is.
 - Only c shovels, and only while you drive. Nothing else in a rescue changes when a planted flag will be buried. That c does shovel, and does nothing more, is only tested.
 

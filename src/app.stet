@@ -53,6 +53,6 @@ pub fn App.plant_flag(edit self) {
 }
 
 pub fn App.shovel_flag(edit self) {
-  has_found_flag = @game.shovel_flag()
-  @headlines.reply(news.of_shoveling(has_found_flag))
+  way_to_flag = @game.shovel_flag()
+  @headlines.reply(news.of_shoveling(way_to_flag))
 }

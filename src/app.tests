@@ -89,3 +89,14 @@ test "the shovel's answer goes by the flag that got more time, and by no other" 
     }
   }
 }
+
+test "a flag that's almost halfway between two points of the compass is given the nearer" {
+  var state = App.new(0, :blizzard)
+  state.plant_flag()
+  drivers.hold(edit state.game, Controls {}, 35)
+  drivers.hold(edit state.game, Controls { heading: :wsw, gear: :high }, 4)
+  drivers.hold(edit state.game, Controls {}, 35)
+  drivers.hold(edit state.game, Controls { heading: :e, gear: :low }, 3)
+  state.shovel_flag()
+  expect state.headlines.lines() == ["Flag 2 m NNE shoveled clear. It will stand for 2:30."]
+}

@@ -1,6 +1,6 @@
 // The line that tells the player what has just happened.
 import ./chart { Shelter }
-import ./compass { bearing }
+import ./compass { bearing, nearest_point }
 import ./controls { ticks_per_second }
 import ./flags { ticks_to_bury }
 import ./geometry { Vector, meter }
@@ -88,9 +88,16 @@ pub table of_refusal(reason: NotPlanted) -> Str {
   :too_close => "There's already a flag here."
 }
 
-pub fn of_shoveling(has_found_flag: Bool) -> Text {
-  if not has_found_flag { return "No flag within reach." }
-  "Flag shoveled clear. It will stand for {wording.clock(ticks_to_bury)}."
+// `way_to_flag` leads from the tractor to the flag that was shoveled, if one was.
+pub fn of_shoveling(way_to_flag: Vector?) -> Text {
+  way = way_to_flag else return "No standing flag within reach."
+  flag = if way.length() < meter {
+    "Flag"
+  } else {
+    "Flag {wording.distance(way.length())} {nearest_point(way).label()}"
+  }
+
+  "{flag} shoveled clear. It will stand for {wording.clock(ticks_to_bury)}."
 }
 
 // What to say when nothing has happened for a while.

@@ -7,7 +7,7 @@ import ./flags { Flag, ticks_to_bury }
 import ./geometry { Ring, Vector, are_within, meter, squared_distance }
 import ./hikers { Hikers }
 import ./mountain { Mountain, lamp_range }
-import ./navigator { Navigator }
+import ./navigator { Navigator, leads_to }
 import ./weather { Grade }
 import ./wind { Wind }
 
@@ -270,10 +270,25 @@ fn Rescue.is_beside_a_flag(self) -> Bool {
     .any(seen => seen.landmark is :flag(_) and seen.offset.length() < flag_spacing)
 }
 
-// Gives the nearest standing flag its full time again. It returns false if there's none in reach.
-pub fn Rescue.shovel_flag(edit self) -> Bool {
-  claim result == any flag in old @mountain.flags.planted { (old self).can_shovel(flag) }
-  claim if not result { identical(self, old self) }
+// Gives the nearest standing flag its full time again, and returns the step from the tractor to it.
+// It returns none if there's no standing flag in reach.
+pub fn Rescue.shovel_flag(edit self) -> Vector? {
+  claim (result is not none)
+    == any flag in old @mountain.flags.planted { (old self).can_shovel(flag) }
+  claim if result is none { identical(self, old self) }
+
+  // The step leads to the flag that's shoveled, so the driver is never told of another.
+  claim if result is some(way) {
+    any index, flag in old @mountain.flags.planted {
+      (old self).is_first_to_shovel(index) and leads_to(@mountain.tractor, way, flag.place)
+    }
+  }
+
+  claim if result is some(way) {
+    every index, flag in old @mountain.flags.planted {
+      @mountain.flags.planted[index] == flag or leads_to(@mountain.tractor, way, flag.place)
+    }
+  }
 
   // The nearest will stand for exactly 150 seconds from now, and every other flag is as it was.
   claim every index, flag in old @mountain.flags.planted {
@@ -296,9 +311,9 @@ pub fn Rescue.shovel_flag(edit self) -> Bool {
   }
 
   area = Ring { center: @mountain.tractor, radius: shovel_reach }
-  index = @mountain.flags.nearest_standing(area) else return false
+  index = try @mountain.flags.nearest_standing(area)
   @mountain.shovel_flag(index)
-  true
+  @mountain.flags.planted[index].place.minus(@mountain.tractor)
 }
 
 pub spec fn Rescue.can_shovel(self, flag: Flag) -> Bool {

@@ -167,7 +167,7 @@ test "a buried flag can't be shoveled, and isn't in the way of one that's standi
   var game = Rescue.new(7)
   game.plant_flag()
   hold(edit game, Controls {}, 1500)
-  expect not game.shovel_flag() and game.mountain.flags.buried() == 1
+  expect game.shovel_flag() is none and game.mountain.flags.buried() == 1
 
   // The buried flag is as near as the new one, or nearer.
   ticks_away = each(0, 20)
@@ -175,7 +175,7 @@ test "a buried flag can't be shoveled, and isn't in the way of one that's standi
   game.plant_flag()
   hold(edit game, Controls { heading: :s, gear: :low }, ticks_away)
   hold(edit game, Controls {}, 100)
-  expect game.shovel_flag()
+  expect game.shovel_flag() is not none
   expect game.mountain.flags.planted.map(flag => flag.buried_at_depth)
     == [1500, game.route.size + 1500]
 }
@@ -190,7 +190,7 @@ test "the shovel works in any gear and any weather, with no flags left to plant"
 
   driving = Controls { gear: each(Gear.all) }
   hold(edit game, driving, 5)
-  expect game.shovel_flag() and game.controls == driving
+  expect game.shovel_flag() is not none and game.controls == driving
   expect game.mountain.flags.planted.map(flag => flag.buried_at_depth)
     == [1830, 1860, 1890, 1920, 1950, 1980, 2010, 2045]
 }
@@ -217,7 +217,7 @@ test "each flag stands for 150 seconds from when it was last planted or shoveled
       if now - cleared_at[index] < 1500 and square < least { (nearest, least) = (index, square) }
     }
 
-    expect game.shovel_flag() == (nearest is not none)
+    expect game.shovel_flag() == nearest.map(index => places[index].minus(tractor))
     if nearest is some(index) { cleared_at[index] = now }
     expect game.navigator == belief and game.mountain.flags.carried == 8 - places.size
     expect game.mountain.flags.planted.map(flag => (flag.place, flag.buried_at_depth))
