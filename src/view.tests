@@ -613,3 +613,16 @@ test "the answer says where the flag was when I pressed c, unless that's under a
     player.wait(1)
   }
 }
+
+test "at the ending, a shoveled flag isn't hidden by its buried neighbor" {
+  (ticks, shown, hidden) = each((1600, "⚑", "x"), (2200, "x", "⚑"))
+  var player = between_two_flags()
+  player.skip_until(600)
+  player.press("cw")
+  player.skip_until(800)
+  player.press("s")
+  player.skip_until(ticks)
+  player.press("mqy")
+  player.wait(60)
+  expect player.picture().text().count(shown) == 1 and not player.picture().text().contains(hidden)
+}
