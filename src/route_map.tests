@@ -1,4 +1,4 @@
-import ./compass
+import ./compass { Heading }
 import ./controls { Controls }
 import ./drivers
 import ./pictures { check_ring, dot_size, dots, glyphs, is_beside }
@@ -213,6 +213,57 @@ test "wherever I drive and plant, both maps show all five letters" (
     for sheet in [belief, comparison(game, game.route.size, game.route.size)] {
       expect "HABCD".chars.all(letter => sheet.text().count("{letter}") == 1)
     }
+  }
+}
+
+// Plants flags close together on the way out, and shovels some of them on the way back, so that an
+// older one can outlast a newer.
+fn there_and_back(storm: u32, legs: [(Heading, Bool)]) -> Rescue {
+  var game = Rescue.new(storm)
+  for (heading, _) in legs {
+    _ = game.plant_flag() catch NotPlanted(_) {}
+    drivers.hold(edit game, Controls { heading, gear: :low }, 22)
+  }
+
+  for (heading, shovels) in reverse legs {
+    drivers.hold(edit game, Controls { heading: heading.turned(8), gear: :low }, 22)
+    if shovels { _ = game.shovel_flag() }
+  }
+
+  game
+}
+
+// Expects the right mark in each flag's cell, once this many ticks of both routes are drawn.
+fn check_flags(game: Rescue, size: (Int, Int), ticks: Size) {
+  var sheet = Frame.new(size)
+  draw_comparison(edit sheet, game, ticks, ticks)
+  places = game.route.flat_map(point => [point.actual, point.imagined.center])
+  viewport = scale(sheet, game, places)
+  ends = places[..2 * ticks].last_items(2).map(place => viewport.cell(place))
+  (flags, shown) = (game.mountain.flags, marks(sheet))
+  standing = flags.planted.filter(it => flags.is_standing(it)).map(it => viewport.cell(it.place))
+  for cell in flags.planted.map(it => viewport.cell(it.place)) {
+    if ends.has(cell) {
+      expect shown[cell] is 'T' | '?'
+    } else {
+      expect shown[cell] == if standing.has(cell) { '⚑' } else { 'x' }
+    }
+  }
+}
+
+test "at the ending, a flag's cell shows ⚑ if any flag there stands, unless the T or ? is there" (
+  storm: u32,
+  legs: [(Heading, Bool); 6],
+  columns: u8,
+  rows: u8,
+) {
+  size = each((53, 23), (3, 3), (3 + Int(columns), 3 + Int(rows / 4)))
+  var game = there_and_back(storm, legs)
+
+  // Look each time that another flag has been buried.
+  for time in game.mountain.flags.planted.map(flag => flag.buried_at_depth).sorted() {
+    drivers.hold(edit game, Controls {}, time - game.route.size)
+    for ticks in [0, game.route.size] { check_flags(game, size, ticks) }
   }
 }
 
