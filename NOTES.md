@@ -20,6 +20,7 @@
 17. A flag that I've shoveled stands for exactly 150 seconds from the last time that I did so.
 18. Shoveling costs no flag, and changes neither my ring nor any other flag.
 19. The shovel's answer is true of the flag that it shoveled, and never depends on where a buried flag lies.
+20. At the ending, every standing flag's cell shows ⚑, unless the T or the ? is there.
 
 ## Other rules
 - The rescue starts parked 45 m north of the hut, on a sure position.
@@ -41,7 +42,7 @@
 - In the driving view, a name is drawn over a flag that's only remembered, and what's in sight is drawn over both. The tractor, a flag in sight or a lamp can cover part of a name, and the dashboard always lists them all.
 - The name of a building that's in sight, or believed to be within the view, never makes way. Any other is drawn in to the edge, and slides along it to the nearest place that leaves a cell between it and every other name on its row. The hut chooses first, and then A to D.
 - A slide is counted in cells, and can turn a corner. Of two places that are equally near, the name takes the one that's closer to its building.
-- On the chart and the ending, a building's letter makes way for the T, the ? and flags, and takes the nearest free cell. That's counted in cells, and a tie goes to a step sideways, and then to the cell that's closer to the building. A cell with only a route or the ring in it is free.
+- On the chart and the ending, a building's letter makes way for the T, the ? and flags, and takes the nearest free cell. That's counted in cells, and a tie goes to a step sideways, and then to the cell that's closer to the building. A cell with only a route or the ring in it is free. If a tiny map has no free cell, the letter is covered.
 - If a map's scale puts two buildings in one cell, the later letter moves in the same way. The hut comes first, and then A to D.
 - A map's bottom row is kept for its scale bar, which is left out if the map is too narrow for it.
 - Only hikers who have reached the hut count as rescued.

@@ -86,7 +86,7 @@ Most of the screens' tests read an 80 by 24 screen back, and compare it with the
 - The snow on the screen blows the way that the tractor is pushed.
 - A squall is darker and has more than twice the snow. The ring, its marks, the names and the lamps contrast with it, and have no snow beside them.
 - On both maps, every building's letter shows, in its own cell or the nearest free one, and the scale bar is right to within a cell.
-- The ending draws each route, the T and the ? in the right place, in the colors that its legend gives. Its distances are right to the meter.
+- The ending draws each route, the T and the ? in the right place, in the colors that its legend gives. A standing flag is hidden only by the T or the ?, and never by a buried one. Its distances are right to the meter.
 
 That a storm is the same at every grade is only tested, as is that 60 rescues at grade 1 without flags take the routes that they took before there were grades. The other keys, `--grade`, pausing, the news and the passing of real time are only tested too, including that each piece of news gets two seconds on the screen. At each grade, a robot that allows for the wind wins each of 20 storms in either gear, and one that races along its estimate wins none.
 

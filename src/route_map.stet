@@ -53,7 +53,9 @@ pub fn draw_comparison(edit frame: Frame, game: Rescue, actual_ticks: Size, imag
 
   flags = game.mountain.flags
   var pins = List<Pin>()
-  for flag in flags.planted {
+
+  // The standing flags come last, so that a buried one in the same cell can't cover them.
+  for flag in flags.planted.sorted_by(flag => flags.is_standing(flag)) {
     glyph = if flags.is_standing(flag) { "⚑" } else { "x" }
     pins.push(Pin { place: flag.place, glyph, style: on_paper(palette.red) })
   }
@@ -116,19 +118,19 @@ fn round_length(limit: Int) -> Int {
 
 // A later pin covers an earlier one, and the buildings' letters make way for them all.
 fn draw_marks(edit frame: Frame, viewport: Viewport, plan: Chart, pins: [Pin]) {
-  var covered = List<Cell>()
-  for pin in pins {
-    cell = viewport.cell(pin.place)
-    frame.put(cell.column, cell.row, pin.glyph, pin.style)
-    covered.push(cell)
-  }
-
   var letters: List<Name> = [Name { text: "H", place: hut }]
   for shelter in Shelter.all {
     letters.push(Name { text: shelter.letter, place: plan.place(shelter) })
   }
 
+  covered = pins.map(pin => viewport.cell(pin.place))
   for label in labels.arrange_letters(viewport, letters, covered) {
     frame.put(label.center.column, label.center.row, label.name.text, palette.building)
+  }
+
+  // The pins go on top, since a tiny map has no free cell for a letter.
+  for pin in pins {
+    cell = viewport.cell(pin.place)
+    frame.put(cell.column, cell.row, pin.glyph, pin.style)
   }
 }

@@ -257,7 +257,7 @@ test "at the ending, a flag's cell shows ⚑ if any flag there stands, unless th
   columns: u8,
   rows: u8,
 ) {
-  size = each((53, 23), (3, 3), (3 + Int(columns), 3 + Int(rows / 4)))
+  size = each((53, 23), (2, 3), (2 + Int(columns), 3 + Int(rows / 4)))
   var game = there_and_back(storm, legs)
 
   // Look each time that another flag has been buried.
@@ -265,6 +265,10 @@ test "at the ending, a flag's cell shows ⚑ if any flag there stands, unless th
     drivers.hold(edit game, Controls {}, time - game.route.size)
     for ticks in [0, game.route.size] { check_flags(game, size, ticks) }
   }
+}
+
+test "on a map with no room for the letters, they still don't cover a flag" {
+  check_flags(there_and_back(0, [(Heading.n, false)]), (2, 3), 0)
 }
 
 fn color_at(picture: Frame, cell: Cell) -> Color? {
