@@ -626,3 +626,39 @@ test "at the ending, a shoveled flag isn't hidden by its buried neighbor" {
   player.wait(60)
   expect player.picture().text().count(shown) == 1 and not player.picture().text().contains(hidden)
 }
+
+test "a rescue can be played with Caps Lock on" {
+  var player = Player.new(7)
+  player.press("WD")
+  expect player.gauge("Gear") == "low" and player.gauge("Heading") == "NNE"
+  player.press("F")
+  expect player.screen().contains("1 standing")
+  player.press("C")
+  expect player.footer()[0] == shoveled
+  player.press("AS")
+  expect player.gauge("Gear") == "parked" and player.gauge("Heading") == "N"
+
+  // The last two are Alt-y and Ctrl-Y.
+  steps: List<(Str, Stage)> = [
+    ("M", :paused),
+    ("Q", :asked),
+    ("N", :paused),
+    ("Q", :asked),
+    ("\x1by", :asked),
+    ("\x19", :asked),
+  ]
+  for (key, stage) in steps {
+    player.press(key)
+    expect player.stage() == stage
+  }
+
+  player.press("Y")
+  expect player.stage() == :over
+  player.press("O")
+  expect player.state.screen is :debrief(report) and report.is_overlay_lifted
+  player.press("R")
+  expect player.screen() == Player.at_briefing(7, :snowfall).screen()
+  expect not player.session.has_quit()
+  player.press("Q")
+  expect player.session.has_quit()
+}
