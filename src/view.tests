@@ -1,7 +1,8 @@
-import extra/tui { Color }
+import extra/tui { Color, Mods }
 import ./compass { Heading }
 import ./controls { Controls }
 import ./drivers
+import ./flags { Flags }
 import ./geometry { meter }
 import ./pictures { Glyph, glyphs }
 import ./players { Player }
@@ -661,4 +662,41 @@ test "a rescue can be played with Caps Lock on" {
   expect not player.session.has_quit()
   player.press("Q")
   expect player.session.has_quit()
+}
+
+// A player on each of the screens, for whom every key there would make a difference.
+fn on_each_screen() -> Player {
+  if each(true, false) { return Player.at_briefing(7, :snowfall) }
+  var player = Player.new(7)
+  player.press(" w")
+  player.skip_until(25)
+  player.press(each("", "m", "qq", "qqy"))
+  if player.state.screen is :debrief(_) { player.wait(60) }
+  player
+}
+
+// Presses a key, and returns all that came of it.
+fn Player.outcome(take self, key: Char, mods: Mods) -> (List<Glyph>, Flags, Bool) {
+  Random.below.answer_next(8)  // A new storm is always this one.
+  @session.send_event(:key(:char(key), mods))
+  shown = glyphs(@frame())
+  (shown, @state.game.mountain.flags, @session.has_quit())
+}
+
+const alphabet = "abcdefghijklmnopqrstuvwxyz"
+
+test "on every screen, each capital letter does just what its small letter does" {
+  player = on_each_screen()
+  unlike = alphabet.char_list().filter(
+    letter => player.outcome(letter.upper_ascii(), :plain) != player.outcome(letter, :plain)
+  )
+  expect unlike == []
+}
+
+test "no screen takes a letter that's held with Alt or Ctrl, and only Ctrl-C quits" {
+  (player, mods) = (on_each_screen(), each(Mods.alt, :ctrl))
+  (shown, flags, _) = player.outcome('.', :plain)
+  for letter in (alphabet + alphabet.upper_ascii()).chars {
+    expect player.outcome(letter, mods) == (shown, flags, letter == 'c' and mods == :ctrl)
+  }
 }
