@@ -12,7 +12,7 @@
 9. The ending shows where I really was at each tick, and where I thought I was. That record never changes.
 10. The screens agree with all of this. They never show me as surer than my ring, and until the ending they don't give my true position away.
 11. The snow blows the way that the wind pushes me.
-12. I give up a rescue only by answering y to the question.
+12. I give up a rescue only by answering y or Y to the question.
 13. The edge is marked exactly when my ring is too large for any of it to fall in the driving view.
 14. No building's name hides another's, on a terminal of 80 by 24 or larger.
 15. Squalls depend only on the grade and the time, and come and go when the gauge says.
@@ -21,6 +21,7 @@
 18. Shoveling costs no flag, and changes neither my ring nor any other flag.
 19. The shovel's answer is true of the flag that it shoveled, and never depends on where a buried flag lies.
 20. At the ending, every standing flag's cell shows ⚑, unless the T or the ? is there.
+21. A capital letter does just what its small letter does.
 
 ## Other rules
 - The rescue starts parked 45 m north of the hut, on a sure position.
@@ -49,4 +50,5 @@
 - News is told in order. Each line shows for five seconds, or for at least two if there's more to tell. If two things happen at once, the lesser is told afterward.
 - Only a squall's warning goes out of turn, so that it's always five seconds ahead. A line that it cuts short of two seconds is told again after it.
 - Space and c are answered at once, for five seconds or until either is pressed again. While there's news too, the answer takes the place of the list of keys.
+- A letter that's held with Alt or Ctrl isn't one of the game's keys.
 - Time, and the weather with it, stops during the briefing, while the chart is open and while "Give up the rescue?" is asked. Any key that isn't an answer leaves the question up, except that Ctrl-C always leaves the program.

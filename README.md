@@ -24,6 +24,8 @@ It's made for a terminal of at least 80 by 24, with Unicode and 256 colors. The 
 | y, n | At that question: gives up, or goes back to the chart. m or Esc drives on |
 | o, r, n | At the end: lifts the imagined route, retries the storm, or starts a new one. The grade is kept |
 
+A capital letter does just what its small letter does, so Caps Lock makes no difference.
+
 - You're somewhere inside the **orange ring**, which grows until you see a landmark. Once it's too large for any of it to be in view, **orange triangles** line the edge, and the chart still shows it whole. A name such as `Hut?` shows where you believe that building to be.
 - The **wind** pushes you the way that the snow blows, and the Wind gauge names that point of the compass. Your estimate doesn't allow for it, but you can.
 - A **flag** makes you as sure as you were when you planted it, until it's buried. While you drive, red flags give a sure position. Magenta ones were planted blind, and turn red if you see them while you're sure. A line of red flags beside the hut is hard to miss on the way home.
@@ -60,12 +62,12 @@ These hold for every storm, every grade and every way of driving. The game moves
 - The shovel takes the nearest standing flag within 20 m, or the first planted of two that are equally near. It's refused only if there's none. That flag then stands for exactly 150 seconds, which is never less than it had left.
 - The shovel reports exactly where that flag is from the tractor. Putting that into meters and a point of the compass is only tested.
 - Shoveling costs no flag and no time. It doesn't change your heading, your gear, your ring, any other flag or how sure any flag is.
-- Only c shovels, and only while you drive. Nothing else in a rescue changes when a planted flag will be buried. That c does shovel, and does nothing more, is only tested.
+- Only c or C shovels, and only while you drive. Nothing else in a rescue changes when a planted flag will be buried. That they do shovel, and do nothing more, is only tested.
 
 **Hikers and the ending**
 - Hikers get on only within reach of their shelter, and off only within reach of the hut. There, they do so at once, as far as the seats allow.
 - The hikers waiting, aboard and home add up, and there are never more aboard than seats. You win exactly when all are home, and night falls exactly when the daylight runs out first.
-- A rescue is given up only by y, at "Give up the rescue?". That y works, and that no other key cuts a rescue short in some other way, are only tested.
+- A rescue is given up only by y or Y, at "Give up the rescue?". That they work, and that no other key cuts a rescue short in some other way, are only tested.
 - The program quits only from the briefing or the ending, apart from Ctrl-C and signals.
 
 **Names in the driving view**
@@ -88,7 +90,7 @@ Most of the screens' tests read an 80 by 24 screen back, and compare it with the
 - On both maps, every building's letter shows, in its own cell or the nearest free one, and the scale bar is right to within a cell.
 - The ending draws each route, the T and the ? in the right place, in the colors that its legend gives. A standing flag is hidden only by the T or the ?, and never by a buried one. Its distances are right to the meter.
 
-That a storm is the same at every grade is only tested, as is that 60 rescues at grade 1 without flags take the routes that they took before there were grades. The other keys, `--grade`, pausing, the news and the passing of real time are only tested too, including that each piece of news gets two seconds on the screen. At each grade, a robot that allows for the wind wins each of 20 storms in either gear, and one that races along its estimate wins none.
+That a storm is the same at every grade is only tested, as is that 60 rescues at grade 1 without flags take the routes that they took before there were grades. The other keys, that each capital does what its small letter does, `--grade`, pausing, the news and the passing of real time are only tested too, including that each piece of news gets two seconds on the screen. At each grade, a robot that allows for the wind wins each of 20 storms in either gear, and one that races along its estimate wins none.
 
 ## The code
 In src/, `mountain` holds what's true, `weather` has the grades and their squalls, `navigator` holds what the driver believes, and `rescue` runs the two together and states the main rules. `view` has the keys, and shows `briefing`, `whiteout`, `dashboard`, `route_map` and `debrief`. `labels` finds room for the buildings' names and letters. `news` words what happens, and `headlines` decides when it's shown. The tests share the robots in `drivers`, the keyboard in `players` and the screen reader in `pictures`.

@@ -15,16 +15,25 @@ const tick = 1s / ticks_per_second
 
 // This runs again after every key or timer, so the state changes only inside a handler.
 pub fn show(edit state: App) {
-  // Only y to the question gives up, and no key of ours quits while there's a rescue to lose.
-  claim before Rescue.give_up(_) { last ui.is_pressed(:char('y'), _, _) returned true }
+  // Only y or Y to the question gives up, and no key of ours quits while there's a rescue to lose.
+  claim before Rescue.give_up(_) {
+    last ui.is_pressed(:char('y'), :plain, _) returned true
+      or last ui.is_pressed(:char('Y'), :plain, _) returned true
+  }
+
   claim if Rescue.give_up called { old state.screen is :asking_to_give_up }
   claim if ui.quit called { old state.screen is :briefing | :debrief(_) }
 
   // Only the briefing can change the grade.
   claim if old state.screen is not :briefing { state.grade() == (old state).grade() }
 
-  // Only c shovels, and only while driving. Nothing else in a rescue changes a planted flag's time.
-  claim before Rescue.shovel_flag(_) { last ui.is_pressed(:char('c'), _, _) returned true }
+  // Only c or C shovels, and only while driving. Nothing else in a rescue changes a planted flag's
+  // time.
+  claim before Rescue.shovel_flag(_) {
+    last ui.is_pressed(:char('c'), :plain, _) returned true
+      or last ui.is_pressed(:char('C'), :plain, _) returned true
+  }
+
   claim if Rescue.shovel_flag called { old state.screen is :driving }
   claim if old state.screen is not :briefing | :debrief(_) and Rescue.shovel_flag never called {
     every index, flag in old state.game.mountain.flags.planted {
@@ -51,7 +60,7 @@ fn show_briefing(edit state: App) {
   if ui.is_pressed(:char('2')) { state = App.new(state.storm, :blizzard) }
   if ui.is_pressed(:char('3')) { state = App.new(state.storm, :whiteout) }
   if ui.is_pressed(:enter) { state.screen = :driving }
-  if ui.is_pressed(:char('q')) { ui.quit() }
+  if is_letter_pressed('q') { ui.quit() }
 }
 
 fn show_drive(edit state: App) {
@@ -79,10 +88,10 @@ fn show_drive(edit state: App) {
   if is_either_pressed(:up, 'w') { state.game.controls.shift_up() }
   if is_either_pressed(:down, 's') { state.game.controls.shift_down() }
   if is_either_pressed(:char(' '), 'f') { state.plant_flag() }
-  if ui.is_pressed(:char('c')) { state.shovel_flag() }
+  if is_letter_pressed('c') { state.shovel_flag() }
 
   // q is next to the driving keys, so it only pauses, however long it's held.
-  if is_either_pressed(:char('m'), 'q') { state.screen = :reading_chart }
+  if is_letter_pressed('m') or is_letter_pressed('q') { state.screen = :reading_chart }
   if ui.every("drive", tick) { state.tick() }
 }
 
@@ -91,15 +100,15 @@ fn show_chart(edit state: App) {
   ui.label(" Paused. You think that you're at the ?, and you can't be outside its ring.")
   show_keys("m drive on   q give up the rescue")
   if is_either_pressed(:escape, 'm') { state.screen = :driving }
-  if ui.is_pressed(:char('q')) { state.screen = :asking_to_give_up }
+  if is_letter_pressed('q') { state.screen = :asking_to_give_up }
 }
 
 fn show_question(edit state: App) {
   show_belief(state.game)
   show_headline("Give up the rescue?")
   show_keys("y give up   n back to the chart   m or Esc drive on")
-  if ui.is_pressed(:char('y')) { state.give_up() }
-  if ui.is_pressed(:char('n')) { state.screen = :reading_chart }
+  if is_letter_pressed('y') { state.give_up() }
+  if is_letter_pressed('n') { state.screen = :reading_chart }
   if is_either_pressed(:escape, 'm') { state.screen = :driving }
 }
 
@@ -114,12 +123,12 @@ fn show_debrief(edit state: App, take report: Debrief) {
   report.show(state.game, state.storm)
   show_keys("o lift or lay the overlay   r same storm   n new storm   q quit")
   if report.is_drawing() and ui.every("debrief", tick) { report.tick() }
-  if ui.is_pressed(:char('o')) { report.is_overlay_lifted = not report.is_overlay_lifted }
+  if is_letter_pressed('o') { report.is_overlay_lifted = not report.is_overlay_lifted }
   state.screen = :debrief(report)
 
-  if ui.is_pressed(:char('r')) { state = App.new(state.storm, state.grade()) }
-  if ui.is_pressed(:char('n')) { state = App.new(app.random_storm(), state.grade()) }
-  if ui.is_pressed(:char('q')) { ui.quit() }
+  if is_letter_pressed('r') { state = App.new(state.storm, state.grade()) }
+  if is_letter_pressed('n') { state = App.new(app.random_storm(), state.grade()) }
+  if is_letter_pressed('q') { ui.quit() }
 }
 
 fn show_headline(line: Str) {
@@ -128,6 +137,11 @@ fn show_headline(line: Str) {
 
 fn show_keys(help: Str) { ui.label(" {help}", style: Style { dim: true }) }
 
+// `letter` is the small one. Its capital counts too, so that Caps Lock makes no difference.
+fn is_letter_pressed(letter: Char) -> Bool {
+  ui.is_pressed(:char(letter)) or ui.is_pressed(:char(letter.upper_ascii()))
+}
+
 fn is_either_pressed(key: tui.Key, letter: Char) -> Bool {
-  ui.is_pressed(key) or ui.is_pressed(:char(letter))
+  ui.is_pressed(key) or is_letter_pressed(letter)
 }

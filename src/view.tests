@@ -1,3 +1,4 @@
+import clock { FakeRandom }
 import extra/tui { Color, Mods }
 import ./compass { Heading }
 import ./controls { Controls }
@@ -290,7 +291,7 @@ fn Player.stage(edit self) -> Stage {
 table after_key(stage: Stage, key: Char) -> Stage {
   :under_way        | 'm' or 'q'    => :paused
   :paused           | 'q'           => :asked
-  :asked            | 'y'           => :over
+  :asked            | 'y' or 'Y'    => :over
   :asked            | 'n'           => :paused
   :paused or :asked | 'm' or '\x1b' => :under_way
   _                 | _             => stage
@@ -677,9 +678,10 @@ fn on_each_screen() -> Player {
 
 // Presses a key, and returns all that came of it.
 fn Player.outcome(take self, key: Char, mods: Mods) -> (List<Glyph>, Flags, Bool) {
-  Random.below.answer_next(8)  // A new storm is always this one.
   @session.send_event(:key(:char(key), mods))
-  shown = glyphs(@frame())
+
+  // A new storm is the same one each time.
+  shown = with Random = FakeRandom.new() { glyphs(@frame()) }
   (shown, @state.game.mountain.flags, @session.has_quit())
 }
 
