@@ -2,6 +2,8 @@
 import sockets { FakeSignals }
 import system { FakeEnv, FakeLog, FakeStdin, FakeStdout }
 import unix { FakeTerminal }
+import extra/tui { Frame, Pane }
+import ./pictures { Glyph, glyphs, legend_sample }
 
 with Env = FakeEnv.new(),
   Log = FakeLog.new(),
@@ -27,6 +29,66 @@ test "the marks on the edge show without color" {
   Stdin.after(56s, "qqyq")
   expect main() == 0 and not Stdout.out.contains("38;5;")
   expect ["▲", "▼", "◄", "►"].all(mark => Stdout.out.contains(mark))
+}
+
+// Sets out in storm 7, types each of `keys` at its second, and returns what the terminal shows at
+// the second `until`.
+fn screen_after(grade: Int, keys: [(Int, Str)], until: Int) -> Frame {
+  Env.arguments = ["--storm", "7", "--grade", "{grade}"]
+  Env.vars["TERM"] = "xterm-256color"
+  Stdout.out = []
+  Stdin.after(1s, "\r")
+  for (second, typed) in keys {
+    if second <= until { Stdin.after(1010ms + 1s * second, typed) }
+  }
+
+  Stdin.after(1050ms + 1s * until, "\x03")
+  expect main() == 130
+
+  // The game's screen is gone once the terminal has been put back.
+  var terminal = Pane.new(80, 24, 0)
+  _ = terminal.push(Stdout.out.cut_bytes("\x1b[?1049l").0)
+  terminal.frame(0)
+}
+
+test "without color, the routes have three looks, as in the legend, and keep all their dots" {
+  run_as_written()
+  keys: List<(Int, Str)> = [(0, "ww"), (36, "qqy")]
+  colored = screen_after(3, keys, 43)
+  Env.vars["NO_COLOR"] = "1"
+  plain = screen_after(3, keys, 43)
+  expect plain.text() == colored.text()
+
+  meanings = ["route you traveled", "route you imagined", "both together"]
+  expect Set.of(meanings.map(meaning => legend_sample(plain, meaning).look())).size == 3
+  for meaning in meanings {
+    (color, look) =
+      (legend_sample(colored, meaning).style.color, legend_sample(plain, meaning).look())
+    cells =
+      glyphs(colored).filter(it => it.is_braille() and it.style.color == color).map(it => it.cell)
+    expect cells.any(cell => cell.column < 53)
+    expect glyphs(plain).all(it => not cells.has(it.cell) or it.look() == look)
+  }
+}
+
+// The flags of this shape, from north to south, on a drive that plants a sure one and a blind one.
+fn flags_at(second: Int, shape: Char) -> List<Glyph> {
+  screen = screen_after(1, [(0, " w"), (30, " "), (48, "m")], second)
+  glyphs(screen).filter(it => it.char == shape)
+}
+
+test "without color, a blind flag differs from a sure one in the circle, as a lamp and remembered" {
+  run_as_written()
+  Env.vars["NO_COLOR"] = "1"
+  (second, shape) = each((3, '⚑'), (10, '✦'), (17, '⚐'))
+  expect flags_at(second + 30, shape)[0].look() != flags_at(second, shape)[0].look()
+}
+
+test "without color, a blind flag differs from a sure one on the chart" {
+  run_as_written()
+  Env.vars["NO_COLOR"] = "1"
+  [blind, sure] = flags_at(48, '⚐')[..] else panic("there are two flags")
+  expect blind.look() != sure.look()
 }
 
 test "Ctrl-C isn't a success" {

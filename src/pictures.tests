@@ -23,6 +23,17 @@ pub fn glyphs(frame: Frame) -> List<Glyph> {
 
 pub fn Glyph.is_braille(self) -> Bool { 0x2800 <= Int(@char) <= 0x28ff }
 
+// What's left of its style on a terminal without color. Bold is too faint a difference to count.
+pub fn Glyph.look(self) -> Style { Style { ..@style, color: :usual, background: :usual, bold: false } }
+
+// The first character of the legend's sample that has this meaning.
+pub fn legend_sample(screen: Frame, meaning: Str) -> Glyph {
+  row = screen.text().lines().find_where(line => line.contains(meaning))
+    else panic("it isn't in the legend")
+  glyphs(screen).first_where(it => it.cell.row == row and it.cell.column >= 53 and it.is_braille())
+    else panic("it has no sample")
+}
+
 // How bright one of the 256 colors looks, from 0 to 1.
 pub fn luminance(color: Color) -> F64 {
   :numbered(number) = color else panic("it isn't one of the 256")
