@@ -7,7 +7,7 @@ import ./rescue { Rescue }
 import ./view
 import ./weather { Grade }
 
-pub data Player { state: App, session: ui.Session }
+pub data Player { state: App, session: ui.Session, has_color: Bool = true }
 
 pub fn Player.at_briefing(storm: u32, grade: Grade) -> Player {
   Player { state: App.new(storm, grade), session: ui.Session.new((80, 24)) }

@@ -1,0 +1,79 @@
+import extra/tui { Frame }
+import ./controls { Controls }
+import ./drivers
+import ./pictures { glyphs, legend_sample }
+import ./players { Player }
+import ./rescue { NotPlanted, Rescue }
+import ./weather { Grade }
+
+// A rescue every four seconds along some legs. A flag is planted wherever a leg begins.
+fn along(storm: u32, grade: Grade, legs: [(Controls, u8)]) -> List<Rescue> {
+  var game = Rescue.new(storm, grade), found = List<Rescue>()
+  for (driving, ticks) in legs {
+    _ = game.plant_flag() catch NotPlanted(_) {}
+    for _ in 0..=ticks / 50 {
+      drivers.hold(edit game, driving, 40)
+      found.push(game)
+    }
+  }
+
+  found
+}
+
+// The screen after these keys, with color and without. Any routes have been drawn.
+fn both_screens(game: Rescue, keys: Str) -> (Frame, Frame) {
+  var player = Player.joining(game)
+  player.press(keys)
+  if edit player.state.screen is :debrief(report) {
+    while report.is_drawing() { report.tick() }
+  }
+
+  colored = player.frame()
+  player.has_color = false
+  colorless = player.frame()
+  expect colorless.text() == colored.text()
+
+  // With color, nothing on the map is dimmed or underlined.
+  expect glyphs(colored)
+    .filter(it => it.cell.column < 53 and it.cell.row < 22)
+    .all(it => not it.style.dim and not it.style.underline)
+  (colored, colorless)
+}
+
+test "without color, all sure flags have one look, and all blind ones have another" (
+  storm: u32,
+  grade: Grade,
+  legs: [(Controls, u8); 6],
+) {
+  var sure = Set<Style>(), blind = Set<Style>()
+  for game in along(storm, grade, legs) {
+    for keys in ["", "m"] {
+      (colored, colorless) = both_screens(game, keys)
+      looks = glyphs(colorless).map(it => it.look())
+      for at, glyph in glyphs(colored) {
+        if glyph.char is not '⚑' | '✦' | '⚐' { continue }
+        is_red = [red, in_the_dark(red)].has(glyph.style.color)
+        if is_red { sure.add(looks[at]) } else { blind.add(looks[at]) }
+      }
+    }
+  }
+
+  expect sure.size <= 1 and blind.size <= 1 and not sure.has_any(blind)
+}
+
+test "without color, each cell of the ending's routes looks like its own sample and no other" (
+  storm: u32,
+  grade: Grade,
+  legs: [(Controls, u8); 6],
+) {
+  game = along(storm, grade, legs).last() else panic("there are legs")
+  (colored, colorless) = both_screens(game, each("qqy", "qqyo"))
+  looks = glyphs(colorless).map(it => it.look())
+  for meaning in ["route you traveled", "route you imagined", "both together"] {
+    color = legend_sample(colored, meaning).style.color
+    look = legend_sample(colorless, meaning).look()
+    for at, glyph in glyphs(colored) {
+      if glyph.is_braille() { expect (looks[at] == look) == (glyph.style.color == color) }
+    }
+  }
+}
