@@ -9,6 +9,8 @@ A terminal game. Eight hikers are stranded in four shelters, your snow tractor h
 
 It's made for a terminal of at least 80 by 24, with Unicode and 256 colors. The briefing tells you if yours is smaller.
 
+If the terminal stalls, as it might over a bad connection, the rescue goes on unseen: the tractor keeps moving, and the daylight keeps running out.
+
 ## Playing
 | Key | What it does |
 |-|-|
@@ -39,6 +41,17 @@ A capital letter does just what its small letter does, so Caps Lock makes no dif
 | 1 Snowfall | None |
 | 2 Blizzard | The last 15 seconds of every minute |
 | 3 Whiteout | The last 30 seconds of every minute |
+
+### Without color
+With `NO_COLOR` set, or on a terminal that has no colors, these looks take their place. The ending's legend has a sample of each route.
+
+| What | With color | Without |
+|-|-|-|
+| A sure flag: `⚑`, `✦` or `⚐`, while driving and on the chart | Red | Not underlined |
+| A blind flag, in the same places | Magenta | Underlined |
+| The route you traveled | Blue | Bold |
+| The route you imagined | Orange | Dim |
+| Both routes together | Gray | Bold and underlined |
 
 ## What's proved
 These hold for every storm, every grade and every way of driving. The game moves in ticks, ten to a second, and your estimate is the center of your ring.
@@ -82,6 +95,7 @@ These hold for every storm, every grade and every way of driving. The game moves
 ## What's only tested
 Most of the screens' tests read an 80 by 24 screen back, and compare it with the game:
 - The dashboard's readings are right, its counts add up, and its bearings and distances are from the estimate.
+- The shovel's answer gives the distance and the nearest point of the compass of the flag that got more time, wherever any buried flags lie.
 - The ring is drawn at its full radius, both while driving and on the chart. The chart shows all of it. The edge of the driving view is marked exactly when the ring is too large for any of its dots to fall there, which is tested at larger sizes too, and the marks hide no name. The Position gauge and the news are never surer than the ring.
 - Buildings, flags and lamps are drawn where they're seen, or else where the driver believes them to be. What's believed never hides what's seen, and in the driving view a remembered flag never hides a name. No building's name hides another's, and one at the edge takes the nearest free place. Those two are tested at larger sizes too.
 - Two lost drivers who differ only in their true positions see the same screens until the ending. That leaves out the tracks and ripples inside the circle, which show how the tractor really moves.
@@ -89,6 +103,7 @@ Most of the screens' tests read an 80 by 24 screen back, and compare it with the
 - A squall is darker and has more than twice the snow. The ring, its marks, the names and the lamps contrast with it, and have no snow beside them.
 - On both maps, every building's letter shows, in its own cell or the nearest free one, and the scale bar is right to within a cell.
 - The ending draws each route, the T and the ? in the right place, in the colors that its legend gives. A standing flag is hidden only by the T or the ?, and never by a buried one. Its distances are right to the meter.
+- Without color, the screens have the same characters. Sure and blind flags differ in more than boldness, and so do the ending's routes, each of which looks like its sample in the legend.
 
 That a storm is the same at every grade is only tested, as is that 60 rescues at grade 1 without flags take the routes that they took before there were grades. The other keys, that each capital does what its small letter does, `--grade`, pausing, the news and the passing of real time are only tested too, including that each piece of news gets two seconds on the screen. At each grade, a robot that allows for the wind wins each of 20 storms in either gear, and one that races along its estimate wins none.
 

@@ -1,6 +1,6 @@
 // The last screen. It draws the route that was traveled, and then lays the imagined one over it.
 import extra/term_ui as ui
-import extra/tui { Color, Run, Style }
+import extra/tui { Run, Style }
 import ./chart { trailhead }
 import ./controls { ticks_per_second }
 import ./dashboard { gauge }
@@ -8,7 +8,7 @@ import ./geometry { Ring, Vector }
 import ./hikers
 import ./palette
 import ./rescue { Ending, Rescue, Waypoint }
-import ./route_map
+import ./route_map { Routes, on_paper }
 import ./wording
 
 // How long it takes to draw one route.
@@ -22,7 +22,7 @@ pub fn Debrief.is_drawing(self) -> Bool { @ticks < 2 * drawing_ticks }
 
 pub fn Debrief.tick(edit self) { @ticks += 1 }
 
-pub fn Debrief.show(self, game: Rescue, storm: u32) {
+pub fn Debrief.show(self, game: Rescue, storm: u32, has_color: Bool) {
   actual_ticks = game.route.size * min(@ticks, drawing_ticks) / drawing_ticks
   overlay_progress = if @is_overlay_lifted {
     0
@@ -33,14 +33,20 @@ pub fn Debrief.show(self, game: Rescue, storm: u32) {
   imagined_ticks = game.route.size * overlay_progress / drawing_ticks
   ui.row(height: :fill, () => {
     ui.canvas(
-      (edit frame) => route_map.draw_comparison(edit frame, game, actual_ticks, imagined_ticks)
+      (edit frame) => route_map.draw_comparison(
+        edit frame,
+        game,
+        actual_ticks,
+        imagined_ticks,
+        has_color,
+      )
     )
     ui.column(width: :fixed(dashboard.width), padding: (1, 1), () => {
       ui.text(verdict(@ending), style: Style { bold: true })
       ui.separator()
       show_results(game, storm)
       ui.separator()
-      show_legend()
+      show_legend(has_color)
     })
   })
 }
@@ -79,21 +85,18 @@ fn worst_error(route: [Waypoint]) -> Int {
   worst.ceil().to_int() else panic("a gap has a finite length")
 }
 
-fn show_legend() {
-  legend("⠤⠒⠒", palette.actual, "route you traveled")
-  legend("⠤⠒⠒", palette.imagined, "route you imagined")
-  legend("⠤⠒⠒", palette.both_routes, "both together")
-  legend(" T ", palette.actual, "where you were")
-  legend(" ? ", palette.imagined, "where you thought")
-  legend("⚑ x", palette.red, "flag, buried flag")
+fn show_legend(has_color: Bool) {
+  legend("⠤⠒⠒", Routes.traveled.style(has_color), "route you traveled")
+  legend("⠤⠒⠒", Routes.imagined.style(has_color), "route you imagined")
+  legend("⠤⠒⠒", Routes.both.style(has_color), "both together")
+  legend(" T ", on_paper(palette.actual), "where you were")
+  legend(" ? ", on_paper(palette.imagined), "where you thought")
+  legend("⚑ x", on_paper(palette.red), "flag, buried flag")
   ui.text("\nThe imagined route breaks where a landmark set you right.", style: Style { dim: true })
 }
 
-fn legend(sample: Str, color: Color, meaning: Str) {
-  runs: List<Run> = [
-    Run { text: sample, style: route_map.on_paper(color) },
-    Run { text: " {meaning}" },
-  ]
+fn legend(sample: Str, style: Style, meaning: Str) {
+  runs: List<Run> = [Run { text: sample, style }, Run { text: " {meaning}" }]
   ui.styled_text(runs, wraps: false)
 }
 

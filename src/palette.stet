@@ -1,4 +1,5 @@
-// The colors that the screens share. They're chosen to show on snow.
+// The colors that the screens share. They're chosen to show on snow. A terminal without color
+// leaves them out, and keeps the rest of a style.
 import extra/tui { Color, Style }
 
 pub const ink = Color.numbered(235)
@@ -19,9 +20,10 @@ pub const building = Style { color: :numbered(228), background: :numbered(94), b
 // The glow around a flag's lamp.
 pub const lamplight = Color.numbered(229)
 
-// A sure flag is red, and one that was planted blind is magenta.
-pub fn flag(uncertainty: Size) -> Color {
-  if uncertainty == 0 { red } else { magenta }
+// A sure flag is red. One that was planted blind is magenta, or underlined if there's no color.
+pub fn flag(uncertainty: Size, has_color: Bool) -> Style {
+  if uncertainty == 0 { return Style { color: red } }
+  Style { color: magenta, underline: not has_color }
 }
 
 // The shade of a color that shows against a squall. The snow is dulled, so that the rest stand out.

@@ -24,7 +24,9 @@ pub fn glyphs(frame: Frame) -> List<Glyph> {
 pub fn Glyph.is_braille(self) -> Bool { 0x2800 <= Int(@char) <= 0x28ff }
 
 // What's left of its style on a terminal without color. Bold is too faint a difference to count.
-pub fn Glyph.look(self) -> Style { Style { ..@style, color: :usual, background: :usual, bold: false } }
+pub fn Glyph.look(self) -> Style {
+  Style { ..@style, color: :usual, background: :usual, bold: false }
+}
 
 // The first character of the legend's sample that has this meaning.
 pub fn legend_sample(screen: Frame, meaning: Str) -> Glyph {

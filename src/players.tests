@@ -28,7 +28,9 @@ pub fn Player.joining(game: Rescue) -> Player {
 }
 
 pub fn Player.frame(edit self) -> Frame {
-  @session.render((edit provider) => with ui.View = edit provider { view.show(edit @state) })
+  @session.render((edit provider) => with ui.View = edit provider {
+    view.show(edit @state, @has_color)
+  })
 }
 
 // The part of the screen that's left of the dashboard, and above the lines of text.

@@ -112,7 +112,7 @@ fn blind_drive(wind_seed: Int) -> Rescue {
 
 fn chart_text(game: Rescue) -> Text {
   var frame = Frame.new((53, 22))
-  route_map.draw_belief(edit frame, game)
+  route_map.draw_belief(edit frame, game, has_color: true)
   frame.text()
 }
 

@@ -13,11 +13,24 @@ const margin = 25 * meter
 // A flag, the T or the ?.
 data Pin { place: Vector, glyph: Text, style: Style }
 
+// Which of the ending's routes run through a cell.
+pub type Routes = traveled | imagined | both
+
 pub fn on_paper(color: Color) -> Style { Style { color, background: palette.white, bold: true } }
+
+// The map and its legend both use this. What's dim isn't bold too, since terminals disagree about
+// which of those wins.
+pub fn Routes.style(self, has_color: Bool) -> Style {
+  match self {
+    :traveled => on_paper(palette.actual)
+    :imagined => Style { ..on_paper(palette.imagined), bold: has_color, dim: not has_color }
+    :both => Style { ..on_paper(palette.both_routes), underline: not has_color }
+  }
+}
 
 // The chart that's read during the rescue. It mustn't use a true position, even to choose its
 // scale.
-pub fn draw_belief(edit frame: Frame, game: Rescue) {
+pub fn draw_belief(edit frame: Frame, game: Rescue, has_color: Bool) {
   ring = game.navigator.ring
   imagined = game.route.map(point => point.imagined.center)
   corner = Vector { east: ring.radius, north: ring.radius }
@@ -30,7 +43,13 @@ pub fn draw_belief(edit frame: Frame, game: Rescue) {
   var pins = List<Pin>()
   for index, flag in game.navigator.flag_marks {
     if flags.is_standing(flags.planted[index]) {
-      pins.push(Pin { place: flag.center, glyph: "⚐", style: on_paper(palette.flag(flag.radius)) })
+      style = Style {
+        ..palette.flag(flag.radius, has_color),
+        background: palette.white,
+        bold: true,
+      }
+
+      pins.push(Pin { place: flag.center, glyph: "⚐", style })
     }
   }
 
@@ -40,16 +59,22 @@ pub fn draw_belief(edit frame: Frame, game: Rescue) {
 
 // Lays the first `imagined_ticks` of the imagined route over the first `actual_ticks` of the real
 // one.
-pub fn draw_comparison(edit frame: Frame, game: Rescue, actual_ticks: Size, imagined_ticks: Size) {
+pub fn draw_comparison(
+  edit frame: Frame,
+  game: Rescue,
+  actual_ticks: Size,
+  imagined_ticks: Size,
+  has_color: Bool,
+) {
   actual = game.route.map(point => point.actual)
   imagined = game.route.map(point => point.imagined.center)
   viewport = blank_sheet(edit frame, game.mountain.chart, actual + imagined)
 
   under = Sketch.of(viewport, actual[..actual_ticks])
   over = Sketch.of(viewport, imagined[..imagined_ticks])
-  under.draw(edit frame, on_paper(palette.actual))
-  over.draw(edit frame, on_paper(palette.imagined))
-  under.overlap(over).draw(edit frame, on_paper(palette.both_routes))
+  under.draw(edit frame, Routes.traveled.style(has_color))
+  over.draw(edit frame, Routes.imagined.style(has_color))
+  under.overlap(over).draw(edit frame, Routes.both.style(has_color))
 
   flags = game.mountain.flags
   var pins = List<Pin>()

@@ -8,7 +8,7 @@ import ./weather { Grade }
 
 fn comparison(game: Rescue, actual_ticks: Size, imagined_ticks: Size) -> Frame {
   var frame = Frame.new((53, 23))
-  draw_comparison(edit frame, game, actual_ticks, imagined_ticks)
+  draw_comparison(edit frame, game, actual_ticks, imagined_ticks, has_color: true)
   frame
 }
 
@@ -209,7 +209,7 @@ test "wherever I drive and plant, both maps show all five letters" (
     _ = game.plant_flag() catch NotPlanted(_) {}
     drivers.hold(edit game, driving, length % 600)
     var belief = Frame.new((53, 22))
-    draw_belief(edit belief, game)
+    draw_belief(edit belief, game, has_color: true)
     for sheet in [belief, comparison(game, game.route.size, game.route.size)] {
       expect "HABCD".chars.all(letter => sheet.text().count("{letter}") == 1)
     }
@@ -236,7 +236,7 @@ fn there_and_back(storm: u32, legs: [(Heading, Bool)]) -> Rescue {
 // Expects the right mark in each flag's cell, once this many ticks of both routes are drawn.
 fn check_flags(game: Rescue, size: (Int, Int), ticks: Size) {
   var sheet = Frame.new(size)
-  draw_comparison(edit sheet, game, ticks, ticks)
+  draw_comparison(edit sheet, game, ticks, ticks, has_color: true)
   places = game.route.flat_map(point => [point.actual, point.imagined.center])
   viewport = scale(sheet, game, places)
   ends = places[..2 * ticks].last_items(2).map(place => viewport.cell(place))
@@ -297,10 +297,10 @@ test "each map's scale bar is right to within a cell" (
   var places = game.route.map(point => point.imagined.center)
   var sheet = Frame.new((53 + Int(wider), 22 + Int(taller / 4)))
   if each(true, false) {
-    draw_belief(edit sheet, game)
+    draw_belief(edit sheet, game, has_color: true)
     places.extend([ring.center.plus(corner), ring.center.minus(corner)])
   } else {
-    draw_comparison(edit sheet, game, 0, 0)
+    draw_comparison(edit sheet, game, 0, 0, has_color: true)
     places.extend(game.route.map(point => point.actual))
   }
 
@@ -321,6 +321,6 @@ test "the scale bar agrees with the distance between two letters, on the chart a
 
 test "a narrow map has its whole scale bar or none" {
   var sheet = Frame.new((each(0..20), 22))
-  draw_belief(edit sheet, Rescue.new(7))
+  draw_belief(edit sheet, Rescue.new(7), has_color: true)
   expect sheet.text().contains("├") == sheet.text().contains("0 m")
 }

@@ -14,7 +14,7 @@ import ./whiteout
 const tick = 1s / ticks_per_second
 
 // This runs again after every key or timer, so the state changes only inside a handler.
-pub fn show(edit state: App) {
+pub fn show(edit state: App, has_color: Bool) {
   // Only y or Y to the question gives up, and no key of ours quits while there's a rescue to lose.
   claim before Rescue.give_up(_) {
     last ui.is_pressed(:char('y'), :plain, _) returned true
@@ -43,10 +43,10 @@ pub fn show(edit state: App) {
 
   match state.screen {
     :briefing => show_briefing(edit state)
-    :driving => show_drive(edit state)
-    :reading_chart => show_chart(edit state)
-    :asking_to_give_up => show_question(edit state)
-    :debrief(report) => show_debrief(edit state, report)
+    :driving => show_drive(edit state, has_color)
+    :reading_chart => show_chart(edit state, has_color)
+    :asking_to_give_up => show_question(edit state, has_color)
+    :debrief(report) => show_debrief(edit state, report, has_color)
   }
 }
 
@@ -63,9 +63,9 @@ fn show_briefing(edit state: App) {
   if is_letter_pressed('q') { ui.quit() }
 }
 
-fn show_drive(edit state: App) {
+fn show_drive(edit state: App, has_color: Bool) {
   ui.row(height: :fill, () => {
-    ui.canvas((edit frame) => whiteout.draw(edit frame, state.game, state.snow_blown))
+    ui.canvas((edit frame) => whiteout.draw(edit frame, state.game, state.snow_blown, has_color))
     dashboard.show(state.game)
   })
 
@@ -95,16 +95,16 @@ fn show_drive(edit state: App) {
   if ui.every("drive", tick) { state.tick() }
 }
 
-fn show_chart(edit state: App) {
-  show_belief(state.game)
+fn show_chart(edit state: App, has_color: Bool) {
+  show_belief(state.game, has_color)
   ui.label(" Paused. You think that you're at the ?, and you can't be outside its ring.")
   show_keys("m drive on   q give up the rescue")
   if is_either_pressed(:escape, 'm') { state.screen = :driving }
   if is_letter_pressed('q') { state.screen = :asking_to_give_up }
 }
 
-fn show_question(edit state: App) {
-  show_belief(state.game)
+fn show_question(edit state: App, has_color: Bool) {
+  show_belief(state.game, has_color)
   show_headline("Give up the rescue?")
   show_keys("y give up   n back to the chart   m or Esc drive on")
   if is_letter_pressed('y') { state.give_up() }
@@ -112,15 +112,15 @@ fn show_question(edit state: App) {
   if is_either_pressed(:escape, 'm') { state.screen = :driving }
 }
 
-fn show_belief(game: Rescue) {
+fn show_belief(game: Rescue, has_color: Bool) {
   ui.row(height: :fill, () => {
-    ui.canvas((edit frame) => route_map.draw_belief(edit frame, game))
+    ui.canvas((edit frame) => route_map.draw_belief(edit frame, game, has_color))
     dashboard.show(game)
   })
 }
 
-fn show_debrief(edit state: App, take report: Debrief) {
-  report.show(state.game, state.storm)
+fn show_debrief(edit state: App, take report: Debrief, has_color: Bool) {
+  report.show(state.game, state.storm, has_color)
   show_keys("o lift or lay the overlay   r same storm   n new storm   q quit")
   if report.is_drawing() and ui.every("debrief", tick) { report.tick() }
   if is_letter_pressed('o') { report.is_overlay_lifted = not report.is_overlay_lifted }

@@ -31,11 +31,17 @@ table look(weather: Weather) -> Look {
 }
 
 // `marked` has the cells in which something has been drawn over the snow.
-type Scene { game: read Rescue, viewport: Viewport, weather: Weather, marked: Set<Cell> = Set() }
+type Scene {
+  game: read Rescue,
+  viewport: Viewport,
+  weather: Weather,
+  has_color: Bool,
+  marked: Set<Cell> = Set(),
+}
 
-pub fn draw(edit frame: Frame, game: Rescue, snow_blown: Vector) {
+pub fn draw(edit frame: Frame, game: Rescue, snow_blown: Vector, has_color: Bool) {
   viewport = Viewport.new(frame.columns, frame.rows, game.navigator.ring.center, extent)
-  var scene = Scene { game, viewport, weather: game.mountain.weather() }
+  var scene = Scene { game, viewport, weather: game.mountain.weather(), has_color }
   scene.draw_snow(edit frame, snow_blown)
   scene.draw_course(edit frame)
   scene.draw_tracks(edit frame)
@@ -209,7 +215,7 @@ fn Scene.draw_believed(edit self, edit frame: Frame) {
   flags = @game.mountain.flags
   for index, mark in @game.navigator.flag_marks {
     if @seen_at(:flag(index)) is none and flags.is_standing(flags.planted[index]) {
-      @put(edit frame, @viewport.cell(mark.center), "⚐", Style { color: palette.flag(mark.radius) })
+      @put(edit frame, @viewport.cell(mark.center), "⚐", palette.flag(mark.radius, @has_color))
     }
   }
 
@@ -233,11 +239,11 @@ fn Scene.draw_seen(edit self, edit frame: Frame) {
 
   for index, mark in @game.navigator.flag_marks {
     cell = @seen_at(:flag(index)) else continue
-    color = palette.flag(mark.radius)
+    style = palette.flag(mark.radius, @has_color)
     if @game.mountain.is_in_circle(@game.mountain.flags.planted[index].place) {
-      @put(edit frame, cell, "⚑", Style { color })
+      @put(edit frame, cell, "⚑", style)
     } else {
-      @put(edit frame, cell, "✦", Style { color, background: palette.lamplight, bold: true })
+      @put(edit frame, cell, "✦", Style { ..style, background: palette.lamplight, bold: true })
     }
   }
 }

@@ -8,7 +8,7 @@ import ./weather { Grade }
 
 fn picture(game: Rescue) -> Frame {
   var frame = Frame.new((54, 22))
-  draw(edit frame, game, Vector {})
+  draw(edit frame, game, Vector {}, has_color: true)
   frame
 }
 
@@ -171,7 +171,7 @@ test "a ring that has outgrown the view is marked on all four sides, even when p
 // A driving view at least as large as that of an 80 by 24 terminal, and its scale.
 fn larger_windshield(game: Rescue, wider: u8, taller: u8) -> (Frame, Viewport) {
   var frame = Frame.new((53 + Int(wider / 2), 22 + Int(taller / 8)))
-  draw(edit frame, game, Vector {})
+  draw(edit frame, game, Vector {}, has_color: true)
   (frame, Viewport.new(frame.columns, frame.rows, game.navigator.ring.center, extent))
 }
 
