@@ -22,7 +22,6 @@
 19. The shovel's answer is true of the flag that it shoveled, and never depends on where a buried flag lies.
 20. At the ending, every standing flag's cell shows ⚑, unless the T or the ? is there.
 21. A capital letter does just what its small letter does.
-22. Without color, a blind flag differs from a sure one wherever color would tell them apart, and the ending's routes have three looks, as in its legend. No character changes for that, and nothing does with color.
 
 ## Other rules
 - The rescue starts parked 45 m north of the hut, on a sure position.

@@ -73,7 +73,7 @@ These hold for every storm, every grade and every way of driving. The game moves
 - A flag is planted where the tractor really is. It's refused only if none is left, or a standing one is too close.
 - A planted flag never moves. It's buried a fixed time after it's planted or last shoveled, and stays buried. Those carried, standing and buried add up to the supply.
 - The shovel takes the nearest standing flag within 20 m, or the first planted of two that are equally near. It's refused only if there's none. That flag then stands for exactly 150 seconds, which is never less than it had left.
-- The shovel reports exactly where that flag is from the tractor. Putting that into meters and a point of the compass is only tested.
+- The shovel works out exactly where that flag is from the tractor. That its answer on the screen gives that distance and direction is only tested.
 - Shoveling costs no flag and no time. It doesn't change your heading, your gear, your ring, any other flag or how sure any flag is.
 - Only c or C shovels, and only while you drive. Nothing else in a rescue changes when a planted flag will be buried. That they do shovel, and do nothing more, is only tested.
 
