@@ -6,9 +6,10 @@ import ./players { Player }
 // A player who drove north for 30 seconds, waited for 15 and gave up.
 fn quitter() -> Player {
   var player = Player.new(7)
-  player.press("f")
-  hold(edit player.state.game, Controls { gear: :high }, 300)
-  hold(edit player.state.game, Controls {}, 150)
+  player.press("fww")
+  player.fast_forward_to(300)
+  player.press("ss")
+  player.fast_forward_to(450)
   player.press("qqy")
   player
 }
@@ -79,8 +80,7 @@ test "on any drive, the results are true to the meter, and \"up to\" is never ex
   storm: u32,
   legs: [(Controls, u8); 12],
 ) {
-  var player = Player.new(storm), odometer = 0.0, widest_gap = 0.0
-  edit game = player.state.game
+  var game = Rescue.new(storm), odometer = 0.0, widest_gap = 0.0
   for (driving, ticks) in legs {
     for _ in 0..ticks {
       if game.ending() is not none { break }
@@ -92,6 +92,7 @@ test "on any drive, the results are true to the meter, and \"up to\" is never ex
     }
   }
 
+  var player = Player.joining(game)
   player.state.give_up()
   expect (player.result("Traveled") - odometer).abs() < 1.0
   expect player.result("Strayed") == widest_gap.ceil()

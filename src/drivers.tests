@@ -46,7 +46,7 @@ pub fn Driver.play(take self, seed: Int, grade: Grade = :snowfall) -> Rescue {
   game
 }
 
-// Keeps the controls steady for a while.
+// Keeps the controls steady for a while. A bare Rescue has no news, so none is told.
 pub fn hold(edit game: Rescue, driving: Controls, ticks: Int) {
   game.controls = driving
   for _ in 0..ticks { game.tick() }

@@ -72,9 +72,9 @@ test "a landmark's news says how far the reckoning was out, and which way" {
 
 // Each tick in high gear adds 49 cm to the ring.
 fn player_after(ticks: Int) -> Player {
-  var player = Player.new()
-  drivers.hold(edit player.state.game, Controls { gear: :high }, ticks)
-  player
+  var game = Rescue.new(1)
+  drivers.hold(edit game, Controls { gear: :high }, ticks)
+  Player.joining(game)
 }
 
 test "the hint and a new flag are never surer than the ring" {
@@ -107,8 +107,9 @@ test "the hint that the ring is wider than I can see goes by the present circle"
 
 test "a ninth flag is refused, and the player is told" {
   var player = Player.new()
-  for _ in 0..9 {
-    drivers.hold(edit player.state.game, Controls { gear: :high }, 20)
+  player.press("ww")
+  for flag in 1..=9 {
+    player.fast_forward_to(20 * flag)
     expect not player.screen().contains("You have no flags left.")
     player.press("f")
   }

@@ -1,5 +1,8 @@
 // A player for the tests, who presses keys and looks at whole screens. A Session runs the view with
 // no terminal.
+//
+// However time passes for a player, the news is told. For a game with no news waiting, drive a bare
+// Rescue with `drivers.hold`, and then hand it to `Player.joining`.
 import extra/term_ui as ui
 import extra/tui { Frame }
 import ./app { App }
@@ -27,6 +30,29 @@ pub fn Player.joining(game: Rescue) -> Player {
   player
 }
 
+pub fn Player.press(edit self, keys: Str) {
+  @session.send_keys(keys)
+  _ = @frame()
+}
+
+// Lets time pass as it does on a terminal, with a screen drawn after each tick.
+pub fn Player.wait(edit self, ticks: Int) {
+  for _ in 0..ticks {
+    @session.advance(100ms)
+    _ = @frame()
+  }
+}
+
+// Waits until this many ticks have passed since setting out.
+pub fn Player.wait_until(edit self, tick: Int) { @wait(tick - @state.game.route.size) }
+
+// Like `wait_until`, but quicker, since nothing is drawn on the way. It's only for the drive.
+pub fn Player.fast_forward_to(edit self, tick: Int) {
+  require @state.screen is :driving
+
+  while @state.game.route.size < tick { @state.tick() }
+}
+
 pub fn Player.frame(edit self) -> Frame {
   @session.render((edit provider) => with ui.View = edit provider {
     view.show(edit @state, @has_color)
@@ -42,24 +68,9 @@ pub fn Player.picture(edit self) -> Frame {
 
 pub fn Player.screen(edit self) -> Text { @frame().text() }
 
-pub fn Player.press(edit self, keys: Str) {
-  @session.send_keys(keys)
-  _ = @frame()
-}
-
-// Waits until this many ticks have passed since setting out.
-pub fn Player.wait_until(edit self, tick: Int) { @wait(tick - @state.game.route.size) }
-
 // What the dashboard's gauge of this name reads.
 pub fn Player.gauge(edit self, name: Str) -> Text {
   screen = @screen()
   (_, some(rest)) = screen.cut_text(name.pad_end(10)) else panic("there's no {name} gauge")
   rest.lines()[0]
-}
-
-pub fn Player.wait(edit self, ticks: Int) {
-  for _ in 0..ticks {
-    @session.advance(100ms)
-    _ = @frame()
-  }
 }

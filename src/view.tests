@@ -61,11 +61,10 @@ test "news takes the place of the hint for five seconds" {
 
 // A player who will pick up hikers on the next tick, and whose flag has `ticks_left` to stand.
 fn about_to_board(ticks_left: Int) -> Player {
-  var player = Player.new(), driver = drivers.skilled
-  player.press("f")
+  var game = Rescue.new(1), driver = drivers.skilled
+  game.plant_flag()
 
   // Stop just short of the first shelter, and wait.
-  edit game = player.state.game
   shelters = game.mountain.chart.shelters
   while not shelters.any(place => game.mountain.is_near(place, 2080)) {
     drivers.hold(edit game, Controls { ..driver.choose(game), gear: :low }, 1)
@@ -74,7 +73,7 @@ fn about_to_board(ticks_left: Int) -> Player {
   last_stretch = driver.choose(game)
   drivers.hold(edit game, Controls {}, 1500 - ticks_left - game.route.size)
   game.controls = last_stretch
-  player
+  Player.joining(game)
 }
 
 test "a burial is still told when it comes on the same tick as other news" {
@@ -101,7 +100,7 @@ test "a burial just after a boarding doesn't wipe it off the screen" {
 test "a burial is still told when a flag is planted just after it" {
   var player = Player.new()
   player.press("f")
-  drivers.hold(edit player.state.game, Controls {}, 1499)
+  player.fast_forward_to(1499)
   player.wait(1)
   player.press("f")
   expect player.screen().contains("Flag planted on a sure position.")
@@ -126,14 +125,16 @@ test "a whole rescue can be won from the keyboard" {
 
 test "nightfall ends the drive" {
   var player = Player.new()
-  drivers.hold(edit player.state.game, Controls { gear: :high }, 3598)
+  player.press("ww")
+  player.fast_forward_to(3598)
   player.wait(3)
   expect player.screen().contains("Night has fallen.") and player.screen().contains("0 of 8")
 }
 
 test "the debrief draws the real route, and then an overlay that can be lifted" {
   var player = Player.new()
-  drivers.hold(edit player.state.game, Controls { heading: :ne, gear: :high }, 300)
+  player.press("ddww")
+  player.fast_forward_to(300)
   player.press("qqy")
   blank = player.screen()
   player.wait(30)
@@ -328,7 +329,7 @@ test "whatever keys are pressed or held, only y to the question gives up" (choic
 
 test "a key that comes with the last tick doesn't restart the drive" {
   var player = Player.new()
-  drivers.hold(edit player.state.game, Controls {}, 3599)
+  player.fast_forward_to(3599)
   player.session.advance(100ms)
   player.press(each("mm", "f", "w"))
   player.wait(3)
@@ -346,12 +347,6 @@ test "any keys can be pressed on a screen of any size" (columns: u8, rows: u8, c
   }
 }
 
-// Passes time without drawing, which is quicker than waiting.
-fn Player.skip(edit self, driving: Controls, ticks: Int) {
-  @state.game.controls = driving
-  for _ in 0..ticks { @state.tick() }
-}
-
 // Drives for `ticks` in high gear, with `delay` of a parked minute before it and the rest after.
 // The delay changes which gusts push the tractor, but by the end the weather is the same, and the
 // tracks are gone.
@@ -359,9 +354,12 @@ fn after_late_start(heading: Heading, ticks: Int, delay: Int, grade: Grade) -> P
   var player = Player.new(1, grade)
 
   // Even with no delay it's parked for a tick, so that each imagined route includes the start.
-  player.skip(Controls { heading }, 1 + delay)
-  player.skip(Controls { heading, gear: :high }, ticks)
-  player.skip(Controls { heading }, 750 - delay)
+  player.press("d".repeat(Int(heading)))
+  player.fast_forward_to(1 + delay)
+  player.press("ww")
+  player.fast_forward_to(1 + delay + ticks)
+  player.press("ss")
+  player.fast_forward_to(751 + ticks)
   player
 }
 
@@ -397,11 +395,6 @@ const burial = "The drifts have buried a flag."
 
 fn shoveled_at(way: Str) -> Text { "Flag {way} shoveled clear. It will stand for 2:30." }
 
-// Like `wait_until`, but quicker, since nothing is drawn on the way.
-fn Player.skip_until(edit self, ticks: Int) {
-  @skip(@state.game.controls, ticks - @state.game.route.size)
-}
-
 // The two lines at the bottom of the screen.
 fn Player.footer(edit self) -> List<Text> {
   @screen().lines().last_items(2).map(line => "{line.trim()}")
@@ -410,7 +403,7 @@ fn Player.footer(edit self) -> List<Text> {
 // Parks, and expects the flag with this index to be buried on this very tick.
 fn Player.check_burial(edit self, index: Size, ticks: Int) {
   @press("ss")
-  @skip_until(ticks - 1)
+  @fast_forward_to(ticks - 1)
   before = @state.game.mountain.flags
   expect before.is_standing(before.planted[index]) and not @screen().contains(burial)
   @wait(1)
@@ -429,7 +422,7 @@ fn Player.meters_to_flags(self, places: Int) -> List<Text> {
 test "a flag that's shoveled at 100 seconds stands until 250" {
   var player = Player.new(7)
   player.press(" ")
-  player.skip_until(1000)
+  player.fast_forward_to(1000)
   player.press("c")
   expect player.footer()[0] == shoveled
   for ticks in 1000..2500 {
@@ -447,12 +440,12 @@ test "a flag that's shoveled on its last tick, and again later, is standing at n
   var player = Player.new(7)
   player.press(" ")
   for ticks in [1499, 2900] {
-    player.skip_until(ticks)
+    player.fast_forward_to(ticks)
     player.press("c")
     expect player.footer()[0] == shoveled
   }
 
-  player.skip_until(3599)
+  player.fast_forward_to(3599)
   expect player.screen().contains("1 standing")
   player.wait(1)
   expect player.screen().contains("Night has fallen.") and player.gauge("Flags") == "1 planted"
@@ -481,7 +474,7 @@ test "of two flags in reach, only the nearer is shoveled" {
   player.wait_until(25)
   player.press(" s")
   expect player.meters_to_flags(0) == ["16", "0"]
-  player.skip_until(600)
+  player.fast_forward_to(600)
   player.press("c")
   player.check_burial(0, 1500)
   player.check_burial(1, 2100)
@@ -501,7 +494,7 @@ fn between_two_flags() -> Player {
 
 test "the nearer flag is shoveled even if it's the older" {
   var player = between_two_flags()
-  player.skip_until(600)
+  player.fast_forward_to(600)
   player.press("c")
   expect player.footer()[0] == shoveled_at("1 m W")
   player.check_burial(1, 1525)
@@ -513,7 +506,7 @@ test "a blind flag can be shoveled in a squall, and is no surer for it" {
   player.press("w")
   player.wait_until(100)
   player.press(" s")
-  player.skip_until(400)
+  player.fast_forward_to(400)
   expect player.gauge("Squall").starts_with("ends in")
   player.press("c")
   expect player.footer().has(shoveled) and player.gauge("Position") == "within 14 m"
@@ -572,7 +565,7 @@ test "c's answer replaces Space's, and shows for five seconds" {
 test "a flag that has just been buried is out of reach, and the news of it is still told" {
   var player = Player.new(7)
   player.press(" ")
-  player.skip_until(1500)
+  player.fast_forward_to(1500)
   player.press("c")
   expect player.footer() == [burial, out_of_reach]
   player.wait(1)
@@ -581,7 +574,7 @@ test "a flag that has just been buried is out of reach, and the news of it is st
 
 test "beside a buried flag, the answer says that it was another that I shoveled" {
   var player = between_two_flags()
-  player.skip_until(1510)
+  player.fast_forward_to(1510)
   player.press("c")
   expect player.footer() == [burial, shoveled_at("15 m N")]
   expect ["6 carried", "1 standing", "1 buried"].all(count => player.screen().contains(count))
@@ -593,7 +586,7 @@ test "the refusal is the same with no flag as it is on top of a buried one" {
   player.press("c")
   expect player.footer()[0] == out_of_reach
   player.press(" ")
-  player.skip_until(1600)
+  player.fast_forward_to(1600)
   player.press("c")
   expect player.footer()[0] == out_of_reach
   expect ["7 carried", "0 standing", "1 buried"].all(count => player.screen().contains(count))
@@ -619,11 +612,11 @@ test "the answer says where the flag was when I pressed c, unless that's under a
 test "at the ending, a shoveled flag isn't hidden by its buried neighbor" {
   (ticks, shown, hidden) = each((1600, "⚑", "x"), (2200, "x", "⚑"))
   var player = between_two_flags()
-  player.skip_until(600)
+  player.fast_forward_to(600)
   player.press("cw")
-  player.skip_until(800)
+  player.fast_forward_to(800)
   player.press("s")
-  player.skip_until(ticks)
+  player.fast_forward_to(ticks)
   player.press("mqy")
   player.wait(60)
   expect player.picture().text().count(shown) == 1 and not player.picture().text().contains(hidden)
@@ -670,7 +663,7 @@ fn on_each_screen() -> Player {
   if each(true, false) { return Player.at_briefing(7, :snowfall) }
   var player = Player.new(7)
   player.press(" w")
-  player.skip_until(25)
+  player.fast_forward_to(25)
   player.press(each("", "m", "qq", "qqy"))
   if player.state.screen is :debrief(_) { player.wait(60) }
   player

@@ -96,7 +96,7 @@ test "a lamp goes out when its flag is buried" {
   player.press(" w")
   player.wait_until(100)
   player.press("s")
-  hold(edit player.state.game, Controls {}, 1398)
+  player.fast_forward_to(1498)
   player.wait_until(1499)
   expect flag_shapes(player.picture()) == ['✦']
   player.wait_until(1500)
@@ -223,7 +223,7 @@ test "the edge is marked exactly when the ring is too large to be seen" (
 test "the marks go on the tick that a building comes into sight" {
   var player = Player.new(7)
   player.press("ww")
-  hold(edit player.state.game, player.state.game.controls, 550)
+  player.fast_forward_to(550)
   goal = player.state.game.mountain.chart.buildings()[each(0..5)]
   buildings = player.state.game.mountain.chart.buildings()
   while not buildings.any(place => is_in_sight(player.state.game, place)) {
