@@ -1,7 +1,7 @@
 import random
 import ./compass { Heading }
 import ./controls { Controls, Gear }
-import ./drivers { Driver }
+import ./drivers { Driver, Leg }
 
 // What happened in one tick, and what the player could read at the end of it.
 data Beat { happened: List<Text>, shown: List<Text> }
@@ -61,21 +61,19 @@ fn answer_for(way: Vector) -> Text {
 }
 
 // The drives are short and the waits are long, so that buried flags often lie among standing ones.
-data Errand { driving: Controls, ticks: u8, wait: u8 }
-
 test "the shovel's answer goes by the flag that got more time, and by no other" (
   storm: u32,
   grade: Grade,
-  errands: [Errand; 8],
+  legs: [(Leg, u8); 8],
 ) {
   var state = App.new(storm, grade)
-  for errand in errands {
-    (ticks, wait) = (Int(errand.ticks % 48), 7 * Int(errand.wait))
+  for (leg, pause) in legs {
+    (ticks, wait) = (Int(leg.lasting(0, 47).ticks), 7 * Int(pause))
     if state.game.ticks_until_dark() <= ticks + wait { break }
     state.plant_flag()
     drivers.hold(edit state.game, Controls {}, wait)
     for _ in 0..ticks {
-      drivers.hold(edit state.game, errand.driving, 1)
+      drivers.hold(edit state.game, leg.driving, 1)
       before = state.game.mountain
       state.shovel_flag()
       renewed =

@@ -1,5 +1,4 @@
-import ./controls { Controls }
-import ./drivers { Driver, hold }
+import ./drivers { Driver, Leg, hold }
 import ./geometry { meter }
 import ./players { Player }
 
@@ -78,14 +77,14 @@ fn meters_between(one: Vector, other: Vector) -> F64 {
 
 test "on any drive, the results are true to the meter, and \"up to\" is never exceeded" (
   storm: u32,
-  legs: [(Controls, u8); 12],
+  legs: [Leg; 12],
 ) {
   var game = Rescue.new(storm), odometer = 0.0, widest_gap = 0.0
-  for (driving, ticks) in legs {
-    for _ in 0..ticks {
+  for leg in legs {
+    for _ in 0..leg.lasting(0, 255).ticks {
       if game.ending() is not none { break }
       start = game.mountain.tractor
-      hold(edit game, driving, 1)
+      hold(edit game, leg.driving, 1)
       odometer += meters_between(start, game.mountain.tractor)
       gap = meters_between(game.mountain.tractor, game.navigator.ring.center)
       widest_gap = max(widest_gap, gap)

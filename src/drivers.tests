@@ -1,13 +1,14 @@
-// A robot driver for the tests. It uses only what a player can see: the estimate, the chart and the
-// way that the snow is blowing.
+// Ways for the tests to drive a bare Rescue: by a robot, with steady controls, or along legs.
 import ./chart { Shelter, hut }
 import ./compass { Heading, bearing }
 import ./controls { Controls, Gear }
 import ./geometry { Vector, meter }
 import ./hikers
-import ./rescue { NotPlanted, Rescue }
+import ./rescue { NotPlanted, Rescue, daylight_ticks }
 import ./weather { Grade }
 
+// A robot that uses only what a player can see: the estimate, the chart and the way that the snow
+// is blowing.
 pub data Driver { gear: Gear, allows_for_wind: Bool, guessed_drift: Vector = Vector {} }
 
 pub const skilled = Driver { gear: :high, allows_for_wind: true }
@@ -52,6 +53,43 @@ pub fn hold(edit game: Rescue, driving: Controls, ticks: Int) {
   for _ in 0..ticks { game.tick() }
 }
 
+// Returns whether a flag was planted.
+pub fn plant_if_possible(edit game: Rescue) -> Bool {
+  game.plant_flag() catch NotPlanted(_) { return false }
+  true
+}
+
+// One stretch of a drive.
+pub data Leg { driving: Controls, ticks: u16 }
+
+// Brings a generated leg's ticks within these limits.
+pub fn Leg.lasting(self, least: u16, most: u16) -> Leg {
+  Leg { ..self, ticks: least + @ticks % (most - least + 1) }
+}
+
+// The game after every `interval` ticks of each leg, and at its end. By default the driver tries to
+// plant a flag wherever a leg begins.
+pub fn along(
+  take game: Rescue,
+  legs: [Leg],
+  interval: Int = daylight_ticks,
+  plants_flags: Bool = true,
+) -> List<Rescue> {
+  var found = List<Rescue>()
+  for leg in legs {
+    if plants_flags { _ = plant_if_possible(edit game) }
+    var ticks_left = Int(leg.ticks)
+    loop {
+      hold(edit game, leg.driving, min(ticks_left, interval))
+      found.push(game)
+      ticks_left -= interval
+      if ticks_left <= 0 { break }
+    }
+  }
+
+  found
+}
+
 // The game every five seconds through two rescues: a careful one, and one that gets badly lost.
 // Each driver plants a flag now and then, so there are sure, blind and buried ones.
 pub fn moments(seed: Int, grade: Grade = :snowfall) -> List<Rescue> {
@@ -59,10 +97,7 @@ pub fn moments(seed: Int, grade: Grade = :snowfall) -> List<Rescue> {
   for gear in [Gear.low, :high] {
     var game = Rescue.new(seed, grade), driver = Driver { gear, allows_for_wind: gear is :low }
     while game.ending() is none {
-      if game.route.size % 300 == 0 {
-        _ = game.plant_flag() catch NotPlanted(_) {}
-      }
-
+      if game.route.size % 300 == 0 { _ = plant_if_possible(edit game) }
       game.controls = driver.choose(game)
       if game.route.size % 50 == 0 { found.push(game) }
       game.tick()

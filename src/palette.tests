@@ -1,23 +1,13 @@
 import extra/tui { Frame }
-import ./controls { Controls }
-import ./drivers
+import ./drivers { Leg, along }
 import ./pictures { glyphs, legend_sample }
 import ./players { Player }
-import ./rescue { NotPlanted, Rescue }
+import ./rescue { Rescue }
 import ./weather { Grade }
 
-// A rescue every four seconds along some legs. A flag is planted wherever a leg begins.
-fn along(storm: u32, grade: Grade, legs: [(Controls, u8)]) -> List<Rescue> {
-  var game = Rescue.new(storm, grade), found = List<Rescue>()
-  for (driving, ticks) in legs {
-    _ = game.plant_flag() catch NotPlanted(_) {}
-    for _ in 0..=ticks / 50 {
-      drivers.hold(edit game, driving, 40)
-      found.push(game)
-    }
-  }
-
-  found
+// A rescue every four seconds along some legs, which are long enough to spread the flags out.
+fn flagged_drive(storm: u32, grade: Grade, legs: [Leg]) -> List<Rescue> {
+  along(Rescue.new(storm, grade), legs.map(leg => leg.lasting(40, 240)), interval: 40)
 }
 
 // The screen after these keys, with color and without. Any routes have been drawn.
@@ -43,10 +33,10 @@ fn both_screens(game: Rescue, keys: Str) -> (Frame, Frame) {
 test "without color, all sure flags have one look, and all blind ones have another" (
   storm: u32,
   grade: Grade,
-  legs: [(Controls, u8); 6],
+  legs: [Leg; 6],
 ) {
   var sure = Set<Style>(), blind = Set<Style>()
-  for game in along(storm, grade, legs) {
+  for game in flagged_drive(storm, grade, legs) {
     for keys in ["", "m"] {
       (colored, colorless) = both_screens(game, keys)
       looks = glyphs(colorless).map(it => it.look())
@@ -64,9 +54,9 @@ test "without color, all sure flags have one look, and all blind ones have anoth
 test "without color, each cell of the ending's routes looks like its own sample and no other" (
   storm: u32,
   grade: Grade,
-  legs: [(Controls, u8); 6],
+  legs: [Leg; 6],
 ) {
-  game = along(storm, grade, legs).last() else panic("there are legs")
+  game = flagged_drive(storm, grade, legs).last() else panic("there are legs")
   (colored, colorless) = both_screens(game, each("qqy", "qqyo"))
   looks = glyphs(colorless).map(it => it.look())
   for meaning in ["route you traveled", "route you imagined", "both together"] {

@@ -1,6 +1,6 @@
 import extra/tui { Frame }
 import ./controls { Gear }
-import ./drivers { Driver, hold }
+import ./drivers { Driver, Leg, hold, plant_if_possible }
 import ./route_map
 
 fn wins(driver: Driver, grade: Grade) -> Int {
@@ -123,23 +123,19 @@ test "another wind changes where I am, but not my estimate or my chart" {
   expect one.navigator == other.navigator and chart_text(one) == chart_text(other)
 }
 
-data Leg { driving: Controls, ticks: u8, plants_flag: Bool }
-
 test "however it's driven, the route stays in its rings and no flag is lost" (
   seed: Int,
   grade: Grade,
-  legs: List<Leg>,
+  legs: List<(Leg, Bool)>,
 ) {
   var game = Rescue.new(seed, grade), planted_at = List<Vector>()
-  for leg in legs {
+  for (leg, plants_flag) in legs {
     game.controls = leg.driving
-    for _ in 0..leg.ticks {
+    for _ in 0..leg.lasting(0, 255).ticks {
       if game.ending() is none { game.tick() }
     }
 
-    if not leg.plants_flag { continue }
-    game.plant_flag() catch NotPlanted(_) { continue }
-    planted_at.push(game.mountain.tractor)
+    if plants_flag and plant_if_possible(edit game) { planted_at.push(game.mountain.tractor) }
   }
 
   flags = game.mountain.flags
@@ -196,18 +192,16 @@ test "the shovel works in any gear and any weather, with no flags left to plant"
 }
 
 // The drives are short and the waits are long, so that flags are often in reach, and often buried.
-data Errand { driving: Controls, ticks: u8, wait: u8, plants_flag: Bool }
-
 test "each flag stands for 150 seconds from when it was last planted or shoveled" (
   seed: Int,
   grade: Grade,
-  errands: [Errand; 12],
+  legs: [(Leg, u8, Bool); 12],
 ) {
   var game = Rescue.new(seed, grade), places = List<Vector>(), cleared_at = List<Int>()
-  for errand in errands {
-    (ticks, wait) = (Int(errand.ticks % 32), 3 * Int(errand.wait))
+  for (leg, pause, plants_flag) in legs {
+    (ticks, wait) = (Int(leg.lasting(0, 31).ticks), 3 * Int(pause))
     if game.ticks_until_dark() <= ticks + wait { break }
-    hold(edit game, errand.driving, ticks)
+    hold(edit game, leg.driving, ticks)
     hold(edit game, Controls {}, wait)
     (now, tractor, belief) = (game.route.size, game.mountain.tractor, game.navigator)
 
@@ -223,9 +217,9 @@ test "each flag stands for 150 seconds from when it was last planted or shoveled
     expect game.mountain.flags.planted.map(flag => (flag.place, flag.buried_at_depth))
       == List.filled_by(places.size, index => (places[index], cleared_at[index] + 1500))
 
-    if not errand.plants_flag { continue }
-    game.plant_flag() catch NotPlanted(_) { continue }
-    places.push(tractor)
-    cleared_at.push(now)
+    if plants_flag and plant_if_possible(edit game) {
+      places.push(tractor)
+      cleared_at.push(now)
+    }
   }
 }

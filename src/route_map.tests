@@ -1,9 +1,8 @@
 import ./compass { Heading }
 import ./controls { Controls }
-import ./drivers
+import ./drivers { Leg, along }
 import ./pictures { check_ring, dot_size, dots, glyphs, is_beside }
 import ./players { Player }
-import ./rescue { NotPlanted }
 import ./weather { Grade }
 
 fn comparison(game: Rescue, actual_ticks: Size, imagined_ticks: Size) -> Frame {
@@ -202,12 +201,9 @@ test "the letter of a shelter that I missed is beside the ?, on the chart and at
 test "wherever I drive and plant, both maps show all five letters" (
   storm: u32,
   grade: Grade,
-  legs: [(Controls, u16); 6],
+  legs: [Leg; 6],
 ) {
-  var game = Rescue.new(storm, grade)
-  for (driving, length) in legs {
-    _ = game.plant_flag() catch NotPlanted(_) {}
-    drivers.hold(edit game, driving, length % 600)
+  for game in along(Rescue.new(storm, grade), legs.map(leg => leg.lasting(0, 599))) {
     var belief = Frame.new((53, 22))
     draw_belief(edit belief, game, has_color: true)
     for sheet in [belief, comparison(game, game.route.size, game.route.size)] {
@@ -218,14 +214,11 @@ test "wherever I drive and plant, both maps show all five letters" (
 
 // Plants flags close together on the way out, and shovels some of them on the way back, so that an
 // older one can outlast a newer.
-fn there_and_back(storm: u32, legs: [(Heading, Bool)]) -> Rescue {
-  var game = Rescue.new(storm)
-  for (heading, _) in legs {
-    _ = game.plant_flag() catch NotPlanted(_) {}
-    drivers.hold(edit game, Controls { heading, gear: :low }, 22)
-  }
-
-  for (heading, shovels) in reverse legs {
+fn there_and_back(storm: u32, turns: [(Heading, Bool)]) -> Rescue {
+  way_out =
+    turns.map(((heading, _)) => Leg { driving: Controls { heading, gear: :low }, ticks: 22 })
+  var game = along(Rescue.new(storm), way_out).last() else panic("there are legs")
+  for (heading, shovels) in reverse turns {
     drivers.hold(edit game, Controls { heading: heading.turned(8), gear: :low }, 22)
     if shovels { _ = game.shovel_flag() }
   }
@@ -253,12 +246,12 @@ fn check_flags(game: Rescue, size: (Int, Int), ticks: Size) {
 
 test "at the ending, a flag's cell shows ⚑ if any flag there stands, unless the T or ? is there" (
   storm: u32,
-  legs: [(Heading, Bool); 6],
+  turns: [(Heading, Bool); 6],
   columns: u8,
   rows: u8,
 ) {
   size = each((53, 23), (2, 3), (2 + Int(columns), 3 + Int(rows / 4)))
-  var game = there_and_back(storm, legs)
+  var game = there_and_back(storm, turns)
 
   // Look each time that another flag has been buried.
   for time in game.mountain.flags.planted.map(flag => flag.buried_at_depth).sorted() {

@@ -1,9 +1,8 @@
 import ./compass { bearing }
 import ./controls { Controls }
-import ./drivers { hold }
+import ./drivers { Leg, along, hold, plant_if_possible }
 import ./pictures { Glyph, check_ring, dot_size, dots, glyphs, is_beside, luminance }
 import ./players { Player }
-import ./rescue { NotPlanted }
 import ./weather { Grade }
 
 fn picture(game: Rescue) -> Frame {
@@ -364,25 +363,18 @@ test "a landmark is drawn where it's seen, or else where the driver believes it 
 }
 
 // The game every five seconds along some straight legs, which can lead far off in any direction.
-fn wanderings(storm: u32, legs: [Heading]) -> List<Rescue> {
-  var game = Rescue.new(storm), found = List<Rescue>()
-  for heading in legs {
-    for _ in 0..8 {
-      hold(edit game, Controls { heading, gear: :high }, 50)
-      found.push(game)
-    }
-  }
-
-  found
+fn wanderings(storm: u32, headings: [Heading]) -> List<Rescue> {
+  legs = headings.map(heading => Leg { driving: Controls { heading, gear: :high }, ticks: 400 })
+  along(Rescue.new(storm), legs, interval: 50, plants_flags: false)
 }
 
 test "wherever I drive, each building's name can be read, apart from the others" (
   storm: u32,
-  legs: [Heading; 3],
+  headings: [Heading; 3],
   wider: u8,
   taller: u8,
 ) {
-  for game in wanderings(storm, legs) {
+  for game in wanderings(storm, headings) {
     (frame, viewport) = larger_windshield(game, wider, taller)
     words = words_of(frame)
     for index, name in ["Hut", "A", "B", "C", "D"] {
@@ -397,11 +389,11 @@ test "wherever I drive, each building's name can be read, apart from the others"
 
 test "a name at the edge takes the nearest free place, the hut's first and then A to D" (
   storm: u32,
-  legs: [Heading; 3],
+  headings: [Heading; 3],
   wider: u8,
   taller: u8,
 ) {
-  for game in wanderings(storm, legs) {
+  for game in wanderings(storm, headings) {
     (frame, viewport) = larger_windshield(game, wider, taller)
     expect landmarks(frame) == landmarks(expected_landmarks(game, viewport))
   }
@@ -566,7 +558,7 @@ fn mark_the_spot(edit game: Rescue, place: Vector) {
     )
   }
 
-  _ = game.plant_flag() catch NotPlanted(_) {}
+  _ = plant_if_possible(edit game)
 }
 
 fn creep_toward(edit game: Rescue, place: Vector) {
