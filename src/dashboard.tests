@@ -1,6 +1,6 @@
 // These tests read the dashboard off the whole screen, both while driving and beside the chart.
 import ./drivers
-import ./pictures { glyphs }
+import ./pictures { glyphs, view_columns, view_rows }
 import ./players { Player }
 import ./weather { Grade }
 
@@ -10,9 +10,12 @@ const points = "N NNE NE ENE E ESE SE SSE S SSW SW WSW W WNW NW NNW"
 fn rows_shown(game: Rescue, keys: Str) -> List<Text> {
   var player = Player.joining(game)
   player.press(keys)
-  player.screen().lines().first_items(22).map(line => {
+  player.screen().lines().first_items(view_rows).map(line => {
     var row = ""
-    for char in line.char_list().last_items(max(line.char_count() - 53, 0)) { row.push_char(char) }
+    for char in line.char_list().last_items(max(line.char_count() - view_columns, 0)) {
+      row.push_char(char)
+    }
+
     row.words().list().join(" ")
   })
 }
@@ -132,7 +135,7 @@ test "the compass has its letters in place, and its needle points along the head
   var player = Player.new()
   turns = each(0..16)
   player.press("d".repeat(turns))
-  dial = glyphs(player.frame()).filter(it => it.cell.column >= 53 and it.cell.row < 7)
+  dial = glyphs(player.frame()).filter(it => it.cell.column >= view_columns and it.cell.row < 7)
   pivot = dial.first_where(it => it.char == '●') else panic("there's no pivot")
 
   // A cell is twice as tall as it's wide.

@@ -1,6 +1,8 @@
+import ./pictures { view_columns, view_rows }
+
 // Arranges names for places in these cells, in the driving view of an 80 by 24 terminal.
 fn arranged(cells: List<(Text, Int, Int)>) -> List<(Text, Int, Int)> {
-  viewport = Viewport.new(53, 22, Vector {}, Vector {})
+  viewport = Viewport.new(view_columns, view_rows, Vector {}, Vector {})
   names =
     cells.map(((text, column, row)) => Name { text, place: viewport.place(Cell { column, row }) })
   arrange(viewport, names).map(it => (it.name.text, it.center.column, it.center.row))

@@ -3,7 +3,7 @@ import sockets { FakeSignals }
 import system { FakeEnv, FakeLog, FakeStdin, FakeStdout }
 import unix { FakeTerminal }
 import extra/tui { Frame, Pane }
-import ./pictures { Glyph, glyphs, legend_sample }
+import ./pictures { Glyph, glyphs, legend_sample, view_columns }
 
 with Env = FakeEnv.new(),
   Log = FakeLog.new(),
@@ -66,7 +66,7 @@ test "without color, the routes have three looks, as in the legend, and keep all
       (legend_sample(colored, meaning).style.color, legend_sample(plain, meaning).look())
     cells =
       glyphs(colored).filter(it => it.is_braille() and it.style.color == color).map(it => it.cell)
-    expect cells.any(cell => cell.column < 53)
+    expect cells.any(cell => cell.column < view_columns)
     expect glyphs(plain).all(it => not cells.has(it.cell) or it.look() == look)
   }
 }

@@ -1,6 +1,6 @@
 import extra/tui { Frame }
 import ./drivers { Leg, along }
-import ./pictures { glyphs, legend_sample }
+import ./pictures { glyphs, legend_sample, view_columns, view_rows }
 import ./players { Player }
 import ./rescue { Rescue }
 import ./weather { Grade }
@@ -25,7 +25,7 @@ fn both_screens(game: Rescue, keys: Str) -> (Frame, Frame) {
 
   // With color, nothing on the map is dimmed or underlined.
   expect glyphs(colored)
-    .filter(it => it.cell.column < 53 and it.cell.row < 22)
+    .filter(it => it.cell.column < view_columns and it.cell.row < view_rows)
     .all(it => not it.style.dim and not it.style.underline)
   (colored, colorless)
 }

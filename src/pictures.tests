@@ -4,6 +4,18 @@ import ./geometry { Ring, Vector }
 import ./palette
 import ./plot { Cell, Viewport }
 
+// The tests state these figures for themselves, so that a change to the program's is noticed.
+
+// The driving view and the chart, on a terminal of 80 by 24. The ending's map has one more row.
+pub const view_columns = 53
+pub const view_rows = 22
+
+// A blind flag.
+pub const magenta = Color.numbered(127)
+
+// The background inside the circle of visibility.
+pub const ground_color = Color.numbered(153)
+
 pub data Glyph { cell: Cell, char: Char, style: Style }
 
 pub fn glyphs(frame: Frame) -> List<Glyph> {
@@ -32,7 +44,8 @@ pub fn Glyph.look(self) -> Style {
 pub fn legend_sample(screen: Frame, meaning: Str) -> Glyph {
   row = screen.text().lines().find_where(line => line.contains(meaning))
     else panic("it isn't in the legend")
-  glyphs(screen).first_where(it => it.cell.row == row and it.cell.column >= 53 and it.is_braille())
+  glyphs(screen)
+      .first_where(it => it.cell.row == row and it.cell.column >= view_columns and it.is_braille())
     else panic("it has no sample")
 }
 

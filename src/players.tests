@@ -6,6 +6,9 @@
 import extra/term_ui as ui
 import extra/tui { Frame }
 import ./app { App }
+import ./geometry { Vector, meter }
+import ./pictures { view_columns, view_rows }
+import ./plot { Viewport }
 import ./rescue { Rescue }
 import ./view
 import ./weather { Grade }
@@ -61,8 +64,10 @@ pub fn Player.frame(edit self) -> Frame {
 
 // The part of the screen that's left of the dashboard, and above the lines of text.
 pub fn Player.picture(edit self) -> Frame {
-  var picture = Frame.new((53, if @state.screen is :debrief(_) { 23 } else { 22 }))
-  for row, runs in @frame().runs() { picture.put_row(0, row, runs) }
+  screen = @frame()
+  rows = if @state.screen is :debrief(_) { view_rows + 1 } else { view_rows }
+  var picture = Frame.new((view_columns + screen.columns - 80, rows + screen.rows - 24))
+  picture.put_frame(0, 0, screen)
   picture
 }
 
@@ -73,4 +78,14 @@ pub fn Player.gauge(edit self, name: Str) -> Text {
   screen = @screen()
   (_, some(rest)) = screen.cut_text(name.pad_end(10)) else panic("there's no {name} gauge")
   rest.lines()[0]
+}
+
+// The driving view that a player has of this game, and the scale that it should have. The terminal
+// is this much larger than 80 by 24.
+pub fn windshield(game: Rescue, wider: u8 = 0, taller: u8 = 0) -> (Frame, Viewport) {
+  var player = Player.joining(game)
+  player.session.resize((80 + Int(wider), 24 + Int(taller)))
+  picture = player.picture()
+  extent = Vector { east: 125 * meter, north: 125 * meter }
+  (picture, Viewport.new(picture.columns, picture.rows, game.navigator.ring.center, extent))
 }

@@ -1,6 +1,7 @@
 import extra/tui { Frame }
 import ./controls { Gear }
 import ./drivers { Driver, Leg, hold, plant_if_possible }
+import ./pictures { view_columns, view_rows }
 import ./route_map
 
 fn wins(driver: Driver, grade: Grade) -> Int {
@@ -111,7 +112,7 @@ fn blind_drive(wind_seed: Int) -> Rescue {
 }
 
 fn chart_text(game: Rescue) -> Text {
-  var frame = Frame.new((53, 22))
+  var frame = Frame.new((view_columns, view_rows))
   route_map.draw_belief(edit frame, game, has_color: true)
   frame.text()
 }

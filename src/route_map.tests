@@ -1,12 +1,14 @@
 import ./compass { Heading }
 import ./controls { Controls }
 import ./drivers { Leg, along }
-import ./pictures { check_ring, dot_size, dots, glyphs, is_beside }
+import ./pictures {
+  check_ring, dot_size, dots, glyphs, is_beside, magenta, view_columns, view_rows,
+}
 import ./players { Player }
 import ./weather { Grade }
 
 fn comparison(game: Rescue, actual_ticks: Size, imagined_ticks: Size) -> Frame {
-  var frame = Frame.new((53, 23))
+  var frame = Frame.new((view_columns, view_rows + 1))
   draw_comparison(edit frame, game, actual_ticks, imagined_ticks, has_color: true)
   frame
 }
@@ -128,7 +130,7 @@ test "the chart shows a sure flag in red, and a blind one in magenta" {
 
   // The blind one is further north, so it's read first.
   colors = glyphs(player.picture()).filter(it => it.char == '⚐').map(it => it.style.color)
-  expect colors == [Color.numbered(127), palette.red]
+  expect colors == [magenta, palette.red]
 }
 
 // Expects each dot of `color` to be on the route, and each place on the route to have a dot of that
@@ -204,7 +206,7 @@ test "wherever I drive and plant, both maps show all five letters" (
   legs: [Leg; 6],
 ) {
   for game in along(Rescue.new(storm, grade), legs.map(leg => leg.lasting(0, 599))) {
-    var belief = Frame.new((53, 22))
+    var belief = Frame.new((view_columns, view_rows))
     draw_belief(edit belief, game, has_color: true)
     for sheet in [belief, comparison(game, game.route.size, game.route.size)] {
       expect "HABCD".chars.all(letter => sheet.text().count("{letter}") == 1)
@@ -250,7 +252,7 @@ test "at the ending, a flag's cell shows ⚑ if any flag there stands, unless th
   columns: u8,
   rows: u8,
 ) {
-  size = each((53, 23), (2, 3), (2 + Int(columns), 3 + Int(rows / 4)))
+  size = each((view_columns, view_rows + 1), (2, 3), (2 + Int(columns), 3 + Int(rows / 4)))
   var game = there_and_back(storm, turns)
 
   // Look each time that another flag has been buried.
@@ -288,7 +290,7 @@ test "each map's scale bar is right to within a cell" (
   ring = game.navigator.ring
   corner = Vector { east: ring.radius, north: ring.radius }
   var places = game.route.map(point => point.imagined.center)
-  var sheet = Frame.new((53 + Int(wider), 22 + Int(taller / 4)))
+  var sheet = Frame.new((view_columns + Int(wider), view_rows + Int(taller / 4)))
   if each(true, false) {
     draw_belief(edit sheet, game, has_color: true)
     places.extend([ring.center.plus(corner), ring.center.minus(corner)])
@@ -313,7 +315,7 @@ test "the scale bar agrees with the distance between two letters, on the chart a
 }
 
 test "a narrow map has its whole scale bar or none" {
-  var sheet = Frame.new((each(0..20), 22))
+  var sheet = Frame.new((each(0..20), view_rows))
   draw_belief(edit sheet, Rescue.new(7), has_color: true)
   expect sheet.text().contains("├") == sheet.text().contains("0 m")
 }

@@ -1,11 +1,11 @@
 import clock { FakeRandom }
-import extra/tui { Color, Mods }
+import extra/tui { Mods }
 import ./compass { Heading }
 import ./controls { Controls }
 import ./drivers
 import ./flags { Flags }
 import ./geometry { meter }
-import ./pictures { Glyph, glyphs }
+import ./pictures { Glyph, glyphs, magenta }
 import ./players { Player }
 import ./weather { Grade }
 
@@ -516,7 +516,7 @@ test "a blind flag can be shoveled in a squall, and is no surer for it" {
   leaver.press("w")
   leaver.wait(20)
   expect glyphs(leaver.picture()).filter(it => it.char == '⚑').map(it => it.style.color)
-    == [Color.numbered(127)]
+    == [magenta]
   player.check_burial(0, 1900)
 }
 

@@ -1,38 +1,38 @@
 import ./compass { bearing }
 import ./controls { Controls }
 import ./drivers { Leg, along, hold, plant_if_possible }
-import ./pictures { Glyph, check_ring, dot_size, dots, glyphs, is_beside, luminance }
-import ./players { Player }
+import ./pictures {
+  Glyph, check_ring, dot_size, dots, glyphs, ground_color, is_beside, luminance, magenta,
+  view_columns, view_rows,
+}
+import ./players { Player, windshield }
 import ./weather { Grade }
 
-fn picture(game: Rescue) -> Frame {
-  var frame = Frame.new((54, 22))
-  draw(edit frame, game, Vector {}, has_color: true)
-  frame
-}
-
-fn has_color(frame: Frame, color: Color) -> Bool {
+fn uses_color(frame: Frame, color: Color) -> Bool {
   frame.runs().any(row => row.any(run => run.style.color == color))
 }
 
 test "the hut looms out of the snow and vanishes again, and the ring comes back" {
   var game = Rescue.new(1)
-  expect picture(game).text().contains("Hut?") and not picture(game).text().contains("◢")
+  (before, _) = windshield(game)
+  expect before.text().contains("Hut?") and not before.text().contains("◢")
 
   hold(edit game, Controls { heading: :s, gear: :low }, 30)
-  expect picture(game).text().contains("◢███◣") and not has_color(picture(game), palette.imagined)
+  (beside, _) = windshield(game)
+  expect beside.text().contains("◢███◣") and not uses_color(beside, palette.imagined)
 
   hold(edit game, Controls { heading: :n, gear: :high }, 60)
-  expect picture(game).text().contains("Hut?") and not picture(game).text().contains("◢")
-  expect has_color(picture(game), palette.imagined)
+  (after, _) = windshield(game)
+  expect after.text().contains("Hut?") and not after.text().contains("◢")
+  expect uses_color(after, palette.imagined)
 }
 
 test "the blizzard erases the tracks" {
   var game = Rescue.new(1)
   hold(edit game, Controls { gear: :high }, 60)
-  expect has_color(picture(game), palette.actual)
+  expect uses_color(windshield(game).0, palette.actual)
   hold(edit game, Controls {}, ticks_to_erase_tracks)
-  expect not has_color(picture(game), palette.actual)
+  expect not uses_color(windshield(game).0, palette.actual)
 }
 
 fn flag_glyphs(frame: Frame) -> List<Glyph> {
@@ -46,13 +46,13 @@ test "a flag is solid in the circle, a lamp beyond it, hollow when remembered, a
   hold(edit game, Controls { heading: :e, gear: :low }, 40)
   game.plant_flag()
   hold(edit game, Controls { heading: :e, gear: :low }, 30)
-  expect picture(game).text().contains("⚑")
+  expect windshield(game).0.text().contains("⚑")
   hold(edit game, Controls { heading: :e, gear: :low }, 60)
-  expect flag_shapes(picture(game)) == ['✦']
+  expect flag_shapes(windshield(game).0) == ['✦']
   hold(edit game, Controls { heading: :e, gear: :low }, 80)
-  expect flag_shapes(picture(game)) == ['⚐']
+  expect flag_shapes(windshield(game).0) == ['⚐']
   hold(edit game, Controls {}, 1500)
-  expect not picture(game).text().contains("⚐")
+  expect not windshield(game).0.text().contains("⚐")
 }
 
 test "a lamp keeps me sure for 100 meters, and a blind one turns red when I see the first again" {
@@ -83,7 +83,7 @@ test "a lamp keeps me sure for 100 meters, and a blind one turns red when I see 
   }
 
   shown = flag_glyphs(player.picture()).map(it => (it.char, it.style.color))
-  expect shown == [('⚑', Color.numbered(127)), ('⚐', palette.red)]
+  expect shown == [('⚑', magenta), ('⚐', palette.red)]
   player.wait_until(230)
   expect player.gauge("Position") == "sure"
   expect flag_glyphs(player.picture()).map(it => (it.char, it.style.color))
@@ -107,12 +107,6 @@ test "a lamp goes out when its flag is buried" {
   expect (gap.exact_length() / 100.0).round() == 77.0
 }
 
-// What a player sees of this game, and the scale that it should have.
-fn windshield(game: Rescue) -> (Frame, Viewport) {
-  var player = Player.joining(game)
-  (player.picture(), Viewport.new(53, 22, game.navigator.ring.center, extent))
-}
-
 test "the ring is drawn at its full radius, all around the estimate" {
   var whole_rings = 0
   for game in drivers.moments(1, each(:snowfall, :whiteout)) {
@@ -134,7 +128,7 @@ fn Glyph.usual_color(self) -> Color {
   match @style.color {
     :numbered(255) => palette.ink
     :numbered(196) => palette.red
-    :numbered(201) => :numbered(127)
+    :numbered(201) => magenta
     else => @style.color
   }
 }
@@ -159,19 +153,12 @@ test "a ring that has outgrown the view is marked on all four sides, even when p
     player.wait(1)
     cells = edge_marks(player.picture()).map(it => it.cell)
     expect not has_ring(player.picture())
-    expect [0, 52].all(column => cells.count(it => it.column == column) == 22)
-    expect [0, 21].all(row => cells.count(it => it.row == row) > 40)
+    expect [0, view_columns - 1].all(column => cells.count(it => it.column == column) == view_rows)
+    expect [0, view_rows - 1].all(row => cells.count(it => it.row == row) > 40)
   }
 
   player.press("m")
   expect has_ring(player.picture())
-}
-
-// A driving view at least as large as that of an 80 by 24 terminal, and its scale.
-fn larger_windshield(game: Rescue, wider: u8, taller: u8) -> (Frame, Viewport) {
-  var frame = Frame.new((53 + Int(wider / 2), 22 + Int(taller / 8)))
-  draw(edit frame, game, Vector {}, has_color: true)
-  (frame, Viewport.new(frame.columns, frame.rows, game.navigator.ring.center, extent))
 }
 
 // How far the view reaches from the estimate. No corner is further off than the top left one.
@@ -200,10 +187,10 @@ test "the edge is marked exactly when the ring is too large to be seen" (
   taller: u8,
 ) {
   var game = Rescue.new(storm, grade)
-  (_, scale) = larger_windshield(game, wider, taller)
+  (_, scale) = windshield(game, wider / 2, taller / 8)
   (limit, dot) = (reach(scale), dot_size(scale))
   while game.navigator.ring.radius < limit + 2 * dot {
-    (frame, _) = larger_windshield(game, wider, taller)
+    (frame, _) = windshield(game, wider / 2, taller / 8)
     radius = game.navigator.ring.radius
     is_marked = not edge_marks(frame).is_empty()
     if is_marked { check_marked_edge(frame) }
@@ -247,7 +234,7 @@ test "the clear circle reaches 40 meters, or 20 in a squall, and the ground show
       if glyph.style.background == palette.red or glyph.style == palette.building { continue }
       if glyph.char == '✦' { continue }
       is_inside = circle.contains(viewport.place(glyph.cell))
-      expect (glyph.style.background == clear_ground) == is_inside
+      expect (glyph.style.background == ground_color) == is_inside
       expect is_inside or glyph.char != '~'
     }
   }
@@ -313,7 +300,7 @@ fn add_landmarks(edit frame: Frame, game: Rescue, viewport: Viewport, is_seen: B
 
     mark = game.navigator.flag_marks[index]
     cell = viewport.cell(if is_seen { apparent(game, flag.place) } else { mark.center })
-    color = if mark.radius == 0 { palette.red } else { Color.numbered(127) }
+    color = if mark.radius == 0 { palette.red } else { magenta }
     shape = if not is_seen { "⚐" } else if is_in_sight(game, flag.place) { "⚑" } else { "✦" }
     is_on_a_name = glyphs(frame).any(it => it.cell == cell and it.style.color == palette.ink)
     if is_seen or not is_on_a_name { frame.put(cell.column, cell.row, shape, Style { color }) }
@@ -375,7 +362,7 @@ test "wherever I drive, each building's name can be read, apart from the others"
   taller: u8,
 ) {
   for game in wanderings(storm, headings) {
-    (frame, viewport) = larger_windshield(game, wider, taller)
+    (frame, viewport) = windshield(game, wider / 2, taller / 8)
     words = words_of(frame)
     for index, name in ["Hut", "A", "B", "C", "D"] {
       // The tractor covers what's under it.
@@ -394,7 +381,7 @@ test "a name at the edge takes the nearest free place, the hut's first and then 
   taller: u8,
 ) {
   for game in wanderings(storm, headings) {
-    (frame, viewport) = larger_windshield(game, wider, taller)
+    (frame, viewport) = windshield(game, wider / 2, taller / 8)
     expect landmarks(frame) == landmarks(expected_landmarks(game, viewport))
   }
 }
@@ -414,7 +401,7 @@ test "a shelter that lies beyond the hut is named beside it" {
   player.press("ww")
   player.wait(each(300, 400, 550))
   expect ["Hut?", "A?", "B?", "C?", "D?"].all(name => player.screen().contains(name))
-  bottom = player.picture().text().lines()[21].char_list()
+  bottom = player.picture().text().lines()[view_rows - 1].char_list()
   expect bottom[25..29] == "Hut?".char_list() and bottom[30..32] == "D?".char_list()
 }
 
@@ -423,7 +410,7 @@ test "a name is drawn over a flag that's only remembered, which the chart still 
   player.press(" w")
   player.wait_until(190)
   player.press("s")
-  expect player.picture().text().lines()[21].contains("Hut?")
+  expect player.picture().text().lines()[view_rows - 1].contains("Hut?")
   expect flag_shapes(player.picture()).is_empty()
   player.press("m")
   expect flag_shapes(player.picture()) == ['⚐']
@@ -495,16 +482,16 @@ test "the streaks stand out from the whiteout, even at dusk" {
   (ticks, least) = each((0, 4.0), (3599, 2.5))
   var game = Rescue.new(1)
   hold(edit game, Controls {}, ticks)
-  streaks = glyphs(picture(game)).filter(it => it.is_snow() and it.char != '•')
+  streaks = glyphs(windshield(game).0).filter(it => it.is_snow() and it.char != '•')
   expect streaks.size > 20 and streaks.all(it => it.contrast() >= least)
 }
 
 test "a squall is darker, and its snow is plainly thicker" {
   var game = Rescue.new(7, :whiteout)
   hold(edit game, Controls {}, each(300, 3300))
-  before = glyphs(picture(game))
+  before = glyphs(windshield(game).0)
   game.tick()
-  during = glyphs(picture(game))
+  during = glyphs(windshield(game).0)
   expect luminance(during[0].style.background) < luminance(before[0].style.background) / 4.0
   expect during.count(it => it.is_snow()) > 2 * before.count(it => it.is_snow())
 }
@@ -517,7 +504,7 @@ test "in a squall the ring, its marks, the names, the flags and the lamps stand 
     (frame, _) = windshield(game)
     snow = flakes(frame, `•|/-\`)
     for glyph in glyphs(frame) {
-      if glyph.char == ' ' or glyph.is_snow() or glyph.style.background == clear_ground { continue }
+      if glyph.char == ' ' or glyph.is_snow() or glyph.style.background == ground_color { continue }
       expect glyph.contrast() >= 3.0
       expect [-1, 1].all(step => not snow.has(Cell {
         ..glyph.cell,
