@@ -1,29 +1,16 @@
 // These tests read the dashboard off the whole screen, both while driving and beside the chart.
 import ./drivers
-import ./pictures { glyphs, view_columns, view_rows }
+import ./pictures { glyphs, view_columns }
 import ./players { Player }
 import ./weather { Grade }
 
 const points = "N NNE NE ENE E ESE SE SSE S SSW SW WSW W WNW NW NNW"
 
-// Each row of the dashboard, with one space between its words.
-fn rows_shown(game: Rescue, keys: Str) -> List<Text> {
+// A player who has taken over this game, and pressed these keys.
+fn looking_at(game: Rescue, keys: Str) -> Player {
   var player = Player.joining(game)
   player.press(keys)
-  player.screen().lines().first_items(view_rows).map(line => {
-    var row = ""
-    for char in line.char_list().last_items(max(line.char_count() - view_columns, 0)) {
-      row.push_char(char)
-    }
-
-    row.words().list().join(" ")
-  })
-}
-
-// The words that follow `name` on its row.
-fn reading(rows: [Text], name: Str) -> List<Str> {
-  row = rows.first_where(line => line.starts_with("{name} ")) else panic("no row has {name}")
-  row[name.size..].words().list()
+  player
 }
 
 fn number(word: Str) -> Int { word.to_int() else panic("{word} isn't a number") }
@@ -39,7 +26,8 @@ fn total_of(rows: [Text], noun: Str) -> Int {
 test "the Position gauge gives the ring's radius, and the tractor is never further off" {
   keys = each("", "m")
   for game in drivers.moments(1) {
-    meters = match reading(rows_shown(game, keys), "Position")[..] {
+    var player = looking_at(game, keys)
+    meters = match player.gauge("Position").words().list()[..] {
       ["sure"] => 0
       ["within", digits, "m"] => number(digits)
       else => panic("the gauge can't be read")
@@ -54,12 +42,13 @@ test "the Position gauge gives the ring's radius, and the tractor is never furth
 test "bearings and distances are measured from the estimate" {
   keys = each("", "m")
   for game in drivers.moments(1) {
-    rows = rows_shown(game, keys)
+    var player = looking_at(game, keys)
     estimate = game.navigator.ring.center
     for index, name in ["Hut", "A", "B", "C", "D"] {
       place = game.mountain.chart.buildings()[index]
       (east, north) = (F64(place.east - estimate.east), F64(place.north - estimate.north))
-      [point, meters, "m", ..] = reading(rows, name)[..] else panic("{name} can't be read")
+      reading = player.gauge(name)
+      [point, meters, "m", ..] = reading.words().list()[..] else panic("{name} can't be read")
       expect F64(number(meters)) == ((east * east + north * north).sqrt() / 100.0).floor()
 
       // The points are 22.5 degrees apart, and the compass's table is rounded to thousandths.
@@ -74,7 +63,8 @@ test "the three counts of flags are right, and add up to eight" {
   keys = each("", "m")
   var has_seen_all_differ = false
   for game in drivers.moments(1) {
-    rows = rows_shown(game, keys)
+    var player = looking_at(game, keys)
+    rows = player.panel()
     carried = total_of(rows, "carried")
     standing = total_of(rows, "standing")
     buried = total_of(rows, "buried")
@@ -90,15 +80,16 @@ test "the three counts of flags are right, and add up to eight" {
 test "each hiker is shown in the right place, and they add up to eight" {
   keys = each("", "m")
   for game in drivers.moments(1) {
-    rows = rows_shown(game, keys)
-    seats = reading(rows, "Aboard")
+    var player = looking_at(game, keys)
+    seats = player.gauge("Aboard").words().map(seat => "{seat}")
     aboard = seats.count(seat => seat == "●")
     expect aboard == game.hikers.aboard and seats.size == 5
-    expect reading(rows, "Hut")[3] == "{game.hikers.home}/8"
-    expect total_of(rows, "waiting") + aboard + game.hikers.home == 8
+    expect player.gauge("Hut").ends_with(" m  {game.hikers.home}/8 home")
+    expect total_of(player.panel(), "waiting") + aboard + game.hikers.home == 8
     for index, name in ["A", "B", "C", "D"] {
       waiting = game.hikers.waiting_at(Shelter.all[index])
-      expect reading(rows, name)[3] == if waiting == 0 { "empty" } else { "{waiting}" }
+      remark = if waiting == 0 { "empty" } else { "{waiting} waiting" }
+      expect player.gauge(name).ends_with(" m  {remark}")
     }
   }
 }
@@ -107,8 +98,8 @@ test "the Wind gauge gives the point that the present gust blows to" {
   keys = each("", "m")
   for game in drivers.moments(1, :whiteout) {
     point = points.words().list()[Int(game.mountain.wind.gust.toward)]
-    rows = rows_shown(game, keys)
-    expect reading(rows, "Wind") == ["to", point] and not rows.any(row => row.contains("…"))
+    var player = looking_at(game, keys)
+    expect player.gauge("Wind") == "to {point}" and not player.panel().any(row => row.contains("…"))
   }
 }
 
@@ -118,7 +109,8 @@ test "the Squall gauge counts down to the next change in the weather" {
   for game in drivers.moments(1, grade) {
     // These moments are whole seconds, and each belongs to the second that it ends.
     seconds = if game.route.is_empty() { 0 } else { (game.route.size / 10 - 1) % 60 + 1 }
-    expect reading(rows_shown(game, keys), "Squall").join(" ")
+    var player = looking_at(game, keys)
+    expect player.gauge("Squall")
       == if seconds <= calm_seconds {
         "in 0:{(calm_seconds - seconds).zero_pad(2)}"
       } else {
@@ -128,7 +120,10 @@ test "the Squall gauge counts down to the next change in the weather" {
 }
 
 test "there's never a squall to count down to at grade 1" {
-  expect drivers.moments(1).all(game => reading(rows_shown(game, ""), "Squall") == ["none"])
+  for game in drivers.moments(1) {
+    var player = Player.joining(game)
+    expect player.gauge("Squall") == "none"
+  }
 }
 
 test "the compass has its letters in place, and its needle points along the heading" {
@@ -161,5 +156,5 @@ test "the compass has its letters in place, and its needle points along the head
   tip = needle.max_by(way => way.length()) else panic("there's no needle")
   heading = Heading.all[turns]
   expect [heading.turned(-1), heading, heading.turned(1)].has(bearing(tip))
-  expect reading(rows_shown(player.state.game, ""), "Heading") == [points.words().list()[turns]]
+  expect player.gauge("Heading") == points.words().list()[turns]
 }

@@ -63,13 +63,6 @@ test "the driver strayed at least as far as a landmark said" {
   expect player.screen().contains("Strayed   up to 80 m")
 }
 
-// The meters on the row of the results that has this name.
-fn Player.result(edit self, name: Str) -> F64 {
-  screen = @screen()
-  (_, some(rest)) = screen.cut_text(name) else panic("no row has {name}")
-  rest.words().filter_map(word => word.to_float()).first() else panic("{name} has no number")
-}
-
 fn meters_between(one: Vector, other: Vector) -> F64 {
   (east, north) = (F64(one.east - other.east), F64(one.north - other.north))
   (east * east + north * north).sqrt() / 100.0
@@ -93,6 +86,7 @@ test "on any drive, the results are true to the meter, and \"up to\" is never ex
 
   var player = Player.joining(game)
   player.state.give_up()
-  expect (player.result("Traveled") - odometer).abs() < 1.0
-  expect player.result("Strayed") == widest_gap.ceil()
+  traveled = player.gauge("Traveled").trim_suffix(" m").to_float() else panic("it isn't in meters")
+  expect (traveled - odometer).abs() < 1.0
+  expect player.gauge("Strayed") == "up to {widest_gap.ceil()} m"
 }

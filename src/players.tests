@@ -62,22 +62,46 @@ pub fn Player.frame(edit self) -> Frame {
   })
 }
 
-// The part of the screen that's left of the dashboard, and above the lines of text.
+pub fn Player.screen(edit self) -> Text { @frame().text() }
+
+fn Player.picture_size(self, screen: Frame) -> (Size, Size) {
+  rows = if @state.screen is :debrief(_) { view_rows + 1 } else { view_rows }
+  (view_columns + screen.columns - 80, rows + screen.rows - 24)
+}
+
+// The part of the screen that's left of the panel, and above the lines of text.
 pub fn Player.picture(edit self) -> Frame {
   screen = @frame()
-  rows = if @state.screen is :debrief(_) { view_rows + 1 } else { view_rows }
-  var picture = Frame.new((view_columns + screen.columns - 80, rows + screen.rows - 24))
+  var picture = Frame.new(@picture_size(screen))
   picture.put_frame(0, 0, screen)
   picture
 }
 
-pub fn Player.screen(edit self) -> Text { @frame().text() }
+// The rows that are right of the picture, without their margins: the dashboard, or the ending's
+// results and legend.
+pub fn Player.panel(edit self) -> List<Text> {
+  screen = @frame()
+  (columns, rows) = @picture_size(screen)
+  screen.text().lines().first_items(rows).map(line => {
+    var row = ""
+    for column, char in line.char_list() {
+      if column >= columns { row.push_char(char) }
+    }
 
-// What the dashboard's gauge of this name reads.
+    "{row.trim()}"
+  })
+}
+
+// What follows this name on its row of the panel.
 pub fn Player.gauge(edit self, name: Str) -> Text {
-  screen = @screen()
-  (_, some(rest)) = screen.cut_text(name.pad_end(10)) else panic("there's no {name} gauge")
-  rest.lines()[0]
+  rows = @panel()
+  row = rows.first_where(line => line.starts_with("{name} ")) else panic("there's no {name} gauge")
+  "{row[name.size..].trim()}"
+}
+
+// The two lines at the bottom of the screen.
+pub fn Player.footer(edit self) -> List<Text> {
+  @screen().lines().last_items(2).map(line => "{line.trim()}")
 }
 
 // The driving view that a player has of this game, and the scale that it should have. The terminal

@@ -395,11 +395,6 @@ const burial = "The drifts have buried a flag."
 
 fn shoveled_at(way: Str) -> Text { "Flag {way} shoveled clear. It will stand for 2:30." }
 
-// The two lines at the bottom of the screen.
-fn Player.footer(edit self) -> List<Text> {
-  @screen().lines().last_items(2).map(line => "{line.trim()}")
-}
-
 // Parks, and expects the flag with this index to be buried on this very tick.
 fn Player.check_burial(edit self, index: Size, ticks: Int) {
   @press("ss")
