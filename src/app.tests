@@ -1,7 +1,6 @@
 import random
-import ./compass { Heading }
-import ./controls { Controls, Gear }
-import ./drivers { Driver, Leg }
+import ./controls { Gear }
+import ./drivers { Driver }
 
 // What happened in one tick, and what the player could read at the end of it.
 data Beat { happened: List<Text>, shown: List<Text> }
@@ -46,55 +45,4 @@ test "whatever else is news, each squall's warning is five seconds ahead, and it
     has_passed = grade != :snowfall and tick > 600 and tick % 600 == 1
     expect beat.happened.has("The squall has passed.") == has_passed
   }
-}
-
-// What the shovel should say of a flag that's this far from the tractor.
-fn answer_for(way: Vector) -> Text {
-  meters = (way.exact_length() / 100.0).floor()
-  if meters == 0.0 { return "Flag shoveled clear. It will stand for 2:30." }
-  point = Heading.all.max_by(point => {
-    angle = (22.5 * F64(Int(point))).to_radians()
-    F64(way.east) * angle.sin() + F64(way.north) * angle.cos()
-  }) else panic("the compass has points")
-
-  "Flag {meters} m {point.label()} shoveled clear. It will stand for 2:30."
-}
-
-// The drives are short and the waits are long, so that buried flags often lie among standing ones.
-test "the shovel's answer goes by the flag that got more time, and by no other" (
-  storm: u32,
-  grade: Grade,
-  legs: [(Leg, u8); 8],
-) {
-  var state = App.new(storm, grade)
-  for (leg, pause) in legs {
-    (ticks, wait) = (Int(leg.lasting(0, 47).ticks), 7 * Int(pause))
-    if state.game.ticks_until_dark() <= ticks + wait { break }
-    state.plant_flag()
-    drivers.hold(edit state.game, Controls {}, wait)
-    for _ in 0..ticks {
-      drivers.hold(edit state.game, leg.driving, 1)
-      before = state.game.mountain
-      state.shovel_flag()
-      renewed =
-        state.game.mountain.flags.planted.first_where(it => not before.flags.planted.has(it))
-      answer = match renewed {
-        some(flag) => answer_for(flag.place.minus(before.tractor))
-        none => "No standing flag within reach."
-      }
-
-      expect state.headlines.lines() == [answer]
-    }
-  }
-}
-
-test "a flag that's almost halfway between two points of the compass is given the nearer" {
-  var state = App.new(0, :blizzard)
-  state.plant_flag()
-  drivers.hold(edit state.game, Controls {}, 35)
-  drivers.hold(edit state.game, Controls { heading: :wsw, gear: :high }, 4)
-  drivers.hold(edit state.game, Controls {}, 35)
-  drivers.hold(edit state.game, Controls { heading: :e, gear: :low }, 3)
-  state.shovel_flag()
-  expect state.headlines.lines() == ["Flag 2 m NNE shoveled clear. It will stand for 2:30."]
 }

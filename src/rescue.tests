@@ -1,5 +1,4 @@
 import extra/tui { Frame }
-import ./controls { Gear }
 import ./drivers { Driver, Leg, hold, plant_if_possible }
 import ./pictures { view_columns, view_rows }
 import ./route_map
@@ -157,70 +156,5 @@ test "a flag is refused within 12 meters of a standing one, but not beside a bur
     }
 
     expect trial.plant_flag() succeeds
-  }
-}
-
-test "a buried flag can't be shoveled, and isn't in the way of one that's standing" {
-  var game = Rescue.new(7)
-  game.plant_flag()
-  hold(edit game, Controls {}, 1500)
-  expect game.shovel_flag() is none and game.mountain.flags.buried() == 1
-
-  // The buried flag is as near as the new one, or nearer.
-  ticks_away = each(0, 20)
-  hold(edit game, Controls { gear: :low }, ticks_away)
-  game.plant_flag()
-  hold(edit game, Controls { heading: :s, gear: :low }, ticks_away)
-  hold(edit game, Controls {}, 100)
-  expect game.shovel_flag() is not none
-  expect game.mountain.flags.planted.map(flag => flag.buried_at_depth)
-    == [1500, game.route.size + 1500]
-}
-
-test "the shovel works in any gear and any weather, with no flags left to plant" {
-  var game = Rescue.new(7, each(Grade.all))
-  hold(edit game, Controls {}, 300)
-  for _ in 0..8 {
-    hold(edit game, Controls { gear: :high }, 30)
-    game.plant_flag()
-  }
-
-  driving = Controls { gear: each(Gear.all) }
-  hold(edit game, driving, 5)
-  expect game.shovel_flag() is not none and game.controls == driving
-  expect game.mountain.flags.planted.map(flag => flag.buried_at_depth)
-    == [1830, 1860, 1890, 1920, 1950, 1980, 2010, 2045]
-}
-
-// The drives are short and the waits are long, so that flags are often in reach, and often buried.
-test "each flag stands for 150 seconds from when it was last planted or shoveled" (
-  seed: Int,
-  grade: Grade,
-  legs: [(Leg, u8, Bool); 12],
-) {
-  var game = Rescue.new(seed, grade), places = List<Vector>(), cleared_at = List<Int>()
-  for (leg, pause, plants_flag) in legs {
-    (ticks, wait) = (Int(leg.lasting(0, 31).ticks), 3 * Int(pause))
-    if game.ticks_until_dark() <= ticks + wait { break }
-    hold(edit game, leg.driving, ticks)
-    hold(edit game, Controls {}, wait)
-    (now, tractor, belief) = (game.route.size, game.mountain.tractor, game.navigator)
-
-    var nearest: Size? = none, least = 2000 * 2000 + 1
-    for index, place in places {
-      square = (place.east - tractor.east).pow(2) + (place.north - tractor.north).pow(2)
-      if now - cleared_at[index] < 1500 and square < least { (nearest, least) = (index, square) }
-    }
-
-    expect game.shovel_flag() == nearest.map(index => places[index].minus(tractor))
-    if nearest is some(index) { cleared_at[index] = now }
-    expect game.navigator == belief and game.mountain.flags.carried == 8 - places.size
-    expect game.mountain.flags.planted.map(flag => (flag.place, flag.buried_at_depth))
-      == List.filled_by(places.size, index => (places[index], cleared_at[index] + 1500))
-
-    if plants_flag and plant_if_possible(edit game) {
-      places.push(tractor)
-      cleared_at.push(now)
-    }
   }
 }

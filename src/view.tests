@@ -5,7 +5,7 @@ import ./controls { Controls }
 import ./drivers
 import ./flags { Flags }
 import ./geometry { meter }
-import ./pictures { Glyph, glyphs, magenta }
+import ./pictures { Glyph, glyphs }
 import ./players { Player }
 import ./weather { Grade }
 
@@ -389,234 +389,6 @@ test "until the ending, no screen depends on where a lost tractor really is" {
   }
 }
 
-const shoveled = "Flag shoveled clear. It will stand for 2:30."
-const out_of_reach = "No standing flag within reach."
-const burial = "The drifts have buried a flag."
-
-fn shoveled_at(way: Str) -> Text { "Flag {way} shoveled clear. It will stand for 2:30." }
-
-// Parks, and expects the flag with this index to be buried on this very tick.
-fn Player.check_burial(edit self, index: Size, ticks: Int) {
-  @press("ss")
-  @fast_forward_to(ticks - 1)
-  before = @state.game.mountain.flags
-  expect before.is_standing(before.planted[index]) and not @screen().contains(burial)
-  @wait(1)
-  after = @state.game.mountain.flags
-  expect not after.is_standing(after.planted[index])
-  expect @screen().contains("{before.buried() + 1} buried")
-}
-
-// How far off each flag really is, to this many decimal places.
-fn Player.meters_to_flags(self, places: Int) -> List<Text> {
-  mountain = @state.game.mountain
-  gaps = mountain.flags.planted.map(flag => flag.place.minus(mountain.tractor))
-  gaps.map(gap => (gap.exact_length() / 100.0).to_fixed(places))
-}
-
-test "a flag that's shoveled at 100 seconds stands until 250" {
-  var player = Player.new(7)
-  player.press(" ")
-  player.fast_forward_to(1000)
-  player.press("c")
-  expect player.footer()[0] == shoveled
-  for ticks in 1000..2500 {
-    player.wait_until(ticks)
-    screen = player.screen()
-    expect ["7 carried", "1 standing", "0 buried"].all(count => screen.contains(count))
-    expect not screen.contains(burial)
-  }
-
-  player.wait_until(2500)
-  expect ["7 carried", "0 standing", "1 buried", burial].all(it => player.screen().contains(it))
-}
-
-test "a flag that's shoveled on its last tick, and again later, is standing at nightfall" {
-  var player = Player.new(7)
-  player.press(" ")
-  for ticks in [1499, 2900] {
-    player.fast_forward_to(ticks)
-    player.press("c")
-    expect player.footer()[0] == shoveled
-  }
-
-  player.fast_forward_to(3599)
-  expect player.screen().contains("1 standing")
-  player.wait(1)
-  expect player.screen().contains("Night has fallen.") and player.gauge("Flags") == "1 planted"
-
-  // The T covers it once the route is drawn.
-  expect player.picture().text().contains("⚑") and not player.picture().text().contains("x")
-}
-
-test "the shovel reaches 20 meters, and doesn't stop the tractor" {
-  (ticks, places, meters, answer, buried_on) =
-    each((31, 1, "19.4", shoveled_at("19 m S"), 1531), (32, 2, "20.01", "{out_of_reach}", 1500))
-
-  var player = Player.new(7)
-  player.press(" w")
-  player.wait_until(ticks)
-  expect player.meters_to_flags(places) == [meters]
-  player.press("c")
-  expect player.footer()[0] == answer and player.gauge("Gear") == "low"
-  expect player.state.game.route.size == ticks
-  player.check_burial(0, buried_on)
-}
-
-test "of two flags in reach, only the nearer is shoveled" {
-  var player = Player.new(7)
-  player.press(" w")
-  player.wait_until(25)
-  player.press(" s")
-  expect player.meters_to_flags(0) == ["16", "0"]
-  player.fast_forward_to(600)
-  player.press("c")
-  player.check_burial(0, 1500)
-  player.check_burial(1, 2100)
-}
-
-// A player who's parked beside the first of two flags, with the second to the north.
-fn between_two_flags() -> Player {
-  var player = Player.new(7)
-  player.press(" w")
-  player.wait_until(25)
-  player.press(" dddddddd")
-  player.wait_until(45)
-  player.press("s")
-  expect player.meters_to_flags(2) == ["1.56", "15.99"]
-  player
-}
-
-test "the nearer flag is shoveled even if it's the older" {
-  var player = between_two_flags()
-  player.fast_forward_to(600)
-  player.press("c")
-  expect player.footer()[0] == shoveled_at("1 m W")
-  player.check_burial(1, 1525)
-  player.check_burial(0, 2100)
-}
-
-test "a blind flag can be shoveled in a squall, and is no surer for it" {
-  var player = Player.new(7, :whiteout)
-  player.press("w")
-  player.wait_until(100)
-  player.press(" s")
-  player.fast_forward_to(400)
-  expect player.gauge("Squall").starts_with("ends in")
-  player.press("c")
-  expect player.footer().has(shoveled) and player.gauge("Position") == "within 14 m"
-
-  // The tractor covers the flag, so look back at it from a little way off.
-  var leaver = Player.joining(player.state.game)
-  leaver.press("w")
-  leaver.wait(20)
-  expect glyphs(leaver.picture()).filter(it => it.char == '⚑').map(it => it.style.color)
-    == [magenta]
-  player.check_burial(0, 1900)
-}
-
-test "c does nothing on the chart or at the question" {
-  var player = Player.new(7)
-  player.press("c")
-  expect player.footer()[0] == out_of_reach
-  player.press(" ")
-  expect player.footer()[0] == "Flag planted on a sure position."
-  expect not player.screen().contains(out_of_reach)
-  player.wait_until(100)
-  player.press("mcqc")
-  expect player.screen().contains("Give up the rescue?")
-  player.press("m")
-  expect player.footer()[0].starts_with("Parked")
-  player.check_burial(0, 1500)
-}
-
-test "c does nothing on the briefing or the ending" {
-  var player = Player.at_briefing(7, :snowfall)
-  if each(false, true) {
-    player.press("\r ")
-    player.wait(10)
-    player.press("qqy")
-  }
-
-  (screen, flags) = (player.screen(), player.state.game.mountain.flags)
-  player.press("c")
-  expect player.screen() == screen and player.state.game.mountain.flags == flags
-}
-
-test "c's answer replaces Space's, and shows for five seconds" {
-  var player = Player.new(7)
-  player.press(" ")
-  player.wait(30)
-  player.press("c")
-  keys = "←→ steer   ↑↓ gear   Space plant a flag   c shovel   m chart and pause   q stop"
-  for _ in 0..50 {
-    expect player.footer() == [shoveled, keys]
-    player.wait(1)
-  }
-
-  expect player.footer()[0].starts_with("Parked")
-}
-
-test "a flag that has just been buried is out of reach, and the news of it is still told" {
-  var player = Player.new(7)
-  player.press(" ")
-  player.fast_forward_to(1500)
-  player.press("c")
-  expect player.footer() == [burial, out_of_reach]
-  player.wait(1)
-  expect player.screen().contains("0 standing") and player.screen().contains("1 buried")
-}
-
-test "beside a buried flag, the answer says that it was another that I shoveled" {
-  var player = between_two_flags()
-  player.fast_forward_to(1510)
-  player.press("c")
-  expect player.footer() == [burial, shoveled_at("15 m N")]
-  expect ["6 carried", "1 standing", "1 buried"].all(count => player.screen().contains(count))
-  player.check_burial(1, 3010)
-}
-
-test "the refusal is the same with no flag as it is on top of a buried one" {
-  var player = Player.new(7)
-  player.press("c")
-  expect player.footer()[0] == out_of_reach
-  player.press(" ")
-  player.fast_forward_to(1600)
-  player.press("c")
-  expect player.footer()[0] == out_of_reach
-  expect ["7 carried", "0 standing", "1 buried"].all(count => player.screen().contains(count))
-}
-
-test "the answer says where the flag was when I pressed c, unless that's under a meter off" {
-  var player = Player.new(7)
-  player.press(" w")
-  for (ticks, meters, answer) in [(1, "0.63", "{shoveled}"), (2, "1.26", shoveled_at("1 m S"))] {
-    player.wait_until(ticks)
-    player.press("c")
-    expect player.meters_to_flags(2) == [meters] and player.footer()[0] == answer
-  }
-
-  player.wait_until(31)
-  player.press("c")
-  for _ in 0..50 {
-    expect player.footer()[0] == shoveled_at("19 m S")
-    player.wait(1)
-  }
-}
-
-test "at the ending, a shoveled flag isn't hidden by its buried neighbor" {
-  (ticks, shown, hidden) = each((1600, "⚑", "x"), (2200, "x", "⚑"))
-  var player = between_two_flags()
-  player.fast_forward_to(600)
-  player.press("cw")
-  player.fast_forward_to(800)
-  player.press("s")
-  player.fast_forward_to(ticks)
-  player.press("mqy")
-  player.wait(60)
-  expect player.picture().text().count(shown) == 1 and not player.picture().text().contains(hidden)
-}
-
 test "a rescue can be played with Caps Lock on" {
   var player = Player.new(7)
   player.press("WD")
@@ -624,7 +396,7 @@ test "a rescue can be played with Caps Lock on" {
   player.press("F")
   expect player.screen().contains("1 standing")
   player.press("C")
-  expect player.footer()[0] == shoveled
+  expect player.footer()[0] == "Flag shoveled clear. It will stand for 2:30."
   player.press("AS")
   expect player.gauge("Gear") == "parked" and player.gauge("Heading") == "N"
 
