@@ -104,6 +104,16 @@ pub fn Player.footer(edit self) -> List<Text> {
   @screen().lines().last_items(2).map(line => "{line.trim()}")
 }
 
+pub type Stage = under_way | paused | asked | over
+
+// What the player can tell from the screen.
+pub fn Player.stage(edit self) -> Stage {
+  screen = @screen()
+  if screen.contains("You called it off.") { return :over }
+  if screen.contains("Give up the rescue?") { return :asked }
+  if screen.contains("Paused") { :paused } else { :under_way }
+}
+
 // The driving view that a player has of this game, and the scale that it should have. The terminal
 // is this much larger than 80 by 24.
 pub fn windshield(game: Rescue, wider: u8 = 0, taller: u8 = 0) -> (Frame, Viewport) {

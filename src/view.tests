@@ -6,7 +6,7 @@ import ./drivers
 import ./flags { Flags }
 import ./geometry { meter }
 import ./pictures { Glyph, glyphs }
-import ./players { Player }
+import ./players { Player, Stage }
 import ./weather { Grade }
 
 const up = "\x1b[A"
@@ -46,66 +46,6 @@ test "the dashboard fits 80 by 24, and follows the drive" {
   for words in ["Heading   NE", "Gear      high", "within", "5:50", "7 carried", "1 standing"] {
     expect player.screen().contains(words)
   }
-}
-
-test "news takes the place of the hint for five seconds" {
-  var player = Player.new()
-  player.press("f")
-  expect player.screen().contains("Flag planted on a sure position.")
-  player.press("f")
-  player.wait(49)
-  expect player.screen().contains("There's already a flag here.")
-  player.wait(1)
-  expect player.screen().contains("Press ↑ to drive.")
-}
-
-// A player who will pick up hikers on the next tick, and whose flag has `ticks_left` to stand.
-fn about_to_board(ticks_left: Int) -> Player {
-  var game = Rescue.new(1), driver = drivers.skilled
-  game.plant_flag()
-
-  // Stop just short of the first shelter, and wait.
-  shelters = game.mountain.chart.shelters
-  while not shelters.any(place => game.mountain.is_near(place, 2080)) {
-    drivers.hold(edit game, Controls { ..driver.choose(game), gear: :low }, 1)
-  }
-
-  last_stretch = driver.choose(game)
-  drivers.hold(edit game, Controls {}, 1500 - ticks_left - game.route.size)
-  game.controls = last_stretch
-  Player.joining(game)
-}
-
-test "a burial is still told when it comes on the same tick as other news" {
-  var player = about_to_board(1)
-  player.wait(1)
-  player.press("ss")
-  expect player.screen().contains("aboard at") and player.screen().contains("1 buried")
-  player.wait(50)
-  expect player.screen().contains("The drifts have buried a flag.")
-  player.wait(50)
-  expect player.screen().contains("Press ↑ to drive.")
-}
-
-test "a burial just after a boarding doesn't wipe it off the screen" {
-  var player = about_to_board(2)
-  player.wait(1)
-  player.press("ss")
-  player.wait(15)
-  expect player.screen().contains("aboard at") and player.screen().contains("1 buried")
-  player.wait(15)
-  expect player.screen().contains("The drifts have buried a flag.")
-}
-
-test "a burial is still told when a flag is planted just after it" {
-  var player = Player.new()
-  player.press("f")
-  player.fast_forward_to(1499)
-  player.wait(1)
-  player.press("f")
-  expect player.screen().contains("Flag planted on a sure position.")
-  player.wait(30)
-  expect player.screen().contains("The drifts have buried a flag.")
 }
 
 test "a whole rescue can be won from the keyboard" {
@@ -163,62 +103,6 @@ test "n starts another storm afresh" {
   expect player.screen() == Player.new(player.state.storm).screen()
 }
 
-test "the briefing fits 80 by 24, and the clock waits for it" {
-  var player = Player.at_briefing(each<u32>(1, 4_294_967_295), :snowfall)
-  player.wait(5)
-  for words in ["get on or off", "lamp ✦", "100 m", "In a squall", "○ 3 Whiteout", "q quit"] {
-    expect player.screen().contains(words)
-  }
-
-  expect not player.screen().contains("…")
-  expect player.state.game.route.is_empty()
-}
-
-test "the briefing explains the shovel, and no other topic is cut short for it" {
-  var player = Player.at_briefing(7, each(Grade.all))
-  words = player.screen().words().list().join(" ")
-  for ending in [
-    "and they'll get on or off. The ring",
-    "until you see a landmark. The wind",
-    "and skids much further. The flags",
-    "to come back to. Shovel a standing flag with c, within 20 m, to restart its 2:30. Squalls",
-    "the last 30 at grade 3. The grade",
-    "3 Whiteout Enter set out",
-  ] {
-    expect words.contains(ending)
-  }
-}
-
-test "the briefing says so exactly when the terminal is smaller than 80 by 24" {
-  var player = Player.at_briefing(1, :snowfall)
-  (columns, rows) = (each(20, 40, 79, 80, 81, 200), each(5, 23, 24, 25, 60))
-  player.session.resize((columns, rows))
-  words = player.screen().words().list().join(" ")
-  expect words.contains("smaller than 80 by 24") == (columns < 80 or rows < 24)
-  expect words.contains("Enter set out")
-
-  player.session.resize((80, 24))
-  expect player.screen() == Player.at_briefing(1, :snowfall).screen()
-}
-
-test "1, 2 and 3 choose the grade on the briefing, and keep the storm" {
-  var player = Player.at_briefing(7, each(Grade.all))
-  (key, label) = each(("1", "1 Snowfall"), ("2", "2 Blizzard"), ("3", "3 Whiteout"))
-  player.press("{key}04")
-  expect player.screen().contains("storm 7   grade {label}")
-  expect player.screen().contains("● {label}") and player.screen().count("●") == 1
-  player.press("\rqqy")
-  expect player.gauge("Grade") == label and not player.screen().contains("…")
-}
-
-test "the grade's keys do nothing on any other screen" {
-  var player = Player.new(7, :blizzard)
-  player.press(each("", "m", "qq", "qqy"))
-  before = player.screen()
-  player.press(each("1", "2", "3"))
-  expect player.screen() == before and player.state.grade() == :blizzard
-}
-
 test "r and n keep the grade" {
   var player = Player.at_briefing(7, :blizzard)
   expect player.screen().contains("● 2 Blizzard")
@@ -226,105 +110,6 @@ test "r and n keep the grade" {
   expect player.gauge("Grade") == "3 Whiteout"
   player.press(each("r", "n"))
   expect player.screen().contains("● 3 Whiteout")
-}
-
-test "reading the chart pauses the drive" {
-  var player = Player.new()
-  player.press(each("wm", "wq"))
-  player.wait(5)
-  expect player.screen().contains("Paused") and player.state.game.route.is_empty()
-  player.press("m")
-  player.wait(5)
-  expect player.state.game.route.size == 5
-}
-
-test "Esc drives on from the chart, and from the question" {
-  var player = Player.new(7)
-  player.press(each("wm", "wqq"))
-  player.press("\x1b")
-  player.wait(10)
-  expect player.screen().contains("steer") and player.screen().contains("Daylight  5:59")
-}
-
-test "holding q only asks whether to give up, and time waits for the answer" {
-  var player = Player.new(7)
-  player.press("w")
-  player.wait(30)
-  player.press("q".repeat(30))
-  expect not player.session.has_quit() and player.screen().contains("Give up the rescue?")
-  player.wait(50)
-  expect player.screen().contains("Daylight  5:57")
-  player.press("m")
-  player.wait(10)
-  for words in ["Heading   N\n", "Gear      low", "Daylight  5:56", "steer"] {
-    expect player.screen().contains(words)
-  }
-}
-
-test "the question lists its answers: n goes back to the chart, and y shows the ending" {
-  var player = Player.new(7)
-  player.press("wq")
-  chart = player.screen()
-  player.press("q")
-  expect player.screen().contains("y give up   n back to the chart   m or Esc drive on")
-  for key in ["n", "y"] {
-    player.press(key)
-    expect player.screen() == chart
-  }
-
-  player.press("qy")
-  expect player.screen().contains("You called it off.")
-  expect player.screen().contains("Rescued   0 of 8") and not player.session.has_quit()
-  player.press("q")
-  expect player.session.has_quit()
-}
-
-type Stage = under_way | paused | asked | over
-
-// What the player can tell from the screen.
-fn Player.stage(edit self) -> Stage {
-  screen = @screen()
-  if screen.contains("You called it off.") { return :over }
-  if screen.contains("Give up the rescue?") { return :asked }
-  if screen.contains("Paused") { :paused } else { :under_way }
-}
-
-table after_key(stage: Stage, key: Char) -> Stage {
-  :under_way        | 'm' or 'q'    => :paused
-  :paused           | 'q'           => :asked
-  :asked            | 'y' or 'Y'    => :over
-  :asked            | 'n'           => :paused
-  :paused or :asked | 'm' or '\x1b' => :under_way
-  _                 | _             => stage
-}
-
-// There are extra q's, so that the question comes up often.
-const likely_keys = "qqqqqynm\x1bYwsadf cro\r\t"
-
-test "whatever keys are pressed or held, only y to the question gives up" (choices: [u8; 24]) {
-  var player = Player.new(), stage = Stage.under_way, ticks = 0
-  for choice in choices {
-    key = Char(likely_keys[choice % likely_keys.size])
-    is_stopped = stage != :under_way
-    (controls, flags) = (player.state.game.controls, player.state.game.mountain.flags.carried)
-
-    // The key may repeat once or twice.
-    for _ in 0..=choice / 100 {
-      player.press("{key}")
-      stage = after_key(stage, key)
-      expect player.stage() == stage and not player.session.has_quit()
-      if stage is :over { return }
-    }
-
-    if is_stopped {
-      expect player.state.game.controls == controls
-      expect player.state.game.mountain.flags.carried == flags
-    }
-
-    player.wait(1)
-    if stage is :under_way { ticks += 1 }
-    expect player.state.game.route.size == ticks
-  }
 }
 
 test "a key that comes with the last tick doesn't restart the drive" {

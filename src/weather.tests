@@ -123,12 +123,3 @@ test "a parked driver watches a squall come and go, and pausing stops it" {
     expect player.gauge("Squall") == reading
   }
 }
-
-test "the news warns of a squall five seconds ahead, and says when it has passed" {
-  (tick, words) = each((250, "A squall is coming"), (601, "The squall has passed."))
-  var player = Player.new(7, :whiteout)
-  player.wait_until(tick - 1)
-  expect not player.screen().contains(words)
-  player.wait_until(tick)
-  expect player.screen().contains(words) and not player.screen().contains("…")
-}
