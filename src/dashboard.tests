@@ -23,6 +23,20 @@ fn total_of(rows: [Text], noun: Str) -> Int {
   })
 }
 
+test "the dashboard fits 80 by 24, and follows the drive" {
+  var player = Player.new()
+  for words in ["Position  sure", "Daylight  6:00", "8 carried", "0/8 home", "○ ○ ○ ○ ○"] {
+    expect player.screen().contains(words)
+  }
+
+  expect player.screen().count("waiting") == 4 and not player.screen().contains("…")
+  player.press("fddww")
+  player.wait(100)
+  for words in ["Heading   NE", "Gear      high", "within", "5:50", "7 carried", "1 standing"] {
+    expect player.screen().contains(words)
+  }
+}
+
 test "the Position gauge gives the ring's radius, and the tractor is never further off" {
   keys = each("", "m")
   for game in drivers.moments(1) {

@@ -1,3 +1,4 @@
+// The ending. route_map.tests has where its routes and marks are drawn.
 import ./drivers { Driver, Leg, hold }
 import ./geometry { meter }
 import ./players { Player }
@@ -11,6 +12,46 @@ fn quitter() -> Player {
   player.fast_forward_to(450)
   player.press("qqy")
   player
+}
+
+fn meters_between(one: Vector, other: Vector) -> F64 {
+  (east, north) = (F64(one.east - other.east), F64(one.north - other.north))
+  (east * east + north * north).sqrt() / 100.0
+}
+
+// ## How the drive ends
+
+test "nightfall ends the drive" {
+  var player = Player.new()
+  player.press("ww")
+  player.fast_forward_to(3598)
+  player.wait(3)
+  expect player.screen().contains("Night has fallen.") and player.screen().contains("0 of 8")
+}
+
+test "a key that comes with the last tick doesn't restart the drive" {
+  var player = Player.new()
+  player.fast_forward_to(3599)
+  player.session.advance(100ms)
+  player.press(each("mm", "f", "w"))
+  player.wait(3)
+  expect player.screen().contains("Night has fallen.")
+}
+
+// ## The map and its legend
+
+test "the debrief draws the real route, and then an overlay that can be lifted" {
+  var player = Player.new()
+  player.press("ddww")
+  player.fast_forward_to(300)
+  player.press("qqy")
+  blank = player.screen()
+  player.wait(30)
+  traveled = player.screen()
+  player.wait(30)
+  expect blank != traveled and traveled != player.screen()
+  player.press("o")
+  expect player.screen() == traveled
 }
 
 test "the legend gives each route and mark the color that it has on the sheet" {
@@ -27,6 +68,8 @@ test "the legend gives each route and mark the color that it has on the sheet" {
     else panic("it isn't in the legend")
   expect row.any(run => run.text == sample and run.style.color == color)
 }
+
+// ## The results
 
 test "the results are those of the rescue that was played" {
   var player = quitter()
@@ -63,11 +106,6 @@ test "the driver strayed at least as far as a landmark said" {
   expect player.screen().contains("Strayed   up to 80 m")
 }
 
-fn meters_between(one: Vector, other: Vector) -> F64 {
-  (east, north) = (F64(one.east - other.east), F64(one.north - other.north))
-  (east * east + north * north).sqrt() / 100.0
-}
-
 test "on any drive, the results are true to the meter, and \"up to\" is never exceeded" (
   storm: u32,
   legs: [Leg; 12],
@@ -89,4 +127,33 @@ test "on any drive, the results are true to the meter, and \"up to\" is never ex
   traveled = player.gauge("Traveled").trim_suffix(" m").to_float() else panic("it isn't in meters")
   expect (traveled - odometer).abs() < 1.0
   expect player.gauge("Strayed") == "up to {widest_gap.ceil()} m"
+}
+
+// ## Playing again
+
+test "r starts the same storm afresh" {
+  var player = Player.new()
+  player.press("fww")
+  player.wait(5)
+  player.press("qqyr\r")
+  expect player.screen() == Player.new().screen()
+}
+
+test "n starts another storm afresh" {
+  // No random storm has a number this large.
+  var player = Player.new(100_000)
+  player.press("fww")
+  player.wait(5)
+  player.press("qqyn\r")
+  expect player.state.storm != 100_000
+  expect player.screen() == Player.new(player.state.storm).screen()
+}
+
+test "r and n keep the grade" {
+  var player = Player.at_briefing(7, :blizzard)
+  expect player.screen().contains("● 2 Blizzard")
+  player.press("3\r1qqy")
+  expect player.gauge("Grade") == "3 Whiteout"
+  player.press(each("r", "n"))
+  expect player.screen().contains("● 3 Whiteout")
 }

@@ -1,7 +1,7 @@
-import extra/tui { Frame }
 import ./drivers { Driver, Leg, hold, plant_if_possible }
-import ./pictures { view_columns, view_rows }
-import ./route_map
+
+// A new rescue on a mountain that a test has made. Only this module can build one.
+pub fn rescue_on(take mountain: Mountain) -> Rescue { Rescue { ..Rescue.new(1), mountain } }
 
 fn wins(driver: Driver, grade: Grade) -> Int {
   var count = 0
@@ -49,35 +49,6 @@ test "night falls after six minutes" {
   expect game.ending() == :nightfall
 }
 
-test "a line of flags carries a sure position out from the start, until it's buried" (seed: u8) {
-  var game = Rescue.new(seed)
-  game.plant_flag()
-  for _ in 0..4 {
-    hold(edit game, Controls { heading: :e, gear: :low }, 35)
-    game.plant_flag()
-  }
-
-  expect game.navigator.ring == Ring { center: game.mountain.tractor }
-  expect game.navigator.flag_marks
-    == game.mountain.flags.planted.map(flag => Ring { center: flag.place })
-
-  hold(edit game, Controls {}, 1500)
-  hold(edit game, Controls { heading: :w, gear: :low }, 10)
-  expect game.navigator.ring.radius == 140
-}
-
-test "a flag is refused beside another, and when there are none left" {
-  var game = Rescue.new(1)
-  for _ in 0..7 {
-    game.plant_flag()
-    expect game.plant_flag() fails :too_close
-    hold(edit game, Controls { gear: :high }, 20)
-  }
-
-  game.plant_flag()
-  expect game.plant_flag() fails :none_left
-}
-
 test "hikers board within 20 meters of a shelter, and get off within 20 of the hut" {
   var game = Rescue.new(each(0..5)), driver = drivers.skilled
   while game.ending() is none {
@@ -93,34 +64,6 @@ test "hikers board within 20 meters of a shelter, and get off within 20 of the h
         == (can_board and is_there)
     }
   }
-}
-
-// Drives for a minute with every building out of sight, and then plants a flag and looks at it.
-fn blind_drive(wind_seed: Int) -> Rescue {
-  far_away = Chart { shelters: [Vector { north: -500 * meter }; 4] }
-  var game = Rescue {
-    ..Rescue.new(1),
-    mountain: Mountain.new(far_away, :snowfall, Wind.new(random.new(wind_seed))),
-  }
-
-  hold(edit game, Controls { heading: :n, gear: :high }, 300)
-  hold(edit game, Controls { heading: :ene, gear: :low }, 300)
-  game.plant_flag()
-  hold(edit game, Controls {}, 10)
-  game
-}
-
-fn chart_text(game: Rescue) -> Text {
-  var frame = Frame.new((view_columns, view_rows))
-  route_map.draw_belief(edit frame, game, has_color: true)
-  frame.text()
-}
-
-test "another wind changes where I am, but not my estimate or my chart" {
-  one = blind_drive(0)
-  other = blind_drive(each(1..10))
-  expect one.mountain.tractor != other.mountain.tractor
-  expect one.navigator == other.navigator and chart_text(one) == chart_text(other)
 }
 
 test "however it's driven, the route stays in its rings and no flag is lost" (
@@ -142,19 +85,4 @@ test "however it's driven, the route stays in its rings and no flag is lost" (
   expect game.route.all(point => point.imagined.contains(point.actual))
   expect flags.planted.map(flag => flag.place) == planted_at
   expect flags.carried + flags.standing() + flags.buried() == 8
-}
-
-test "a flag is refused within 12 meters of a standing one, but not beside a buried one" {
-  var game = Rescue.new(each(0..5))
-  game.plant_flag()
-  for _ in 0..30 {
-    hold(edit game, Controls { heading: :e, gear: :low }, 1)
-    var trial = copy game
-    if game.mountain.tractor.minus(trailhead).length() < 1200 {
-      expect trial.plant_flag() fails :too_close
-      hold(edit trial, Controls {}, 1500)
-    }
-
-    expect trial.plant_flag() succeeds
-  }
 }

@@ -1,5 +1,7 @@
-import extra/tui { Frame }
+// Whole screens without color. main.tests has the tests that set NO_COLOR on a terminal.
+import extra/tui { Frame, Style }
 import ./drivers { Leg, along }
+import ./palette
 import ./pictures { glyphs, legend_sample, view_columns, view_rows }
 import ./players { Player }
 import ./rescue { Rescue }
@@ -42,7 +44,7 @@ test "without color, all sure flags have one look, and all blind ones have anoth
       looks = glyphs(colorless).map(it => it.look())
       for at, glyph in glyphs(colored) {
         if glyph.char is not '⚑' | '✦' | '⚐' { continue }
-        is_red = [red, in_the_dark(red)].has(glyph.style.color)
+        is_red = [palette.red, palette.in_the_dark(palette.red)].has(glyph.style.color)
         if is_red { sure.add(looks[at]) } else { blind.add(looks[at]) }
       }
     }
