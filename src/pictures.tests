@@ -35,10 +35,32 @@ pub fn glyphs(frame: Frame) -> List<Glyph> {
 
 pub fn Glyph.is_braille(self) -> Bool { 0x2800 <= Int(@char) <= 0x28ff }
 
+pub fn Glyph.is_snow(self) -> Bool { `•|/-\`.contains("{@char}") }
+
+// Its color as it would be outside a squall.
+pub fn Glyph.usual_color(self) -> Color {
+  match @style.color {
+    :numbered(255) => palette.ink
+    :numbered(196) => palette.red
+    :numbered(201) => magenta
+    else => @style.color
+  }
+}
+
 // What's left of its style on a terminal without color. Bold is too faint a difference to count.
 pub fn Glyph.look(self) -> Style {
   Style { ..@style, color: :usual, background: :usual, bold: false }
 }
+
+pub fn uses_color(frame: Frame, color: Color) -> Bool {
+  frame.runs().any(row => row.any(run => run.style.color == color))
+}
+
+pub fn flag_glyphs(frame: Frame) -> List<Glyph> {
+  glyphs(frame).filter(it => it.char is '⚑' | '✦' | '⚐')
+}
+
+pub fn flag_shapes(frame: Frame) -> List<Char> { flag_glyphs(frame).map(it => it.char) }
 
 // The first character of the legend's sample that has this meaning.
 pub fn legend_sample(screen: Frame, meaning: Str) -> Glyph {
@@ -93,6 +115,12 @@ pub fn dots(frame: Frame, viewport: Viewport, color: Color) -> List<Vector> {
   }
 
   places
+}
+
+pub fn degrees_between(one: Vector, other: Vector) -> F64 {
+  cross = one.east * other.north - one.north * other.east
+  dot = one.east * other.east + one.north * other.north
+  F64(cross).atan2(F64(dot)).to_degrees().abs()
 }
 
 // Whether `place` is within a dot of one of `others`.
