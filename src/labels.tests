@@ -8,6 +8,23 @@ fn arranged(cells: List<(Text, Int, Int)>) -> List<(Text, Int, Int)> {
   arrange(viewport, names).map(it => (it.name.text, it.center.column, it.center.row))
 }
 
+// Arranges the letters H, A, B and so on for these cells, on a map of 9 by 5.
+fn lettered(homes: List<(Int, Int)>, covered: List<(Int, Int)>) -> List<(Text, Int, Int)> {
+  viewport = Viewport.new(9, 5, Vector {}, Vector {})
+  var letters = List<Name>()
+  for index, (column, row) in homes {
+    letters.push(Name {
+      text: "HABCD"[index..index + 1],
+      place: viewport.place(Cell { column, row }),
+    })
+  }
+
+  arrange_letters(viewport, letters, covered.map(((column, row)) => Cell { column, row }))
+    .map(it => (it.name.text, it.center.column, it.center.row))
+}
+
+// ## Names in the driving view
+
 test "even the hut makes way for a shelter that's within the view" {
   expect arranged([("Hut?", 26, 40), ("A?", 27, 21)]) == [("A?", 27, 21), ("Hut?", 23, 21)]
 }
@@ -31,20 +48,7 @@ test "five names on one bearing spread out in order" {
   ]) == [("Hut?", 26, 21), ("A?", 30, 21), ("B?", 22, 21), ("C?", 33, 21), ("D?", 19, 21)]
 }
 
-// Arranges the letters H, A, B and so on for these cells, on a map of 9 by 5.
-fn lettered(homes: List<(Int, Int)>, covered: List<(Int, Int)>) -> List<(Text, Int, Int)> {
-  viewport = Viewport.new(9, 5, Vector {}, Vector {})
-  var letters = List<Name>()
-  for index, (column, row) in homes {
-    letters.push(Name {
-      text: "HABCD"[index..index + 1],
-      place: viewport.place(Cell { column, row }),
-    })
-  }
-
-  arrange_letters(viewport, letters, covered.map(((column, row)) => Cell { column, row }))
-    .map(it => (it.name.text, it.center.column, it.center.row))
-}
+// ## Letters on the maps
 
 test "a covered letter steps sideways, or else up or down, and stays on the map" {
   expect lettered([(4, 2)], [(5, 2)]) == [("H", 4, 2)]

@@ -1,6 +1,14 @@
+// What the news and the hints say. headlines.tests has when they're shown.
 import ./controls { Controls }
 import ./drivers
 import ./players { Player }
+
+// Each tick in high gear adds 49 cm to the ring.
+fn player_after(ticks: Int) -> Player {
+  var game = Rescue.new(1)
+  drivers.hold(edit game, Controls { gear: :high }, ticks)
+  Player.joining(game)
+}
 
 test "a whole rescue is told as it happens" {
   var game = Rescue.new(1), driver = drivers.skilled, told = List<Text>()
@@ -68,13 +76,6 @@ test "a landmark's news says how far the reckoning was out, and which way" {
   }
 
   expect corrections > 0
-}
-
-// Each tick in high gear adds 49 cm to the ring.
-fn player_after(ticks: Int) -> Player {
-  var game = Rescue.new(1)
-  drivers.hold(edit game, Controls { gear: :high }, ticks)
-  Player.joining(game)
 }
 
 test "the hint and a new flag are never surer than the ring" {

@@ -1,3 +1,4 @@
+// The chart, and the map at the ending.
 import ./compass { Heading }
 import ./controls { Controls }
 import ./drivers { Leg, along }
@@ -11,29 +12,6 @@ fn comparison(game: Rescue, actual_ticks: Size, imagined_ticks: Size) -> Frame {
   var frame = Frame.new((view_columns, view_rows + 1))
   draw_comparison(edit frame, game, actual_ticks, imagined_ticks, has_color: true)
   frame
-}
-
-fn cells_colored(frame: Frame, color: Color) -> Int {
-  frame.runs()
-    .sum(row => row.sum(run => if run.style.color == color { run.text.char_count() } else { 0 }))
-}
-
-test "the imagined route is laid over the real one, and hides none of it" {
-  game = drivers.skilled.play(1)
-  alone = comparison(game, game.route.size, 0)
-  overlaid = comparison(game, game.route.size, game.route.size)
-  expect cells_colored(alone, palette.imagined) == 0
-  expect cells_colored(overlaid, palette.imagined) > 20
-    and cells_colored(overlaid, palette.actual) > 20
-  expect cells_colored(overlaid, palette.actual) + cells_colored(overlaid, palette.both_routes)
-    == cells_colored(alone, palette.actual)
-}
-
-test "the sheet has room for the longest drive that there can be" {
-  var game = Rescue.new(1)
-  drivers.hold(edit game, Controls { heading: each(:n, :e, :sw), gear: :high }, 3600)
-  sheet = comparison(game, 3600, 3600).text()
-  expect sheet.contains("T") and sheet.contains("?") and sheet.contains("H")
 }
 
 // The scale of a sheet that has to show these places. The tests check it against the buildings.
@@ -84,6 +62,71 @@ fn with_letters(take expected: Marks, game: Rescue, viewport: Viewport) -> Marks
   expected
 }
 
+fn cell_of(picture: Frame, char: Char) -> Cell {
+  glyphs(picture).first_where(it => it.char == char)?.cell else panic("there's no {char}")
+}
+
+fn color_at(picture: Frame, cell: Cell) -> Color? {
+  glyphs(picture).first_where(it => it.cell == cell)?.style.color
+}
+
+fn cells_colored(frame: Frame, color: Color) -> Int {
+  frame.runs()
+    .sum(row => row.sum(run => if run.style.color == color { run.text.char_count() } else { 0 }))
+}
+
+// How many columns apart the scale bar's ticks are, and the length that it's labeled with.
+fn scale_bar(sheet: Frame) -> (Int, Int) {
+  [bar, digits, "m"] = sheet.text().lines()[sheet.rows - 1].words().list()[..]
+    else panic("the bottom row has more or less than a bar")
+  expect bar == "├{"─".repeat(bar.char_count() - 2)}┤"
+  (bar.char_count() - 1, (digits.to_int() else panic("it has no number")) * meter)
+}
+
+// Expects each dot of `color` to be on the route, and each place on the route to have a dot of that
+// color or of both routes, unless a mark covers it.
+fn check_route(picture: Frame, viewport: Viewport, route: [Vector], color: Color) {
+  own = dots(picture, viewport, color)
+  drawn = own + dots(picture, viewport, palette.both_routes)
+  covered = marks(picture)
+  expect own.all(dot => is_beside(dot, route, viewport))
+  expect route.all(place => covered.has(viewport.cell(place)) or is_beside(place, drawn, viewport))
+}
+
+// Expects the right mark in each flag's cell, once this many ticks of both routes are drawn.
+fn check_flags(game: Rescue, size: (Int, Int), ticks: Size) {
+  var sheet = Frame.new(size)
+  draw_comparison(edit sheet, game, ticks, ticks, has_color: true)
+  places = game.route.flat_map(point => [point.actual, point.imagined.center])
+  viewport = scale(sheet, game, places)
+  ends = places[..2 * ticks].last_items(2).map(place => viewport.cell(place))
+  (flags, shown) = (game.mountain.flags, marks(sheet))
+  standing = flags.planted.filter(it => flags.is_standing(it)).map(it => viewport.cell(it.place))
+  for cell in flags.planted.map(it => viewport.cell(it.place)) {
+    if ends.has(cell) {
+      expect shown[cell] is 'T' | '?'
+    } else {
+      expect shown[cell] == if standing.has(cell) { '⚑' } else { 'x' }
+    }
+  }
+}
+
+// Plants flags close together on the way out, and shovels some of them on the way back, so that an
+// older one can outlast a newer.
+fn there_and_back(storm: u32, turns: [(Heading, Bool)]) -> Rescue {
+  way_out =
+    turns.map(((heading, _)) => Leg { driving: Controls { heading, gear: :low }, ticks: 22 })
+  var game = along(Rescue.new(storm), way_out).last() else panic("there are legs")
+  for (heading, shovels) in reverse turns {
+    drivers.hold(edit game, Controls { heading: heading.turned(8), gear: :low }, 22)
+    if shovels { _ = game.shovel_flag() }
+  }
+
+  game
+}
+
+// ## The chart
+
 test "the chart shows the estimate, its whole ring and the marks of the standing flags" {
   var whole_rings = 0
   for game in drivers.moments(1) {
@@ -133,15 +176,7 @@ test "the chart shows a sure flag in red, and a blind one in magenta" {
   expect colors == [magenta, palette.red]
 }
 
-// Expects each dot of `color` to be on the route, and each place on the route to have a dot of that
-// color or of both routes, unless a mark covers it.
-fn check_route(picture: Frame, viewport: Viewport, route: [Vector], color: Color) {
-  own = dots(picture, viewport, color)
-  drawn = own + dots(picture, viewport, palette.both_routes)
-  covered = marks(picture)
-  expect own.all(dot => is_beside(dot, route, viewport))
-  expect route.all(place => covered.has(viewport.cell(place)) or is_beside(place, drawn, viewport))
-}
+// ## The ending's routes and flags
 
 test "the ending draws the real route up to the T, and then the imagined one up to the ?" {
   games = drivers.moments(1)
@@ -180,9 +215,41 @@ test "the ending draws the real route up to the T, and then the imagined one up 
   expect color_at(player.picture(), estimate) == palette.imagined
 }
 
-fn cell_of(picture: Frame, char: Char) -> Cell {
-  glyphs(picture).first_where(it => it.char == char)?.cell else panic("there's no {char}")
+test "the imagined route is laid over the real one, and hides none of it" {
+  game = drivers.skilled.play(1)
+  alone = comparison(game, game.route.size, 0)
+  overlaid = comparison(game, game.route.size, game.route.size)
+  expect cells_colored(alone, palette.imagined) == 0
+  expect cells_colored(overlaid, palette.imagined) > 20
+    and cells_colored(overlaid, palette.actual) > 20
+  expect cells_colored(overlaid, palette.actual) + cells_colored(overlaid, palette.both_routes)
+    == cells_colored(alone, palette.actual)
 }
+
+test "the sheet has room for the longest drive that there can be" {
+  var game = Rescue.new(1)
+  drivers.hold(edit game, Controls { heading: each(:n, :e, :sw), gear: :high }, 3600)
+  sheet = comparison(game, 3600, 3600).text()
+  expect sheet.contains("T") and sheet.contains("?") and sheet.contains("H")
+}
+
+test "at the ending, a flag's cell shows ⚑ if any flag there stands, unless the T or ? is there" (
+  storm: u32,
+  turns: [(Heading, Bool); 6],
+  columns: u8,
+  rows: u8,
+) {
+  size = each((view_columns, view_rows + 1), (2, 3), (2 + Int(columns), 3 + Int(rows / 4)))
+  var game = there_and_back(storm, turns)
+
+  // Look each time that another flag has been buried.
+  for time in game.mountain.flags.planted.map(flag => flag.buried_at_depth).sorted() {
+    drivers.hold(edit game, Controls {}, time - game.route.size)
+    for ticks in [0, game.route.size] { check_flags(game, size, ticks) }
+  }
+}
+
+// ## The buildings' letters
 
 test "the letter of a shelter that I missed is beside the ?, on the chart and at the ending" {
   var game = Rescue.new(0)
@@ -214,69 +281,11 @@ test "wherever I drive and plant, both maps show all five letters" (
   }
 }
 
-// Plants flags close together on the way out, and shovels some of them on the way back, so that an
-// older one can outlast a newer.
-fn there_and_back(storm: u32, turns: [(Heading, Bool)]) -> Rescue {
-  way_out =
-    turns.map(((heading, _)) => Leg { driving: Controls { heading, gear: :low }, ticks: 22 })
-  var game = along(Rescue.new(storm), way_out).last() else panic("there are legs")
-  for (heading, shovels) in reverse turns {
-    drivers.hold(edit game, Controls { heading: heading.turned(8), gear: :low }, 22)
-    if shovels { _ = game.shovel_flag() }
-  }
-
-  game
-}
-
-// Expects the right mark in each flag's cell, once this many ticks of both routes are drawn.
-fn check_flags(game: Rescue, size: (Int, Int), ticks: Size) {
-  var sheet = Frame.new(size)
-  draw_comparison(edit sheet, game, ticks, ticks, has_color: true)
-  places = game.route.flat_map(point => [point.actual, point.imagined.center])
-  viewport = scale(sheet, game, places)
-  ends = places[..2 * ticks].last_items(2).map(place => viewport.cell(place))
-  (flags, shown) = (game.mountain.flags, marks(sheet))
-  standing = flags.planted.filter(it => flags.is_standing(it)).map(it => viewport.cell(it.place))
-  for cell in flags.planted.map(it => viewport.cell(it.place)) {
-    if ends.has(cell) {
-      expect shown[cell] is 'T' | '?'
-    } else {
-      expect shown[cell] == if standing.has(cell) { '⚑' } else { 'x' }
-    }
-  }
-}
-
-test "at the ending, a flag's cell shows ⚑ if any flag there stands, unless the T or ? is there" (
-  storm: u32,
-  turns: [(Heading, Bool); 6],
-  columns: u8,
-  rows: u8,
-) {
-  size = each((view_columns, view_rows + 1), (2, 3), (2 + Int(columns), 3 + Int(rows / 4)))
-  var game = there_and_back(storm, turns)
-
-  // Look each time that another flag has been buried.
-  for time in game.mountain.flags.planted.map(flag => flag.buried_at_depth).sorted() {
-    drivers.hold(edit game, Controls {}, time - game.route.size)
-    for ticks in [0, game.route.size] { check_flags(game, size, ticks) }
-  }
-}
-
 test "on a map with no room for the letters, they still don't cover a flag" {
   check_flags(there_and_back(0, [(Heading.n, false)]), (2, 3), 0)
 }
 
-fn color_at(picture: Frame, cell: Cell) -> Color? {
-  glyphs(picture).first_where(it => it.cell == cell)?.style.color
-}
-
-// How many columns apart the scale bar's ticks are, and the length that it's labeled with.
-fn scale_bar(sheet: Frame) -> (Int, Int) {
-  [bar, digits, "m"] = sheet.text().lines()[sheet.rows - 1].words().list()[..]
-    else panic("the bottom row has more or less than a bar")
-  expect bar == "├{"─".repeat(bar.char_count() - 2)}┤"
-  (bar.char_count() - 1, (digits.to_int() else panic("it has no number")) * meter)
-}
+// ## The scale bar
 
 test "each map's scale bar is right to within a cell" (
   storm: u32,

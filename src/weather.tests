@@ -4,6 +4,13 @@ import ./geometry { Vector }
 import ./players { Player }
 import ./rescue { Rescue, daylight_ticks }
 
+// How far the wind pushes the tractor in one more tick.
+fn next_push(edit game: Rescue, driving: Controls) -> Vector {
+  start = game.mountain.tractor
+  hold(edit game, driving, 1)
+  game.mountain.tractor.minus(start).minus(driving.stride())
+}
+
 test "a squall fills ticks 451 to 600 of each 600 at grade 2, and 301 to 600 at grade 3" {
   (grade, first) = each((Grade.snowfall, 601), (Grade.blizzard, 451), (Grade.whiteout, 301))
   expect grade.weather_on(0) == :steady
@@ -70,13 +77,6 @@ test "a lamp is seen as far in a squall" {
   [lamp] = player.state.game.mountain.sightings()[..] else panic("only the lamp is in sight")
   expect (lamp.offset.exact_length() / 100.0).round() == 98.0
   expect player.gauge("Position") == "sure" and player.screen().contains("✦")
-}
-
-// How far the wind pushes the tractor in one more tick.
-fn next_push(edit game: Rescue, driving: Controls) -> Vector {
-  start = game.mountain.tractor
-  hold(edit game, driving, 1)
-  game.mountain.tractor.minus(start).minus(driving.stride())
 }
 
 test "a storm has the same shelters, hikers and gusts at every grade, and a squall doubles the push" (
