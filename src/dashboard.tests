@@ -1,6 +1,6 @@
 // These tests read the dashboard off the whole screen, both while driving and beside the chart.
 import ./drivers
-import ./pictures { glyphs, view_columns }
+import ./pictures { degrees_between, glyphs, view_columns }
 import ./players { Player }
 import ./weather { Grade }
 
@@ -20,6 +20,19 @@ fn total_of(rows: [Text], noun: Str) -> Int {
   rows.filter(row => row.ends_with(" {noun}")).sum(row => {
     words = row.words().list()
     number(words[words.size - 2])
+  })
+}
+
+// The names of the buildings whose rows are dim. Each of those rows is dim all over, or not at all.
+fn Player.dim_buildings(edit self) -> List<Text> {
+  (rows, shown) = (@panel(), glyphs(@frame()))
+  names: List<Text> = ["Hut", "A", "B", "C", "D"]
+  names.filter(name => {
+    row = rows.find_where(line => line.starts_with("{name} ")) else panic("no row has {name}")
+    cells =
+      shown.filter(it => it.cell.row == row and it.cell.column >= view_columns and it.char != ' ')
+    expect cells.all(it => it.style.dim == cells[0].style.dim)
+    cells[0].style.dim
   })
 }
 
@@ -73,6 +86,19 @@ test "bearings and distances are measured from the estimate" {
   }
 }
 
+test "a bearing can turn to the next point just short of halfway" {
+  var player = Player.new(7)
+  player.press("w")
+  player.wait_until(15)
+  expect player.gauge("C").starts_with("ENE  269 m")
+  player.wait_until(16)
+  expect player.gauge("C").starts_with("E    269 m")
+
+  // Halfway from ENE to E is 78.75 degrees.
+  way = player.state.game.mountain.chart.place(:c).minus(player.state.game.navigator.ring.center)
+  expect degrees_between(way, Vector { north: 1 }).to_fixed(2) == "78.64"
+}
+
 test "the three counts of flags are right, and add up to eight" {
   keys = each("", "m")
   var has_seen_all_differ = false
@@ -106,6 +132,16 @@ test "each hiker is shown in the right place, and they add up to eight" {
       expect player.gauge(name).ends_with(" m  {remark}")
     }
   }
+}
+
+test "a building's row is dim while there's no reason to go there" {
+  var player = Player.new(7)
+  player.press("aaww")
+  player.wait_until(261)
+  expect player.dim_buildings() == ["Hut"]
+  player.wait_until(262)
+  expect player.footer()[0] == "1 hiker climbs aboard at Bear Hollow."
+  expect player.gauge("B").ends_with(" empty") and player.dim_buildings() == ["B"]
 }
 
 test "the Wind gauge gives the point that the present gust blows to" {

@@ -1,6 +1,7 @@
 // The ending. route_map.tests has where its routes and marks are drawn.
 import ./drivers { Driver, Leg, hold }
 import ./geometry { meter }
+import ./pictures { glyphs, uses_color }
 import ./players { Player }
 
 // A player who drove north for 30 seconds, waited for 15 and gave up.
@@ -52,6 +53,49 @@ test "the debrief draws the real route, and then an overlay that can be lifted" 
   expect blank != traveled and traveled != player.screen()
   player.press("o")
   expect player.screen() == traveled
+}
+
+test "an overlay that's lifted early goes on being drawn, unseen" {
+  var player = Player.new(7)
+  player.press("ww")
+  player.wait_until(300)
+  player.press("qqy")
+  var untouched = copy player
+  player.wait(10)
+  player.press("o")
+  player.wait(50)
+
+  // After three seconds the traveled route is whole, and the imagined one hasn't begun.
+  untouched.wait(30)
+  sheet = player.picture()
+  expect glyphs(sheet) == glyphs(untouched.picture())
+  expect sheet.text().contains("T") and uses_color(sheet, palette.actual)
+  expect not sheet.text().contains("?")
+  expect not uses_color(sheet, palette.imagined) and not uses_color(sheet, palette.both_routes)
+
+  untouched.wait(30)
+  player.press("o")
+  expect glyphs(player.frame()) == glyphs(untouched.frame())
+  expect player.picture().text().contains("?")
+}
+
+test "a rescue that's given up before its first tick has a whole ending, with no route" {
+  var player = Player.new(7)
+  player.press("qqy")
+  player.wait(60)
+  expect player.gauge("Time") == "0:00" and player.gauge("Traveled") == "0 m"
+  expect player.gauge("Strayed") == "up to 0 m" and player.gauge("Flags") == "0 planted"
+
+  sheet = player.picture()
+  marks = glyphs(sheet).filter(it => it.char != ' ' and it.cell.row < sheet.rows - 1)
+  expect marks.map(it => it.char).sorted() == "ABCDH".char_list()
+  expect sheet.text().lines()[sheet.rows - 1].ends_with("┤ 200 m")
+
+  words = player.panel().filter(row => not row.is_empty()).join(" ")
+  expect words.ends_with(
+    "⚑ x flag, buried flag The imagined route breaks where a landmark set you right."
+  )
+  expect player.footer()[1] == "o lift or lay the overlay   r same storm   n new storm   q quit"
 }
 
 test "the legend gives each route and mark the color that it has on the sheet" {

@@ -23,6 +23,15 @@ test "reading the chart pauses the drive" {
   expect player.state.game.route.size == 5
 }
 
+test "the chart says what it shows, and lists its keys" {
+  var player = Player.new(7)
+  player.press("m")
+  expect player.footer() == [
+    "Paused. You think that you're at the ?, and you can't be outside its ring.",
+    "m drive on   q give up the rescue",
+  ]
+}
+
 test "Esc drives on from the chart, and from the question" {
   var player = Player.new(7)
   player.press(each("wm", "wqq"))

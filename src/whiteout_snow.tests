@@ -1,5 +1,5 @@
 // The falling snow in the driving view, in steady weather and in a squall.
-import extra/tui { Frame }
+import extra/tui { Color, Frame }
 import ./compass { Heading }
 import ./controls { Controls }
 import ./drivers { hold }
@@ -9,6 +9,7 @@ import ./pictures { degrees_between, glyphs, ground_color, luminance }
 import ./players { Player, windshield }
 import ./plot { Cell }
 import ./rescue { Rescue }
+import ./weather { Grade }
 
 // The cells of one layer of snow: the near streaks, or the far dots.
 fn flakes(frame: Frame, shapes: Str) -> Set<Cell> {
@@ -72,6 +73,22 @@ test "the streaks stand out from the whiteout, even at dusk" {
   hold(edit game, Controls {}, ticks)
   streaks = glyphs(windshield(game).0).filter(it => it.is_snow() and it.char != '•')
   expect streaks.size > 20 and streaks.all(it => it.contrast() >= least)
+}
+
+test "the whiteout darkens through the last minute, in a squall too" {
+  (grade, grays) = each<(Grade, List<(Int, u8)>)>(
+    (:snowfall, [(3099, 252), (3100, 251), (3300, 249), (3599, 247)]),
+    (:whiteout, [(2999, 236), (3300, 249), (3301, 234), (3599, 233)]),
+  )
+
+  var player = Player.new(7, grade)
+  for (tick, gray) in grays {
+    player.fast_forward_to(tick)
+    outside = glyphs(player.picture())
+      .map(it => it.style.background)
+      .filter(color => color != ground_color and color != palette.red)
+    expect Set.of(outside).keys() == [Color.numbered(gray)]
+  }
 }
 
 test "a squall is darker, and its snow is plainly thicker" {
