@@ -1,4 +1,5 @@
 // The driver's chart, which has the exact place of every building.
+import arrays
 import random { Rng }
 import ./compass { Heading }
 import ./geometry { Vector, meter }
@@ -14,6 +15,29 @@ pub table Shelter | letter: Str | title: Str {
   c               | "C"         | "Crow's Rest"
   d               | "D"         | "Drover's Shed"
 }
+
+pub type Building = hut | shelter(Shelter)
+
+// The dashboard lists the buildings in this order, and their names and letters choose their places
+// in it. The way home matters most, so the hut comes first.
+pub const buildings_in_order: [Building; 5] = [
+  :hut,
+  :shelter(:a),
+  :shelter(:b),
+  :shelter(:c),
+  :shelter(:d),
+]
+
+// What it's called in the driving view and on the dashboard.
+pub fn Building.short_name(self) -> Str {
+  match self {
+    :hut => "Hut"
+    :shelter(shelter) => shelter.letter
+  }
+}
+
+// What stands for it on the maps.
+pub fn Building.letter(self) -> Str { @short_name()[..1] }
 
 pub data Chart { shelters: [Vector; 4] }
 
@@ -32,10 +56,18 @@ pub fn Chart.scatter(edit rng: Rng) -> Chart {
 
 pub fn Chart.place(self, shelter: Shelter) -> Vector { @shelters[Int(shelter)] }
 
+pub fn Chart.locate(self, building: Building) -> Vector {
+  match building {
+    :hut => hut
+    :shelter(shelter) => @place(shelter)
+  }
+}
+
+// The place of every building.
 pub fn Chart.buildings(self) -> [Vector; 5] {
   claim every spot: Vector { result.has(spot) == (spot == hut or @shelters.has(spot)) }
 
-  [hut, @place(:a), @place(:b), @place(:c), @place(:d)]
+  arrays.map(buildings_in_order, building => @locate(building))
 }
 
 test "the buildings are well apart" (seed: u32) {

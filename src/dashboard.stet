@@ -1,10 +1,10 @@
 // The instruments in the cab. Every bearing and distance here is measured from the estimate.
 import extra/term_ui as ui
 import extra/tui { Frame, Run, Style }
-import ./chart { Shelter, hut }
+import ./chart { Building, buildings_in_order }
 import ./compass { Heading, bearing }
 import ./geometry { Ring, Vector }
-import ./hikers
+import ./hikers { Hikers }
 import ./mountain { Mountain }
 import ./palette
 import ./plot { Sketch, Viewport }
@@ -28,12 +28,7 @@ pub fn show(game: Rescue) {
     gauge("", "{flags.standing()} standing")
     gauge("", "{flags.buried()} buried")
     gauge("Aboard", "● ".repeat(aboard) + "○ ".repeat(hikers.seats - aboard))
-    destination(game, "Hut", hut, "{game.hikers.home}/{hikers.total} home", aboard > 0)
-    for shelter in Shelter.all {
-      waiting = game.hikers.waiting_at(shelter)
-      remark = if waiting > 0 { "{waiting} waiting" } else { "empty" }
-      destination(game, shelter.letter, game.mountain.chart.place(shelter), remark, waiting > 0)
-    }
+    for building in buildings_in_order { destination(game, building) }
   })
 }
 
@@ -53,10 +48,24 @@ fn forecast(outside: Mountain) -> Text {
   }
 }
 
-fn destination(game: Rescue, name: Str, place: Vector, remark: Str, is_wanted: Bool) {
-  way = place.minus(game.navigator.ring.center)
+fn destination(game: Rescue, building: Building) {
+  way = game.mountain.chart.locate(building).minus(game.navigator.ring.center)
   course = bearing(way).label().pad_end(3) + wording.distance(way.length()).pad_start(7)
-  ui.label("{name.pad_end(4)}{course}  {remark}", style: Style { dim: not is_wanted })
+  (remark, is_wanted) = status(building, game.hikers)
+  ui.label("{building.short_name().pad_end(4)}{course}  {remark}", style: Style {
+    dim: not is_wanted,
+  })
+}
+
+// Who's at a building, and whether there's a reason to go there.
+fn status(building: Building, party: Hikers) -> (Text, Bool) {
+  match building {
+    :hut => ("{party.home}/{hikers.total} home", party.aboard > 0)
+    :shelter(shelter) => {
+      waiting = party.waiting_at(shelter)
+      if waiting > 0 { ("{waiting} waiting", true) } else { ("empty", false) }
+    }
+  }
 }
 
 fn draw_compass(edit frame: Frame, heading: Heading) {

@@ -127,7 +127,7 @@ test "each hiker is shown in the right place, and they add up to eight" {
     expect player.gauge("Hut").ends_with(" m  {game.hikers.home}/8 home")
     expect total_of(player.panel(), "waiting") + aboard + game.hikers.home == 8
     for index, name in ["A", "B", "C", "D"] {
-      waiting = game.hikers.waiting_at(Shelter.all[index])
+      waiting = game.hikers.waiting_at(chart.Shelter.all[index])
       remark = if waiting == 0 { "empty" } else { "{waiting} waiting" }
       expect player.gauge(name).ends_with(" m  {remark}")
     }

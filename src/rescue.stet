@@ -120,6 +120,17 @@ pub fn Rescue.ending(self) -> Ending? {
 
 pub fn Rescue.ticks_until_dark(self) -> Int { daylight_ticks - @route.size }
 
+// Each standing flag's index, and the ring in which the driver believes it to be. The driver is
+// told of every burial, so this gives nothing away.
+pub fn Rescue.marks_of_standing_flags(self) -> List<(Size, Ring)> {
+  var marks = List<(Size, Ring)>()
+  for index, flag in @mountain.flags.planted {
+    if @mountain.flags.is_standing(flag) { marks.push((index, @navigator.flag_marks[index])) }
+  }
+
+  marks
+}
+
 pub fn Rescue.give_up(edit self) { @has_given_up = true }
 
 pub fn Rescue.tick(edit self) {

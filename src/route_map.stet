@@ -1,6 +1,6 @@
 // The whole mountain on one sheet of paper, with routes drawn on it.
 import extra/tui { Color, Frame, Style }
-import ./chart { Chart, Shelter, hut }
+import ./chart { Chart, buildings_in_order, hut }
 import ./geometry { Vector, meter }
 import ./labels { Name }
 import ./palette
@@ -39,18 +39,10 @@ pub fn draw_belief(edit frame: Frame, game: Rescue, has_color: Bool) {
 
   Sketch.of(viewport, imagined).draw(edit frame, on_paper(palette.faint))
   Sketch.of_ring(viewport, ring).draw(edit frame, on_paper(palette.imagined))
-  flags = game.mountain.flags
   var pins = List<Pin>()
-  for index, flag in game.navigator.flag_marks {
-    if flags.is_standing(flags.planted[index]) {
-      style = Style {
-        ..palette.flag(flag.radius, has_color),
-        background: palette.white,
-        bold: true,
-      }
-
-      pins.push(Pin { place: flag.center, glyph: "⚐", style })
-    }
+  for (_, mark) in game.marks_of_standing_flags() {
+    style = Style { ..palette.flag(mark.radius, has_color), background: palette.white, bold: true }
+    pins.push(Pin { place: mark.center, glyph: "⚐", style })
   }
 
   pins.push(route_end(ring.center, "?", palette.imagined))
@@ -143,11 +135,7 @@ fn round_length(limit: Int) -> Int {
 
 // A later pin covers an earlier one, and the buildings' letters make way for them all.
 fn draw_marks(edit frame: Frame, viewport: Viewport, plan: Chart, pins: [Pin]) {
-  var letters: List<Name> = [Name { text: "H", place: hut }]
-  for shelter in Shelter.all {
-    letters.push(Name { text: shelter.letter, place: plan.place(shelter) })
-  }
-
+  letters = buildings_in_order.map(it => Name { text: it.letter(), place: plan.locate(it) })
   covered = pins.map(pin => viewport.cell(pin.place))
   for label in labels.arrange_letters(viewport, letters, covered) {
     frame.put(label.center.column, label.center.row, label.name.text, palette.building)

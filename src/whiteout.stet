@@ -5,7 +5,7 @@
 // position away.
 import random
 import extra/tui { Color, Frame, Style }
-import ./chart { Shelter, hut }
+import ./chart { buildings_in_order }
 import ./compass { Heading }
 import ./controls { ticks_per_second }
 import ./geometry { Ring, Vector, meter }
@@ -200,28 +200,21 @@ fn Scene.seen_at(self, landmark: Landmark) -> Cell? {
   @viewport.cell(@estimate().plus(sighting.offset))
 }
 
-// The way home matters most, so the hut has first choice of a place for its name.
-fn Scene.named_buildings(self) -> List<(Vector, Text)> {
-  var named: List<(Vector, Text)> = [(hut, "Hut")]
-  for shelter in Shelter.all {
-    named.push((@game.mountain.chart.place(shelter), shelter.letter))
-  }
-
-  named
-}
-
 // The standing flags and buildings that are out of sight, with the names on top.
 fn Scene.draw_believed(edit self, edit frame: Frame) {
-  flags = @game.mountain.flags
-  for index, mark in @game.navigator.flag_marks {
-    if @seen_at(:flag(index)) is none and flags.is_standing(flags.planted[index]) {
+  for (index, mark) in @game.marks_of_standing_flags() {
+    if @seen_at(:flag(index)) is none {
       @put(edit frame, @viewport.cell(mark.center), "⚐", palette.flag(mark.radius, @has_color))
     }
   }
 
-  unseen = @named_buildings()
-    .filter(((place, _)) => @seen_at(:building(place)) is none)
-    .map(((place, name)) => Name { text: "{name}?", place })
+  var unseen = List<Name>()
+  for building in buildings_in_order {
+    place = @game.mountain.chart.locate(building)
+    if @seen_at(:building(place)) is none {
+      unseen.push(Name { text: "{building.short_name()}?", place })
+    }
+  }
 
   // In a view that's too small to keep the names apart, the first choice goes on top.
   for label in reverse labels.arrange(@viewport, unseen) {
@@ -230,8 +223,9 @@ fn Scene.draw_believed(edit self, edit frame: Frame) {
 }
 
 fn Scene.draw_seen(edit self, edit frame: Frame) {
-  for (place, name) in @named_buildings() {
-    cell = @seen_at(:building(place)) else continue
+  for building in buildings_in_order {
+    cell = @seen_at(:building(@game.mountain.chart.locate(building))) else continue
+    name = building.short_name()
     roof = "◢{"█".repeat(name.size)}◣"
     @put(edit frame, Cell { ..cell, row: cell.row - 1 }, roof, Style { color: palette.ink })
     @put(edit frame, cell, " {name} ", palette.building)
