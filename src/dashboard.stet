@@ -1,22 +1,21 @@
 // The instruments in the cab. Every bearing and distance here is measured from the estimate.
 import extra/term_ui as ui
-import extra/tui { Frame, Run, Style }
+import extra/tui { Frame, Style }
 import ./chart { Building, buildings_in_order }
 import ./compass { Heading, bearing }
 import ./geometry { Ring, Vector }
 import ./hikers { Hikers }
 import ./mountain { Mountain }
 import ./palette
+import ./panel { gauge }
 import ./plot { Sketch, Viewport }
 import ./rescue { Rescue }
 import ./wording
 
-pub const width = 27
-
 pub fn show(game: Rescue) {
   flags = game.mountain.flags
   aboard = game.hikers.aboard
-  ui.column(width: :fixed(width), padding: (1, 0), () => {
+  ui.column(width: :fixed(panel.width), padding: (1, 0), () => {
     ui.canvas(height: :fixed(7), (edit frame) => draw_compass(edit frame, game.controls.heading))
     gauge("Heading", game.controls.heading.label())
     gauge("Gear", game.controls.gear.name)
@@ -30,14 +29,6 @@ pub fn show(game: Rescue) {
     gauge("Aboard", "● ".repeat(aboard) + "○ ".repeat(hikers.seats - aboard))
     for building in buildings_in_order { destination(game, building) }
   })
-}
-
-pub fn gauge(name: Str, reading: Str) {
-  runs: List<Run> = [
-    Run { text: name.pad_end(10) },
-    Run { text: reading, style: Style { bold: true } },
-  ]
-  ui.styled_text(runs, wraps: false)
 }
 
 fn forecast(outside: Mountain) -> Text {

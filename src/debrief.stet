@@ -3,10 +3,10 @@ import extra/term_ui as ui
 import extra/tui { Run, Style }
 import ./chart { trailhead }
 import ./controls { ticks_per_second }
-import ./dashboard { gauge }
 import ./geometry { Ring, Vector }
 import ./hikers
 import ./palette
+import ./panel { gauge }
 import ./rescue { Ending, Rescue, Waypoint }
 import ./route_map { Routes, on_paper }
 import ./wording
@@ -41,7 +41,7 @@ pub fn Debrief.show(self, game: Rescue, storm: u32, has_color: Bool) {
         has_color,
       )
     )
-    ui.column(width: :fixed(dashboard.width), padding: (1, 1), () => {
+    ui.column(width: :fixed(panel.width), padding: (1, 1), () => {
       ui.text(verdict(@ending), style: Style { bold: true })
       ui.separator()
       show_results(game, storm)
