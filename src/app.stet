@@ -4,6 +4,7 @@ import ./geometry { Vector, meter }
 import ./headlines { Headlines }
 import ./navigator { leads_to }
 import ./news
+import ./palette { Looks }
 import ./rescue { Rescue }
 import ./weather { Grade }
 
@@ -12,6 +13,8 @@ pub type Screen = briefing | driving | reading_chart | asking_to_give_up | debri
 pub type App {
   pub readonly storm: u32,
   pub game: Rescue,
+  // Chosen once, to suit the terminal.
+  pub looks: Looks,
   pub screen: Screen = :briefing,
   // How far the wind has carried the falling snow.
   pub readonly snow_blown: Vector = Vector {},
@@ -21,7 +24,12 @@ pub type App {
 // The number is short, so that it's easy to pass on.
 pub fn random_storm() -> u32 { u32(Random.below(100_000)) }
 
-pub fn App.new(storm: u32, grade: Grade) -> App { App { storm, game: Rescue.new(storm, grade) } }
+pub fn App.new(storm: u32, grade: Grade, looks: Looks) -> App {
+  App { storm, game: Rescue.new(storm, grade), looks }
+}
+
+// Goes to the briefing of a new rescue. Only the looks are kept.
+pub fn App.start_over(edit self, storm: u32, grade: Grade) { self = App.new(storm, grade, @looks) }
 
 pub fn App.grade(self) -> Grade { @game.mountain.grade }
 

@@ -21,7 +21,7 @@ fn both_screens(game: Rescue, keys: Str) -> (Frame, Frame) {
   }
 
   colored = player.frame()
-  player.has_color = false
+  player.state.looks = palette.without_color
   colorless = player.frame()
   expect colorless.text() == colored.text()
 
@@ -68,4 +68,12 @@ test "without color, each cell of the ending's routes looks like its own sample 
       if glyph.is_braille() { expect (looks[at] == look) == (glyph.style.color == color) }
     }
   }
+}
+
+test "the looks without color are kept for another grade, the same storm again or a new one" {
+  var player = Player.at_briefing(7, :snowfall)
+  player.state.looks = palette.without_color
+  player.press(each("1", "2", "3", "\rqqyr", "\rqqyn"))
+  player.press("\rqqy")
+  expect legend_sample(player.frame(), "route you imagined").style.dim
 }

@@ -5,10 +5,10 @@ import ./chart { trailhead }
 import ./controls { ticks_per_second }
 import ./geometry { Ring, Vector }
 import ./hikers
-import ./palette
+import ./palette { Looks, on_paper }
 import ./panel { gauge }
 import ./rescue { Ending, Rescue, Waypoint }
-import ./route_map { Routes, on_paper }
+import ./route_map
 import ./wording
 
 // How long it takes to draw one route.
@@ -22,7 +22,7 @@ pub fn Debrief.is_drawing(self) -> Bool { @ticks < 2 * drawing_ticks }
 
 pub fn Debrief.tick(edit self) { @ticks += 1 }
 
-pub fn Debrief.show(self, game: Rescue, storm: u32, has_color: Bool) {
+pub fn Debrief.show(self, game: Rescue, storm: u32, looks: Looks) {
   actual_ticks = game.route.size * min(@ticks, drawing_ticks) / drawing_ticks
   overlay_progress = if @is_overlay_lifted {
     0
@@ -32,21 +32,16 @@ pub fn Debrief.show(self, game: Rescue, storm: u32, has_color: Bool) {
 
   imagined_ticks = game.route.size * overlay_progress / drawing_ticks
   ui.row(height: :fill, () => {
-    ui.canvas(
-      (edit frame) => route_map.draw_comparison(
-        edit frame,
-        game,
-        actual_ticks,
-        imagined_ticks,
-        has_color,
-      )
-    )
+    ui.canvas((edit frame) => {
+      route_map.draw_comparison(edit frame, game, actual_ticks, imagined_ticks, looks)
+    })
+
     ui.column(width: :fixed(panel.width), padding: (1, 1), () => {
       ui.text(verdict(@ending), style: Style { bold: true })
       ui.separator()
       show_results(game, storm)
       ui.separator()
-      show_legend(has_color)
+      show_legend(looks)
     })
   })
 }
@@ -85,10 +80,10 @@ fn worst_error(route: [Waypoint]) -> Int {
   worst.ceil().to_int() else panic("a gap has a finite length")
 }
 
-fn show_legend(has_color: Bool) {
-  legend("⠤⠒⠒", Routes.traveled.style(has_color), "route you traveled")
-  legend("⠤⠒⠒", Routes.imagined.style(has_color), "route you imagined")
-  legend("⠤⠒⠒", Routes.both.style(has_color), "both together")
+fn show_legend(looks: Looks) {
+  legend("⠤⠒⠒", looks.traveled_route, "route you traveled")
+  legend("⠤⠒⠒", looks.imagined_route, "route you imagined")
+  legend("⠤⠒⠒", looks.both_routes, "both together")
   legend(" T ", on_paper(palette.actual), "where you were")
   legend(" ? ", on_paper(palette.imagined), "where you thought")
   legend("⚑ x", on_paper(palette.red), "flag, buried flag")

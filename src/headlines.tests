@@ -4,6 +4,7 @@ import ./app { App }
 import ./controls { Controls, Gear }
 import ./drivers { Driver }
 import ./news
+import ./palette
 import ./players { Player }
 import ./rescue { Rescue }
 import ./weather { Grade }
@@ -30,7 +31,8 @@ data Beat { happened: List<Text>, shown: List<Text> }
 
 // Plays a whole rescue, and presses Space and c at random, each about once in `rarity` ticks.
 fn broadcast(storm: u32, grade: Grade, gear: Gear, rarity: Int) -> List<Beat> {
-  var state = App.new(storm, grade), driver = Driver { gear, allows_for_wind: true }
+  var state = App.new(storm, grade, palette.with_color)
+  var driver = Driver { gear, allows_for_wind: true }
   var rng = random.new(storm), beats = List<Beat>()
   while state.game.ending() is none {
     if rng.below(rarity) == 0 { state.plant_flag() }

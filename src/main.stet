@@ -7,6 +7,7 @@ import screen_io { ScreenIo }
 import terminal
 import extra/term_ui as ui
 import ./app { App, random_storm }
+import ./palette
 import ./view
 import ./weather { Grade, GradeNumber }
 
@@ -22,15 +23,15 @@ Options is cli.Cli { storm as "--storm N", grade as "--grade N" }
 const time_to_stop = 5s
 
 // Takes over the terminal, runs the view until it ends, and then puts the terminal back.
-fn run_on_screen(edit app: App) -> ui.Ending {
+fn run_on_screen(storm: u32, grade: Grade) -> ui.Ending {
   (ending, received) = terminal.full_screen(time_to_stop, screen => with ScreenIo = screen.io() {
     has_color = ScreenIo.palette() is not :plain | :no_color
+    looks = if has_color { palette.with_color } else { palette.without_color }
+    var app = App.new(storm, grade, looks)
     ui.run(
       edit app,
       ui.Options { uses_mouse: false },
-      (edit draft, edit provider) => with ui.View = edit provider {
-        view.show(edit draft, has_color)
-      },
+      (edit draft, edit provider) => with ui.View = edit provider { view.show(edit draft) },
     )
   })
 
@@ -41,8 +42,8 @@ fn run_on_screen(edit app: App) -> ui.Ending {
 
 fn main() -> u8 {
   options = cli.read<Options>("whiteout") catch e { return cli.report(e) }
-  var app = App.new(options.storm else random_storm(), Grade.numbered(options.grade))
-  ending = run_on_screen(edit app) catch e {
+  storm = options.storm else random_storm()
+  ending = run_on_screen(storm, Grade.numbered(options.grade)) catch e {
     return io.report(1, "whiteout: can't use the terminal: {e}")
   }
 

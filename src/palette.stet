@@ -1,5 +1,4 @@
-// The colors that the screens share. They're chosen to show on snow. A terminal without color
-// leaves them out, and keeps the rest of a style.
+// The colors and styles that the screens share. They're chosen to show on snow.
 import extra/tui { Color, Style }
 
 pub const ink = Color.numbered(235)
@@ -20,10 +19,38 @@ pub const building = Style { color: :numbered(228), background: :numbered(94), b
 // The glow around a flag's lamp.
 pub const lamplight = Color.numbered(229)
 
-// A sure flag is red. One that was planted blind is magenta, or underlined if there's no color.
-pub fn flag(uncertainty: Size, has_color: Bool) -> Style {
-  if uncertainty == 0 { return Style { color: red } }
-  Style { color: magenta, underline: not has_color }
+// For what's drawn on a map, and for its sample in the legend.
+pub fn on_paper(color: Color) -> Style { Style { color, background: white, bold: true } }
+
+// The styles of all that only its color tells apart. A terminal without color leaves the colors
+// out, and keeps the rest of a style, so it needs other looks for these.
+pub data Looks {
+  sure_flag: Style,
+  blind_flag: Style,
+  traveled_route: Style,
+  imagined_route: Style,
+  both_routes: Style,
+}
+
+pub const with_color = Looks {
+  sure_flag: Style { color: red },
+  blind_flag: Style { color: magenta },
+  traveled_route: on_paper(actual),
+  imagined_route: on_paper(imagined),
+  both_routes: on_paper(both_routes),
+}
+
+// What's dim isn't bold too, since terminals disagree about which of those wins.
+pub const without_color = Looks {
+  ..with_color,
+  blind_flag: Style { ..with_color.blind_flag, underline: true },
+  imagined_route: Style { ..with_color.imagined_route, bold: false, dim: true },
+  both_routes: Style { ..with_color.both_routes, underline: true },
+}
+
+// `uncertainty` is the radius of the flag's mark.
+pub fn Looks.flag(self, uncertainty: Size) -> Style {
+  if uncertainty == 0 { @sure_flag } else { @blind_flag }
 }
 
 // The shade of a color that shows against a squall. The snow is dulled, so that the rest stand out.

@@ -7,16 +7,17 @@ import extra/term_ui as ui
 import extra/tui { Frame }
 import ./app { App }
 import ./geometry { Vector, meter }
+import ./palette
 import ./pictures { view_columns, view_rows }
 import ./plot { Viewport }
 import ./rescue { Rescue }
 import ./view
 import ./weather { Grade }
 
-pub data Player { state: App, session: ui.Session, has_color: Bool = true }
+pub data Player { state: App, session: ui.Session }
 
 pub fn Player.at_briefing(storm: u32, grade: Grade) -> Player {
-  Player { state: App.new(storm, grade), session: ui.Session.new((80, 24)) }
+  Player { state: App.new(storm, grade, palette.with_color), session: ui.Session.new((80, 24)) }
 }
 
 // A player who has just set out.
@@ -57,9 +58,7 @@ pub fn Player.fast_forward_to(edit self, tick: Int) {
 }
 
 pub fn Player.frame(edit self) -> Frame {
-  @session.render((edit provider) => with ui.View = edit provider {
-    view.show(edit @state, @has_color)
-  })
+  @session.render((edit provider) => with ui.View = edit provider { view.show(edit @state) })
 }
 
 pub fn Player.screen(edit self) -> Text { @frame().text() }

@@ -3,7 +3,7 @@ import extra/tui { Color, Frame, Style }
 import ./chart { Chart, buildings_in_order, hut }
 import ./geometry { Vector, meter }
 import ./labels { Name }
-import ./palette
+import ./palette { Looks, on_paper }
 import ./plot { Cell, Sketch, Viewport }
 import ./rescue { Rescue }
 import ./wording
@@ -13,24 +13,9 @@ const margin = 25 * meter
 // A flag, the T or the ?.
 data Pin { place: Vector, glyph: Text, style: Style }
 
-// Which of the ending's routes run through a cell.
-pub type Routes = traveled | imagined | both
-
-pub fn on_paper(color: Color) -> Style { Style { color, background: palette.white, bold: true } }
-
-// The map and its legend both use this. What's dim isn't bold too, since terminals disagree about
-// which of those wins.
-pub fn Routes.style(self, has_color: Bool) -> Style {
-  match self {
-    :traveled => on_paper(palette.actual)
-    :imagined => Style { ..on_paper(palette.imagined), bold: has_color, dim: not has_color }
-    :both => Style { ..on_paper(palette.both_routes), underline: not has_color }
-  }
-}
-
 // The chart that's read during the rescue. It mustn't use a true position, even to choose its
 // scale.
-pub fn draw_belief(edit frame: Frame, game: Rescue, has_color: Bool) {
+pub fn draw_belief(edit frame: Frame, game: Rescue, looks: Looks) {
   ring = game.navigator.ring
   imagined = game.route.map(point => point.imagined.center)
   corner = Vector { east: ring.radius, north: ring.radius }
@@ -41,7 +26,7 @@ pub fn draw_belief(edit frame: Frame, game: Rescue, has_color: Bool) {
   Sketch.of_ring(viewport, ring).draw(edit frame, on_paper(palette.imagined))
   var pins = List<Pin>()
   for (_, mark) in game.marks_of_standing_flags() {
-    style = Style { ..palette.flag(mark.radius, has_color), background: palette.white, bold: true }
+    style = Style { ..looks.flag(mark.radius), background: palette.white, bold: true }
     pins.push(Pin { place: mark.center, glyph: "⚐", style })
   }
 
@@ -56,7 +41,7 @@ pub fn draw_comparison(
   game: Rescue,
   actual_ticks: Size,
   imagined_ticks: Size,
-  has_color: Bool,
+  looks: Looks,
 ) {
   actual = game.route.map(point => point.actual)
   imagined = game.route.map(point => point.imagined.center)
@@ -64,9 +49,9 @@ pub fn draw_comparison(
 
   under = Sketch.of(viewport, actual[..actual_ticks])
   over = Sketch.of(viewport, imagined[..imagined_ticks])
-  under.draw(edit frame, Routes.traveled.style(has_color))
-  over.draw(edit frame, Routes.imagined.style(has_color))
-  under.overlap(over).draw(edit frame, Routes.both.style(has_color))
+  under.draw(edit frame, looks.traveled_route)
+  over.draw(edit frame, looks.imagined_route)
+  under.overlap(over).draw(edit frame, looks.both_routes)
 
   flags = game.mountain.flags
   var pins = List<Pin>()

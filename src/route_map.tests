@@ -10,7 +10,7 @@ import ./weather { Grade }
 
 fn comparison(game: Rescue, actual_ticks: Size, imagined_ticks: Size) -> Frame {
   var frame = Frame.new((view_columns, view_rows + 1))
-  draw_comparison(edit frame, game, actual_ticks, imagined_ticks, has_color: true)
+  draw_comparison(edit frame, game, actual_ticks, imagined_ticks, palette.with_color)
   frame
 }
 
@@ -96,7 +96,7 @@ fn check_route(picture: Frame, viewport: Viewport, route: [Vector], color: Color
 // Expects the right mark in each flag's cell, once this many ticks of both routes are drawn.
 fn check_flags(game: Rescue, size: (Int, Int), ticks: Size) {
   var sheet = Frame.new(size)
-  draw_comparison(edit sheet, game, ticks, ticks, has_color: true)
+  draw_comparison(edit sheet, game, ticks, ticks, palette.with_color)
   places = game.route.flat_map(point => [point.actual, point.imagined.center])
   viewport = scale(sheet, game, places)
   ends = places[..2 * ticks].last_items(2).map(place => viewport.cell(place))
@@ -274,7 +274,7 @@ test "wherever I drive and plant, both maps show all five letters" (
 ) {
   for game in along(Rescue.new(storm, grade), legs.map(leg => leg.lasting(0, 599))) {
     var belief = Frame.new((view_columns, view_rows))
-    draw_belief(edit belief, game, has_color: true)
+    draw_belief(edit belief, game, palette.with_color)
     for sheet in [belief, comparison(game, game.route.size, game.route.size)] {
       expect "HABCD".chars.all(letter => sheet.text().count("{letter}") == 1)
     }
@@ -301,10 +301,10 @@ test "each map's scale bar is right to within a cell" (
   var places = game.route.map(point => point.imagined.center)
   var sheet = Frame.new((view_columns + Int(wider), view_rows + Int(taller / 4)))
   if each(true, false) {
-    draw_belief(edit sheet, game, has_color: true)
+    draw_belief(edit sheet, game, palette.with_color)
     places.extend([ring.center.plus(corner), ring.center.minus(corner)])
   } else {
-    draw_comparison(edit sheet, game, 0, 0, has_color: true)
+    draw_comparison(edit sheet, game, 0, 0, palette.with_color)
     places.extend(game.route.map(point => point.actual))
   }
 
@@ -325,6 +325,6 @@ test "the scale bar agrees with the distance between two letters, on the chart a
 
 test "a narrow map has its whole scale bar or none" {
   var sheet = Frame.new((each(0..20), view_rows))
-  draw_belief(edit sheet, Rescue.new(7), has_color: true)
+  draw_belief(edit sheet, Rescue.new(7), palette.with_color)
   expect sheet.text().contains("├") == sheet.text().contains("0 m")
 }

@@ -7,6 +7,7 @@ import ./controls { Controls }
 import ./drivers { hold }
 import ./geometry { Vector, meter }
 import ./mountain { Mountain }
+import ./palette
 import ./pictures { Glyph, glyphs, view_columns, view_rows }
 import ./players { Player }
 import ./rescue { Rescue, rescue_on }
@@ -49,7 +50,7 @@ fn blind_drive(wind_seed: Int) -> Rescue {
 
 fn chart_text(game: Rescue) -> Text {
   var frame = Frame.new((view_columns, view_rows))
-  route_map.draw_belief(edit frame, game, has_color: true)
+  route_map.draw_belief(edit frame, game, palette.with_color)
   frame.text()
 }
 

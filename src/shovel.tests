@@ -4,6 +4,7 @@ import ./compass { Heading }
 import ./controls { Controls, Gear }
 import ./drivers { Leg, hold, plant_if_possible }
 import ./geometry { Vector }
+import ./palette
 import ./pictures { glyphs, magenta }
 import ./players { Player }
 import ./rescue { Rescue }
@@ -316,7 +317,7 @@ test "the shovel's answer goes by the flag that got more time, and by no other" 
   grade: Grade,
   legs: [(Leg, u8); 8],
 ) {
-  var state = App.new(storm, grade)
+  var state = App.new(storm, grade, palette.with_color)
   for (leg, pause) in legs {
     (ticks, wait) = (Int(leg.lasting(0, 47).ticks), 7 * Int(pause))
     if state.game.ticks_until_dark() <= ticks + wait { break }
@@ -339,7 +340,7 @@ test "the shovel's answer goes by the flag that got more time, and by no other" 
 }
 
 test "a flag that's almost halfway between two points of the compass is given the nearer" {
-  var state = App.new(0, :blizzard)
+  var state = App.new(0, :blizzard, palette.with_color)
   state.plant_flag()
   hold(edit state.game, Controls {}, 35)
   hold(edit state.game, Controls { heading: :wsw, gear: :high }, 4)

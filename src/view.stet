@@ -14,7 +14,7 @@ import ./whiteout
 const tick = 1s / ticks_per_second
 
 // This runs again after every key or timer, so the state changes only inside a handler.
-pub fn show(edit state: App, has_color: Bool) {
+pub fn show(edit state: App) {
   // Only y or Y to the question gives up, and no key of ours quits while there's a rescue to lose.
   claim before Rescue.give_up(_) {
     last ui.is_pressed(:char('y'), :plain, _) returned true
@@ -43,10 +43,10 @@ pub fn show(edit state: App, has_color: Bool) {
 
   match state.screen {
     :briefing => show_briefing(edit state)
-    :driving => show_drive(edit state, has_color)
-    :reading_chart => show_chart(edit state, has_color)
-    :asking_to_give_up => show_question(edit state, has_color)
-    :debrief(report) => show_debrief(edit state, report, has_color)
+    :driving => show_drive(edit state)
+    :reading_chart => show_chart(edit state)
+    :asking_to_give_up => show_question(edit state)
+    :debrief(report) => show_debrief(edit state, report)
   }
 }
 
@@ -56,16 +56,16 @@ fn show_briefing(edit state: App) {
     show_keys("Enter set out   1 2 3 choose the grade   q quit")
   })
 
-  if ui.is_pressed(:char('1')) { state = App.new(state.storm, :snowfall) }
-  if ui.is_pressed(:char('2')) { state = App.new(state.storm, :blizzard) }
-  if ui.is_pressed(:char('3')) { state = App.new(state.storm, :whiteout) }
+  if ui.is_pressed(:char('1')) { state.start_over(state.storm, :snowfall) }
+  if ui.is_pressed(:char('2')) { state.start_over(state.storm, :blizzard) }
+  if ui.is_pressed(:char('3')) { state.start_over(state.storm, :whiteout) }
   if ui.is_pressed(:enter) { state.screen = :driving }
   if is_letter_pressed('q') { ui.quit() }
 }
 
-fn show_drive(edit state: App, has_color: Bool) {
+fn show_drive(edit state: App) {
   ui.row(height: :fill, () => {
-    ui.canvas((edit frame) => whiteout.draw(edit frame, state.game, state.snow_blown, has_color))
+    ui.canvas((edit frame) => whiteout.draw(edit frame, state.game, state.snow_blown, state.looks))
     dashboard.show(state.game)
   })
 
@@ -95,16 +95,16 @@ fn show_drive(edit state: App, has_color: Bool) {
   if ui.every("drive", tick) { state.tick() }
 }
 
-fn show_chart(edit state: App, has_color: Bool) {
-  show_belief(state.game, has_color)
+fn show_chart(edit state: App) {
+  show_belief(state)
   ui.label(" Paused. You think that you're at the ?, and you can't be outside its ring.")
   show_keys("m drive on   q give up the rescue")
   if is_either_pressed(:escape, 'm') { state.screen = :driving }
   if is_letter_pressed('q') { state.screen = :asking_to_give_up }
 }
 
-fn show_question(edit state: App, has_color: Bool) {
-  show_belief(state.game, has_color)
+fn show_question(edit state: App) {
+  show_belief(state)
   show_headline("Give up the rescue?")
   show_keys("y give up   n back to the chart   m or Esc drive on")
   if is_letter_pressed('y') { state.give_up() }
@@ -112,22 +112,22 @@ fn show_question(edit state: App, has_color: Bool) {
   if is_either_pressed(:escape, 'm') { state.screen = :driving }
 }
 
-fn show_belief(game: Rescue, has_color: Bool) {
+fn show_belief(state: App) {
   ui.row(height: :fill, () => {
-    ui.canvas((edit frame) => route_map.draw_belief(edit frame, game, has_color))
-    dashboard.show(game)
+    ui.canvas((edit frame) => route_map.draw_belief(edit frame, state.game, state.looks))
+    dashboard.show(state.game)
   })
 }
 
-fn show_debrief(edit state: App, take report: Debrief, has_color: Bool) {
-  report.show(state.game, state.storm, has_color)
+fn show_debrief(edit state: App, take report: Debrief) {
+  report.show(state.game, state.storm, state.looks)
   show_keys("o lift or lay the overlay   r same storm   n new storm   q quit")
   if report.is_drawing() and ui.every("debrief", tick) { report.tick() }
   if is_letter_pressed('o') { report.is_overlay_lifted = not report.is_overlay_lifted }
   state.screen = :debrief(report)
 
-  if is_letter_pressed('r') { state = App.new(state.storm, state.grade()) }
-  if is_letter_pressed('n') { state = App.new(app.random_storm(), state.grade()) }
+  if is_letter_pressed('r') { state.start_over(state.storm, state.grade()) }
+  if is_letter_pressed('n') { state.start_over(app.random_storm(), state.grade()) }
   if is_letter_pressed('q') { ui.quit() }
 }
 

@@ -11,7 +11,7 @@ import ./controls { ticks_per_second }
 import ./geometry { Ring, Vector, meter }
 import ./labels { Name }
 import ./navigator { Landmark }
-import ./palette
+import ./palette { Looks }
 import ./plot { Cell, Sketch, Viewport }
 import ./rescue { Rescue }
 import ./weather { Weather }
@@ -35,13 +35,13 @@ type Scene {
   game: read Rescue,
   viewport: Viewport,
   weather: Weather,
-  has_color: Bool,
+  looks: Looks,
   marked: Set<Cell> = Set(),
 }
 
-pub fn draw(edit frame: Frame, game: Rescue, snow_blown: Vector, has_color: Bool) {
+pub fn draw(edit frame: Frame, game: Rescue, snow_blown: Vector, looks: Looks) {
   viewport = Viewport.new(frame.columns, frame.rows, game.navigator.ring.center, extent)
-  var scene = Scene { game, viewport, weather: game.mountain.weather(), has_color }
+  var scene = Scene { game, viewport, weather: game.mountain.weather(), looks }
   scene.draw_snow(edit frame, snow_blown)
   scene.draw_course(edit frame)
   scene.draw_tracks(edit frame)
@@ -204,7 +204,7 @@ fn Scene.seen_at(self, landmark: Landmark) -> Cell? {
 fn Scene.draw_believed(edit self, edit frame: Frame) {
   for (index, mark) in @game.marks_of_standing_flags() {
     if @seen_at(:flag(index)) is none {
-      @put(edit frame, @viewport.cell(mark.center), "⚐", palette.flag(mark.radius, @has_color))
+      @put(edit frame, @viewport.cell(mark.center), "⚐", @looks.flag(mark.radius))
     }
   }
 
@@ -233,7 +233,7 @@ fn Scene.draw_seen(edit self, edit frame: Frame) {
 
   for index, mark in @game.navigator.flag_marks {
     cell = @seen_at(:flag(index)) else continue
-    style = palette.flag(mark.radius, @has_color)
+    style = @looks.flag(mark.radius)
     if @game.mountain.is_in_circle(@game.mountain.flags.planted[index].place) {
       @put(edit frame, cell, "⚑", style)
     } else {
