@@ -45,6 +45,13 @@ pub type Rescue {
   claim every method { @mountain.flags.follows(old @mountain.flags) }
   claim every method { @navigator.is_as_sure_of_flags(old @navigator) }
 
+  // Nothing that the driver does gets a flag buried any sooner.
+  claim every method {
+    every index, flag in old @mountain.flags.planted {
+      @mountain.flags.planted[index].buried_at_depth >= flag.buried_at_depth
+    }
+  }
+
   // A new flag is where the tractor really is, and the snow and squalls keep time with the route.
   claim every method {
     every index, flag in @mountain.flags.planted {
@@ -274,6 +281,8 @@ pub spec fn Rescue.is_crowded_by_a_flag(self) -> Bool {
   }
 }
 
+// This goes by what's in sight, so that a refusal can't give away a flag that the driver doesn't
+// see. It misses none, since a lamp shows from much further than the flags' spacing.
 fn Rescue.is_beside_a_flag(self) -> Bool {
   claim result == @is_crowded_by_a_flag()
 
@@ -283,25 +292,11 @@ fn Rescue.is_beside_a_flag(self) -> Bool {
 
 // Gives the nearest standing flag its full time again, and returns the step from the tractor to it.
 // It returns none if there's no standing flag in reach.
+//
+// The claims spell out the 150 seconds and the 20 meters, and don't use the code's constants, so
+// that a wrong constant fails the proof.
 pub fn Rescue.shovel_flag(edit self) -> Vector? {
-  claim (result is not none)
-    == any flag in old @mountain.flags.planted { (old self).can_shovel(flag) }
-  claim if result is none { identical(self, old self) }
-
-  // The step leads to the flag that's shoveled, so the driver is never told of another.
-  claim if result is some(way) {
-    any index, flag in old @mountain.flags.planted {
-      (old self).is_first_to_shovel(index) and leads_to(@mountain.tractor, way, flag.place)
-    }
-  }
-
-  claim if result is some(way) {
-    every index, flag in old @mountain.flags.planted {
-      @mountain.flags.planted[index] == flag or leads_to(@mountain.tractor, way, flag.place)
-    }
-  }
-
-  // The nearest will stand for exactly 150 seconds from now, and every other flag is as it was.
+  // The rule: the nearest flag will stand for exactly 150 seconds, and every other is as it was.
   claim every index, flag in old @mountain.flags.planted {
     @mountain.flags.planted[index]
       == if (old self).is_first_to_shovel(index) {
@@ -311,15 +306,23 @@ pub fn Rescue.shovel_flag(edit self) -> Vector? {
       }
   }
 
-  // It costs no flag and no time, doesn't stop the tractor, and tells the driver nothing.
-  claim @mountain.flags.carried == old @mountain.flags.carried
-  claim @route == old @route and @controls == old @controls
-  claim @navigator == old @navigator
-
-  // However the flag is chosen, none is buried any sooner for it.
-  claim every index, flag in old @mountain.flags.planted {
-    @mountain.flags.planted[index].buried_at_depth >= flag.buried_at_depth
+  // The step leads to that flag. Only one can be first, so the driver is never told of another.
+  claim if result is some(way) {
+    any index, flag in old @mountain.flags.planted {
+      (old self).is_first_to_shovel(index) and leads_to(@mountain.tractor, way, flag.place)
+    }
   }
+
+  // It's refused only if no standing flag is in reach, and then nothing changes.
+  claim (result is not none)
+    == any flag in old @mountain.flags.planted { (old self).can_shovel(flag) }
+  claim if result is none { identical(self, old self) }
+
+  // It costs no flag and no time, doesn't stop the tractor, and makes the driver no surer.
+  claim @mountain.flags.carried == old @mountain.flags.carried
+    and @route == old @route
+    and @controls == old @controls
+    and @navigator == old @navigator
 
   area = Ring { center: @mountain.tractor, radius: shovel_reach }
   index = try @mountain.flags.nearest_standing(area)
@@ -339,4 +342,10 @@ pub spec fn Rescue.is_first_to_shovel(self, index: Size) -> Bool {
       - squared_distance(planted[index].place, @mountain.tractor)
     if @can_shovel(flag) { lead > 0 or (lead == 0 and index <= other) }
   }
+}
+
+pub proof fn only_one_flag_is_first_to_shovel(game: Rescue, one: Size, other: Size) {
+  require game.is_first_to_shovel(one) and game.is_first_to_shovel(other)
+
+  claim one == other
 }
