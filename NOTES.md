@@ -28,6 +28,7 @@
 - Tracks are gone within 15 seconds. They and the ripples on the ground show the real drift.
 - A flag can't be planted within 12 m of one that's standing, and can't be picked up. The driver is told when one is buried, even from afar.
 - The shovel works in any gear and any weather, even with no flags left to plant. It measures from where the tractor really is when c is pressed, without rounding, and exactly 20 m counts. Its answer gives that distance, rounded down, and the nearest point of the compass, or neither under 1 m. With no standing flag in reach it's "No standing flag within reach."
+- The dashboard and a landmark's news can give the second nearest point of the compass, within a fifth of a degree of halfway between two.
 - Hikers get on or off as soon as the tractor is within 20 m of a building. Those who don't fit wait for another trip, and only those who have reached the hut count as rescued.
 - In the driving view, the edge's marks go under flags that are only remembered, those go under names, and what's in sight goes over them all. So the tractor, a flag in sight or a lamp can cover part of a name, but the dashboard always lists every building.
 - A building's name or letter that has to make way takes the nearest free place, counted in cells. The hut chooses first, and then A to D. Of two places that are equally near, it takes the one that's closer to its building.

@@ -49,14 +49,15 @@ proof fn rounding_shortens(thousandths: Int) {
 }
 
 // The point of the compass whose step goes furthest in this direction. The steps are rounded, so
-// within a fifth of a degree of halfway between two points, it may not be the nearer.
-pub fn bearing(direction: Vector) -> Heading {
+// within a fifth of a degree of halfway between two points, it may not be the nearer. The dashboard
+// and a landmark's news go by this. For anything new, use `exact_bearing`.
+pub fn rough_bearing(direction: Vector) -> Heading {
   Heading.all.max_by(point => point.east * direction.east + point.north * direction.north)
     else panic("the compass has points")
 }
 
 // The point of the compass that's at the smallest angle to this direction.
-pub fn nearest_point(direction: Vector) -> Heading {
+pub fn exact_bearing(direction: Vector) -> Heading {
   degrees = F64(direction.east).atan2(F64(direction.north)).to_degrees()
   Heading.n.turned((degrees / 22.5).round().to_int() else panic("an angle is finite"))
 }
@@ -69,7 +70,7 @@ test "each point is a sixteenth of a turn clockwise from the last" {
   angle = (22.5 * F64(Int(point))).to_radians()
   expect (F64(point.east) - 1000.0 * angle.sin()).abs() < 1.0
   expect (F64(point.north) - 1000.0 * angle.cos()).abs() < 1.0
-  expect bearing(point.step(500)) == point and nearest_point(point.step(500)) == point
+  expect rough_bearing(point.step(500)) == point and exact_bearing(point.step(500)) == point
 }
 
 test "the nearest point changes just halfway to the next" {
@@ -78,5 +79,5 @@ test "the nearest point changes just halfway to the next" {
   angle = (22.5 * F64(Int(point)) + degrees).to_radians()
   east = (1e6 * angle.sin()).to_int() else panic("it's finite")
   north = (1e6 * angle.cos()).to_int() else panic("it's finite")
-  expect nearest_point(Vector { east, north }) == nearest
+  expect exact_bearing(Vector { east, north }) == nearest
 }

@@ -2,7 +2,7 @@
 import extra/term_ui as ui
 import extra/tui { Frame, Style }
 import ./chart { Building, buildings_in_order }
-import ./compass { Heading, bearing }
+import ./compass { Heading, rough_bearing }
 import ./geometry { Ring, Vector }
 import ./hikers { Hikers }
 import ./mountain { Mountain }
@@ -41,7 +41,7 @@ fn forecast(outside: Mountain) -> Text {
 
 fn destination(game: Rescue, building: Building) {
   way = game.mountain.chart.locate(building).minus(game.navigator.ring.center)
-  course = bearing(way).label().pad_end(3) + wording.distance(way.length()).pad_start(7)
+  course = rough_bearing(way).label().pad_end(3) + wording.distance(way.length()).pad_start(7)
   (remark, is_wanted) = status(building, game.hikers)
   ui.label("{building.short_name().pad_end(4)}{course}  {remark}", style: Style {
     dim: not is_wanted,

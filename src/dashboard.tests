@@ -194,7 +194,7 @@ test "the compass has its letters in place, and its needle points along the head
     )
   )
   for (letter, point) in [('N', Heading.n), ('E', :e), ('S', :s), ('W', :w)] {
-    expect ways.any(((glyph, way)) => glyph.char == letter and bearing(way) == point)
+    expect ways.any(((glyph, way)) => glyph.char == letter and rough_bearing(way) == point)
   }
 
   needle = ways.filter_map(((glyph, way)) => if glyph.style.color == palette.imagined {
@@ -205,6 +205,6 @@ test "the compass has its letters in place, and its needle points along the head
 
   tip = needle.max_by(way => way.length()) else panic("there's no needle")
   heading = Heading.all[turns]
-  expect [heading.turned(-1), heading, heading.turned(1)].has(bearing(tip))
+  expect [heading.turned(-1), heading, heading.turned(1)].has(rough_bearing(tip))
   expect player.gauge("Heading") == points.words().list()[turns]
 }

@@ -1,6 +1,6 @@
 // Ways for the tests to drive a bare Rescue: by a robot, with steady controls, or along legs.
 import ./chart { Shelter, hut }
-import ./compass { Heading, bearing }
+import ./compass { Heading, rough_bearing }
 import ./controls { Controls, Gear }
 import ./geometry { Vector, meter }
 import ./hikers
@@ -32,7 +32,7 @@ pub fn Driver.choose(edit self, game: Rescue) -> Controls {
   }
 
   Controls {
-    heading: bearing(next_stop(game).minus(ring.center.plus(@guessed_drift))),
+    heading: rough_bearing(next_stop(game).minus(ring.center.plus(@guessed_drift))),
     gear: @gear,
   }
 }

@@ -27,7 +27,7 @@ fn Label.is_clear_of(self, other: Label) -> Bool {
 
 // The names of places within the view stay put. The others then choose places on the edge, in
 // order.
-pub fn arrange(viewport: Viewport, names: [Name]) -> List<Label> {
+pub fn arrange_in_driving_view(viewport: Viewport, names: [Name]) -> List<Label> {
   claim every name in names { result.any(label => label.name == name) }
 
   // With more rows than names, there's always room.
@@ -50,14 +50,16 @@ pub fn arrange(viewport: Viewport, names: [Name]) -> List<Label> {
     invariant labels.size == at + names[at..].count(it => it.is_within(viewport))
     invariant if names.size < viewport.rows { are_legible(labels, viewport) }
 
-    if not name.is_within(viewport) { labels.push(nearest_free(viewport, name, labels)) }
+    if not name.is_within(viewport) {
+      labels.push(nearest_free_on_view_edge(viewport, name, labels))
+    }
   }
 
   labels
 }
 
 // Of two places that are equally near, it takes the one that's closer to the building.
-fn nearest_free(viewport: Viewport, name: Name, taken: [Label]) -> Label {
+fn nearest_free_on_view_edge(viewport: Viewport, name: Name, taken: [Label]) -> Label {
   claim result.name == name
   claim if taken.size + 1 < viewport.rows {
     every other in taken { are_apart(result, other) }
@@ -81,7 +83,7 @@ fn nearest_free(viewport: Viewport, name: Name, taken: [Label]) -> Label {
 
 // Each letter has its building's cell on the map, unless that's covered or an earlier letter has
 // it. The rest then take the nearest free cells, in order.
-pub fn arrange_letters(
+pub fn arrange_on_map(
   viewport: Viewport,
   letters: [Name],
   take covered: List<Cell>,
@@ -98,7 +100,7 @@ pub fn arrange_letters(
   }
 
   for name in displaced {
-    center = nearest_free_cell(viewport, name.place, covered)
+    center = nearest_free_on_map(viewport, name.place, covered)
     covered.push(center)
     labels.push(Label { name, center })
   }
@@ -107,7 +109,7 @@ pub fn arrange_letters(
 }
 
 // A cell is twice as tall as it's wide, so a step sideways is the shorter one.
-fn nearest_free_cell(viewport: Viewport, place: Vector, covered: [Cell]) -> Cell {
+fn nearest_free_on_map(viewport: Viewport, place: Vector, covered: [Cell]) -> Cell {
   wanted = viewport.cell(place)
 
   // Even if the covered cells are all in a line, they reach no further than this.

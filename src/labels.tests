@@ -5,7 +5,8 @@ fn arranged(cells: List<(Text, Int, Int)>) -> List<(Text, Int, Int)> {
   viewport = Viewport.new(view_columns, view_rows, Vector {}, Vector {})
   names =
     cells.map(((text, column, row)) => Name { text, place: viewport.place(Cell { column, row }) })
-  arrange(viewport, names).map(it => (it.name.text, it.center.column, it.center.row))
+  arrange_in_driving_view(viewport, names)
+    .map(it => (it.name.text, it.center.column, it.center.row))
 }
 
 // Arranges the letters H, A, B and so on for these cells, on a map of 9 by 5.
@@ -19,7 +20,7 @@ fn lettered(homes: List<(Int, Int)>, covered: List<(Int, Int)>) -> List<(Text, I
     })
   }
 
-  arrange_letters(viewport, letters, covered.map(((column, row)) => Cell { column, row }))
+  arrange_on_map(viewport, letters, covered.map(((column, row)) => Cell { column, row }))
     .map(it => (it.name.text, it.center.column, it.center.row))
 }
 

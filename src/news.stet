@@ -1,6 +1,6 @@
 // The line that tells the player what has just happened.
 import ./chart { Shelter }
-import ./compass { bearing, nearest_point }
+import ./compass { exact_bearing, rough_bearing }
 import ./controls { ticks_per_second }
 import ./flags { ticks_to_bury }
 import ./geometry { Vector, meter }
@@ -70,7 +70,7 @@ fn of_hikers(before: Snapshot, after: Rescue) -> Text? {
 fn of_correction(before: Snapshot, after: Rescue) -> Text? {
   error = after.navigator.ring.center.minus(before.expected_place)
   if error.length() < notable_error { return none }
-  "A landmark! It puts you {wording.distance(error.length())} {bearing(error).label()} of your reckoning."
+  "A landmark! It puts you {wording.distance(error.length())} {rough_bearing(error).label()} of your reckoning."
 }
 
 fn of_burial(before: Snapshot, after: Rescue) -> Text? {
@@ -94,7 +94,7 @@ pub fn of_shoveling(way_to_flag: Vector?) -> Text {
   flag = if way.length() < meter {
     "Flag"
   } else {
-    "Flag {wording.distance(way.length())} {nearest_point(way).label()}"
+    "Flag {wording.distance(way.length())} {exact_bearing(way).label()}"
   }
 
   "{flag} shoveled clear. It will stand for {wording.clock(ticks_to_bury)}."

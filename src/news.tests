@@ -67,7 +67,7 @@ test "a landmark's news says how far the reckoning was out, and which way" {
     error = game.mountain.tractor.minus(reckoning)
     told = of_tick(before, game).filter(line => line.starts_with("A landmark!"))
     if game.navigator.ring.radius == 0 and error.length() >= 500 {
-      way = "{error.length() / 100} m {bearing(error).label()}"
+      way = "{error.length() / 100} m {rough_bearing(error).label()}"
       expect told == ["A landmark! It puts you {way} of your reckoning."]
       corrections += 1
     } else {

@@ -122,7 +122,7 @@ fn round_length(limit: Int) -> Int {
 fn draw_marks(edit frame: Frame, viewport: Viewport, plan: Chart, pins: [Pin]) {
   letters = buildings_in_order.map(it => Name { text: it.letter(), place: plan.locate(it) })
   covered = pins.map(pin => viewport.cell(pin.place))
-  for label in labels.arrange_letters(viewport, letters, covered) {
+  for label in labels.arrange_on_map(viewport, letters, covered) {
     frame.put(label.center.column, label.center.row, label.name.text, palette.building)
   }
 

@@ -255,7 +255,7 @@ test "the letter of a shelter that I missed is beside the ?, on the chart and at
   var game = Rescue.new(0)
   shelter = game.mountain.chart.place(:b)
   while shelter.minus(game.navigator.ring.center).length() > meter {
-    heading = compass.bearing(shelter.minus(game.navigator.ring.center))
+    heading = compass.rough_bearing(shelter.minus(game.navigator.ring.center))
     drivers.hold(edit game, Controls { heading, gear: :high }, 1)
   }
 

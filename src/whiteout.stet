@@ -217,7 +217,7 @@ fn Scene.draw_believed(edit self, edit frame: Frame) {
   }
 
   // In a view that's too small to keep the names apart, the first choice goes on top.
-  for label in reverse labels.arrange(@viewport, unseen) {
+  for label in reverse labels.arrange_in_driving_view(@viewport, unseen) {
     @put(edit frame, label.center, label.name.text, Style { color: palette.ink })
   }
 }

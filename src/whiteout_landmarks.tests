@@ -1,7 +1,7 @@
 // Buildings, their names, flags and lamps in the driving view.
 import extra/tui { Color, Frame }
 import ./chart { hut }
-import ./compass { Heading, bearing }
+import ./compass { Heading, rough_bearing }
 import ./controls { Controls }
 import ./drivers { Leg, along, hold, plant_if_possible }
 import ./geometry { Vector, meter }
@@ -41,7 +41,7 @@ fn mark_the_spot(edit game: Rescue, place: Vector) {
   while place.minus(game.navigator.ring.center).length() > 150 {
     hold(
       edit game,
-      Controls { heading: bearing(place.minus(game.navigator.ring.center)), gear: :high },
+      Controls { heading: rough_bearing(place.minus(game.navigator.ring.center)), gear: :high },
       1,
     )
   }
@@ -50,7 +50,11 @@ fn mark_the_spot(edit game: Rescue, place: Vector) {
 }
 
 fn creep_toward(edit game: Rescue, place: Vector) {
-  hold(edit game, Controls { heading: bearing(place.minus(game.mountain.tractor)), gear: :low }, 1)
+  hold(
+    edit game,
+    Controls { heading: rough_bearing(place.minus(game.mountain.tractor)), gear: :low },
+    1,
+  )
 }
 
 // ## Seen and believed

@@ -1,6 +1,6 @@
 // The ring in the driving view, and the marks on the edge that take its place.
 import extra/tui { Frame }
-import ./compass { Heading, bearing }
+import ./compass { Heading, rough_bearing }
 import ./controls { Controls }
 import ./drivers { hold }
 import ./geometry { Vector, meter }
@@ -110,7 +110,7 @@ test "the marks go on the tick that a building comes into sight" {
   while not buildings.any(place => is_in_sight(player.state.game, place)) {
     way = goal.minus(player.state.game.mountain.tractor)
     if way.length() < 45 * meter { check_marked_edge(player.picture()) }
-    player.state.game.controls.heading = bearing(way)
+    player.state.game.controls.heading = rough_bearing(way)
     player.wait(1)
   }
 
