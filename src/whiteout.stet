@@ -42,7 +42,7 @@ type Scene {
 pub fn draw(edit frame: Frame, game: Rescue, snow_blown: Vector, looks: Looks) {
   viewport = Viewport.new(frame.columns, frame.rows, game.navigator.ring.center, extent)
   var scene = Scene { game, viewport, weather: game.mountain.weather(), looks }
-  scene.draw_snow(edit frame, snow_blown)
+  scene.draw_ground_and_snow(edit frame, snow_blown)
   scene.draw_course(edit frame)
   scene.draw_tracks(edit frame)
   scene.draw_ring(edit frame)
@@ -96,9 +96,10 @@ fn is_speckled(x: Int, y: Int, rarity: Int) -> Bool {
   rng.below(rarity) == 0
 }
 
-fn Scene.draw_snow(self, edit frame: Frame, blown: Vector) {
+// Fills the frame, with the ground inside the circle and the falling snow outside it.
+fn Scene.draw_ground_and_snow(self, edit frame: Frame, blown: Vector) {
   flake = streak(@game.mountain.wind.gust.toward)
-  ground = @viewport.cell(@estimate().plus(@game.mountain.tractor))
+  ripples = @ripple_shift()
 
   // A cell is twice as tall as it's wide.
   across = blown.east.floor_div(meter)
@@ -107,8 +108,7 @@ fn Scene.draw_snow(self, edit frame: Frame, blown: Vector) {
     for column in 0..frame.columns {
       cell = Cell { column, row }
       glyph = if @is_clear(cell) {
-        // These ripples lie on the ground, so they show that the tractor is moving.
-        if is_speckled(column + ground.column, row + ground.row, 9) { "~" } else { " " }
+        if is_speckled(column + ripples.column, row + ripples.row, 9) { "~" } else { " " }
       } else if is_speckled(column - across, row + up, look(@weather).streak_rarity) {
         flake
       } else if is_speckled(column - across / 2, row + up / 2, look(@weather).dot_rarity) {
@@ -122,6 +122,14 @@ fn Scene.draw_snow(self, edit frame: Frame, blown: Vector) {
     }
   }
 }
+
+// How far the ripples' pattern has scrolled. They lie on the ground, so they go by the tractor's
+// true position alone, and don't jump when a landmark corrects the estimate. The viewport measures
+// from the estimate, so adding that cancels it out.
+//
+// The pattern is random and has no landmark in it, so it shows how the tractor moves, and not where
+// it is.
+fn Scene.ripple_shift(self) -> Cell { @viewport.cell(@estimate().plus(@game.mountain.tractor)) }
 
 // Leaves a gap on each side of all that's been drawn, or without color it would be lost in the
 // snow.
