@@ -18,9 +18,9 @@ pub fn Vector.minus(self, other: Vector) -> Vector {
 pub fn Vector.squared_length(self) -> Int { @east * @east + @north * @north }
 
 // Rounded down.
-pub fn Vector.length(self) -> Int { (@east * @east + @north * @north).isqrt() }
+pub fn Vector.length(self) -> Int { @squared_length().isqrt() }
 
-pub fn Vector.exact_length(self) -> F64 { F64(@east * @east + @north * @north).sqrt() }
+pub fn Vector.exact_length(self) -> F64 { F64(@squared_length()).sqrt() }
 
 // Whether a step this far east and north is no longer than `limit`.
 pub spec fn is_within(east: Int, north: Int, limit: Int) -> Bool {
@@ -41,8 +41,7 @@ pub data Ring { center: Vector, radius: Size = 0 }
 pub fn Ring.contains(self, place: Vector) -> Bool {
   claim result == are_within(place, @center, @radius)
 
-  gap = place.minus(@center)
-  gap.east * gap.east + gap.north * gap.north <= @radius * @radius
+  place.minus(@center).squared_length() <= @radius * @radius
 }
 
 // Two steps together reach no further than their two limits added up.
