@@ -49,6 +49,28 @@ test "the tractor moves with time, and not with keys" {
   expect player.state.game.route.size == 10
 }
 
+test "the first rescue in README.md goes as shown, even for a player who takes ten seconds" {
+  var player = Player.new(7)
+  expect player.panel().last_items(5) == [
+    "Hut S     45 m  0/8 home",
+    "A   WSW  218 m  2 waiting",
+    "B   NW   303 m  1 waiting",
+    "C   ENE  271 m  2 waiting",
+    "D   SSE  300 m  3 waiting",
+  ]
+
+  player.press(" ")
+  expect player.footer()[0] == "Flag planted on a sure position."
+  start = each(0..=10) * 10
+  player.fast_forward_to(start)
+  player.press("aaw")
+  expect player.gauge("Heading") == "NW" and player.gauge("Gear") == "low"
+  player.fast_forward_to(start + 470)
+  expect player.footer()[0] == "1 hiker climbs aboard at Bear Hollow."
+  player.press("qqyq")
+  expect player.session.has_quit()
+}
+
 test "a whole rescue can be won from the keyboard" {
   set_time_limit(120s)
   var player = Player.new(), driver = drivers.skilled
