@@ -1,7 +1,7 @@
 // These tests read the dashboard off the whole screen, both while driving and beside the chart.
 import ./drivers
 import ./pictures { degrees_between, glyphs, view_columns }
-import ./players { Player }
+import ./players { Player, gauge_in }
 import ./weather { Grade }
 
 const points = "N NNE NE ENE E ESE SE SSE S SSW SW WSW W WNW NW NNW"
@@ -70,11 +70,12 @@ test "bearings and distances are measured from the estimate" {
   keys = each("", "m")
   for game in drivers.moments(1) {
     var player = looking_at(game, keys)
+    panel = player.panel()
     estimate = game.navigator.ring.center
     for index, name in ["Hut", "A", "B", "C", "D"] {
       place = game.mountain.chart.buildings()[index]
       (east, north) = (F64(place.east - estimate.east), F64(place.north - estimate.north))
-      reading = player.gauge(name)
+      reading = gauge_in(panel, name)
       [point, meters, "m", ..] = reading.words().list()[..] else panic("{name} can't be read")
       expect F64(number(meters)) == ((east * east + north * north).sqrt() / 100.0).floor()
 
@@ -121,15 +122,16 @@ test "each hiker is shown in the right place, and they add up to eight" {
   keys = each("", "m")
   for game in drivers.moments(1) {
     var player = looking_at(game, keys)
-    seats = player.gauge("Aboard").words().map(seat => "{seat}")
+    panel = player.panel()
+    seats = gauge_in(panel, "Aboard").words().map(seat => "{seat}")
     aboard = seats.count(seat => seat == "●")
     expect aboard == game.hikers.aboard and seats.size == 5
-    expect player.gauge("Hut").ends_with(" m  {game.hikers.home}/8 home")
-    expect total_of(player.panel(), "waiting") + aboard + game.hikers.home == 8
+    expect gauge_in(panel, "Hut").ends_with(" m  {game.hikers.home}/8 home")
+    expect total_of(panel, "waiting") + aboard + game.hikers.home == 8
     for index, name in ["A", "B", "C", "D"] {
       waiting = game.hikers.waiting_at(chart.Shelter.all[index])
       remark = if waiting == 0 { "empty" } else { "{waiting} waiting" }
-      expect player.gauge(name).ends_with(" m  {remark}")
+      expect gauge_in(panel, name).ends_with(" m  {remark}")
     }
   }
 }
@@ -149,7 +151,8 @@ test "the Wind gauge gives the point that the present gust blows to" {
   for game in drivers.moments(1, :whiteout) {
     point = points.words().list()[Int(game.mountain.wind.gust.toward)]
     var player = looking_at(game, keys)
-    expect player.gauge("Wind") == "to {point}" and not player.panel().any(row => row.contains("…"))
+    panel = player.panel()
+    expect gauge_in(panel, "Wind") == "to {point}" and not panel.any(row => row.contains("…"))
   }
 }
 

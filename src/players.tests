@@ -92,10 +92,14 @@ pub fn Player.panel(edit self) -> List<Text> {
 }
 
 // What follows this name on its row of the panel.
-pub fn Player.gauge(edit self, name: Str) -> Text {
-  rows = @panel()
-  row = rows.first_where(line => line.starts_with("{name} ")) else panic("there's no {name} gauge")
-  "{row[name.size..].trim()}"
+pub fn Player.gauge(edit self, name: Str) -> Text { gauge_in(@panel(), name) }
+
+// The same, for a test that reads many gauges off one screen. A building's name has four columns,
+// and any other has ten.
+pub fn gauge_in(panel: [Text], name: Str) -> Text {
+  label = name.pad_end(if name.size < 4 { 4 } else { 10 })
+  row = panel.first_where(line => line.starts_with(label)) else panic("there's no {name} gauge")
+  "{row[label.size..]}"
 }
 
 // The two lines at the bottom of the screen.
