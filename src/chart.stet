@@ -1,5 +1,4 @@
 // The driver's chart, which has the exact place of every building.
-import arrays
 import random { Rng }
 import ./compass { Heading }
 import ./geometry { Vector, meter }
@@ -67,7 +66,9 @@ pub fn Chart.locate(self, building: Building) -> Vector {
 pub fn Chart.buildings(self) -> [Vector; 5] {
   claim every spot: Vector { result.has(spot) == (spot == hut or @shelters.has(spot)) }
 
-  arrays.map(buildings_in_order, building => @locate(building))
+  var places = [hut; 5]
+  for index, building in buildings_in_order { places[index] = @locate(building) }
+  places
 }
 
 test "the buildings are well apart" (seed: u32) {
